@@ -1,0 +1,62 @@
+// Cuts one line of rules into words and punctuation.
+import ./errors { Place, refuse }
+
+pub type Kind = word | bar | equals
+
+// A word's text has had its escapes replaced by what they stand for.
+pub data Token { kind: Kind, text: Text, place: Place }
+
+pub fn tokenize(line: Str, line_number: Int) -> List<Token> {
+  chars = line.char_list()
+  var tokens = List<Token>(), at: Size = 0, is_in_word = false
+  while at < chars.size and chars[at] != '#' {
+    place = Place { line: line_number, column: at + 1 }
+    if chars[at] is ' ' | '\t' | '|' | '=' {
+      if chars[at] == '|' { tokens.push(Token { kind: :bar, text: "|", place }) }
+      if chars[at] == '=' { tokens.push(Token { kind: :equals, text: "=", place }) }
+      is_in_word = false
+      at += 1
+    } else {
+      if not is_in_word { tokens.push(Token { kind: :word, text: "", place }) }
+      is_in_word = true
+      (char, width) = read_char(chars[at..], place)
+      tokens[tokens.size - 1].text.push_char(char)
+      at += width
+    }
+  }
+
+  tokens
+}
+
+// Returns a word's next character, and how many characters it took to write.
+fn read_char(chars: [Char], place: Place) -> (Char, Size) {
+  require not chars.is_empty()
+
+  claim if succeeds { 1 <= result.1 <= chars.size }
+
+  if chars[0] == '\\' { return read_escape(chars) else refuse(place, :bad_escape) }
+
+  // A no-break space looks like a gap between two spellings, but would join them into one.
+  if chars[0].is_space() or chars[0].is_unsafe_to_print() { refuse(place, :invisible_character) }
+  (chars[0], 1)
+}
+
+fn read_escape(chars: [Char]) -> (Char, Size)? {
+  claim if result is some((_, width)) { 1 <= width <= chars.size }
+
+  match chars {
+    [_, 's', ..] => (' ', 2)
+    [_, '\\' | '|' | '=' | '#', ..] => (chars[1], 2)
+    [_, 'u', '{', ..] => {
+      digits = try chars[3..].find('}')
+      (try char_from_hex(chars[3..3 + digits]), digits + 4)
+    }
+    else => none
+  }
+}
+
+fn char_from_hex(digits: [Char]) -> Char? {
+  var hex = ""
+  for digit in digits { hex.push_char(digit) }
+  Char.of(try u32.of(try hex.parse_digits(16)))
+}
