@@ -3,7 +3,15 @@
 // Both count from 1, and a column is one character however many bytes it has.
 pub data Place { line: Int, column: Int }
 
-pub type Problem = invisible_character | bad_escape
+pub type Problem =
+  | invisible_character
+  | bad_escape
+  | unknown_rule(Text)
+  | missing_spelling
+  | unexpected(Text)
+  | digit_in_spelling(Text)
+  | defined_twice(spelling: Text, first: Place)
+  | placed_twice(first: Place)
 
 pub data RuleError { place: Place, problem: Problem }
 
@@ -16,6 +24,12 @@ pub Problem is Shown {
     match self {
       :invisible_character => `this character can't be seen, so write it as \u{HEX}`
       :bad_escape => `the escapes are \s, \\, \|, \=, \# and \u{HEX}`
+      :unknown_rule(word) => "'{word}' isn't letter, marks, ignore, numbers or others"
+      :missing_spelling => "a spelling is missing here"
+      :unexpected(token) => "'{token}' doesn't belong here"
+      :digit_in_spelling(spelling) => "'{spelling}' has a digit, and digits are kept for numbers"
+      :defined_twice(spelling, first) => "'{spelling}' was already defined at {first}"
+      :placed_twice(first) => "these were already placed at {first}"
     }
   }
 }

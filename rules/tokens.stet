@@ -3,29 +3,42 @@ import ./errors { Place, refuse }
 
 pub type Kind = word | bar | equals
 
-// A word's text has had its escapes replaced by what they stand for.
-pub data Token { kind: Kind, text: Text, place: Place }
+// A word's text has had its escapes replaced by what they stand for. `after` is just past its end.
+pub data Token { kind: Kind, text: Text, place: Place, after: Place }
 
 pub fn tokenize(line: Str, line_number: Int) -> List<Token> {
   chars = line.char_list()
-  var tokens = List<Token>(), at: Size = 0, is_in_word = false
+  var tokens = List<Token>(), at: Size = 0
   while at < chars.size and chars[at] != '#' {
     place = Place { line: line_number, column: at + 1 }
-    if chars[at] is ' ' | '\t' | '|' | '=' {
-      if chars[at] == '|' { tokens.push(Token { kind: :bar, text: "|", place }) }
-      if chars[at] == '=' { tokens.push(Token { kind: :equals, text: "=", place }) }
-      is_in_word = false
-      at += 1
-    } else {
-      if not is_in_word { tokens.push(Token { kind: :word, text: "", place }) }
-      is_in_word = true
-      (char, width) = read_char(chars[at..], place)
-      tokens[tokens.size - 1].text.push_char(char)
-      at += width
+    after = Place { line: line_number, column: at + 2 }
+    match chars[at] {
+      ' ' | '\t' => {}
+      '|' => tokens.push(Token { kind: :bar, text: "|", place, after })
+      '=' => tokens.push(Token { kind: :equals, text: "=", place, after })
+      else => {
+        word = read_word(chars, place)
+        at = word.after.column - 1
+        tokens.push(word)
+        continue
+      }
     }
+
+    at += 1
   }
 
   tokens
+}
+
+fn read_word(line: [Char], place: Place) -> Token {
+  var text = "", at: Size = place.column - 1
+  while at < line.size and line[at] is not ' ' | '\t' | '|' | '=' | '#' {
+    (char, width) = read_char(line[at..], Place { ..place, column: at + 1 })
+    text.push_char(char)
+    at += width
+  }
+
+  Token { kind: :word, text, place, after: Place { ..place, column: at + 1 } }
 }
 
 // Returns a word's next character, and how many characters it took to write.

@@ -1,0 +1,131 @@
+// Reads a nation's rules, and gives each spelling its weights. README.md describes the notation.
+import ../weights { Alphabet, Element, Spelling, Weight }
+import ./errors { Place, refuse }
+import ./tokens { Kind, Token, tokenize }
+
+// Numbers have this weight, which is below every letter's, unless a rule places them.
+const lightest: Weight = 1
+
+type Meaning = letter(Element) | mark(rank: Size) | ignored
+
+data Definition { place: Place, meaning: Meaning }
+
+// Where a `numbers` or an `others` rule stood among the letters.
+data Placement { place: Place, weight: Weight }
+
+// What the lines that have been read so far say.
+type Draft {
+  definitions: Map<Text, Definition> = Map(),
+  last_letter: Weight = lightest,
+  heaviest_accent: Weight = 1,
+  mark_count: Size = 0,
+  numbers: Placement? = none,
+  others: Placement? = none,
+}
+
+// The tokens of a line that are still to be read, and the place just past the last that was.
+type Line { rest: [Token], after: Place }
+
+pub fn parse(rules: Str) -> Alphabet {
+  var draft = Draft {}
+  for index, text in rules.lines() {
+    parts = tokenize(text, index + 1)
+    keyword = parts.first() else continue
+    var line = Line { rest: parts[1..], after: keyword.after }
+    draft.read_rule(keyword, edit line)
+    if line.rest.first() is some(extra) { refuse(extra.place, :unexpected(extra.text)) }
+  }
+
+  draft.finish()
+}
+
+fn Draft.read_rule(edit self, keyword: Token, edit line: Line) {
+  match keyword.text {
+    "letter" => @read_letter(edit line)
+    "marks" => for word in line.words() {
+      @mark_count += 1
+      @define(word, :mark(@mark_count))
+    }
+    "ignore" => for word in line.words() { @define(word, :ignored) }
+    "numbers" => @numbers = @place_group(keyword, @numbers)
+    "others" => @others = @place_group(keyword, @others)
+    else => refuse(keyword.place, :unknown_rule(keyword.text))
+  }
+}
+
+// Bars separate a letter's accents, and the words between two bars are one accent's cases.
+fn Draft.read_letter(edit self, edit line: Line) {
+  @last_letter += 1
+  var accent: Weight = 1
+  loop {
+    for index, word in line.words() {
+      @define(word, :letter(Element { letter: @last_letter, accent, case: index + 1 }))
+    }
+
+    if not line.skip(:bar) { break }
+    accent += 1
+  }
+
+  @heaviest_accent = max(@heaviest_accent, accent)
+}
+
+fn Draft.place_group(edit self, keyword: Token, earlier: Placement?) -> Placement {
+  if earlier is some(first) { refuse(keyword.place, :placed_twice(first.place)) }
+  @last_letter += 1
+  Placement { place: keyword.place, weight: @last_letter }
+}
+
+fn Draft.define(edit self, word: Token, take meaning: Meaning) {
+  // A spelling that took a digit out of its run would change the number's value.
+  if word.text.bytes.any(byte => byte.is_digit()) {
+    refuse(word.place, :digit_in_spelling(word.text))
+  }
+
+  if @definitions.get(word.text) is some(first) {
+    refuse(word.place, :defined_twice(word.text, first.place))
+  }
+
+  @definitions[word.text] = Definition { place: word.place, meaning }
+}
+
+fn Draft.finish(self) -> Alphabet {
+  Alphabet {
+    spellings: @definitions.map((text, definition) => {
+      Spelling { text, elements: @elements(definition.meaning) }
+    }),
+    numbers: @numbers?.weight else lightest,
+    others: @others?.weight else (@last_letter + 1),
+  }
+}
+
+fn Draft.elements(self, meaning: Meaning) -> List<Element> {
+  match meaning {
+    :letter(element) => [element]
+    // A mark outweighs every letter's accent, so that it's never mistaken for one.
+    :mark(rank) => [Element { letter: 0, accent: @heaviest_accent + rank, case: 0 }]
+    :ignored => []
+  }
+}
+
+// Reads one word or more.
+fn Line.words(edit self) -> [Token] {
+  count = @rest.find_where(token => token.kind != :word) else @rest.size
+  if count == 0 { refuse(@rest.first()?.place else @after, :missing_spelling) }
+  @advance(count)
+}
+
+// Reads the next token if it's of this kind, and returns whether it was.
+fn Line.skip(edit self, kind: Kind) -> Bool {
+  if @rest.first()?.kind != kind { return false }
+  _ = @advance(1)
+  true
+}
+
+fn Line.advance(edit self, count: Size) -> [Token] {
+  require 1 <= count <= @rest.size
+
+  passed = @rest[..count]
+  @after = passed[count - 1].after
+  @rest = @rest[count..]
+  passed
+}

@@ -1,0 +1,77 @@
+// Shows each spelling with its elements, as letter.accent.case.
+fn weighed(rules: Str) -> Text {
+  shown = parse(rules).spellings.map(spelling => {
+    elements = spelling.elements.map(each => "{each.letter}.{each.accent}.{each.case}")
+    "{spelling.text}:{elements.join("+")}"
+  })
+
+  shown.join(" ")
+}
+
+test weighed {
+  ""                                     => ""
+  "letter a A | á Á\nletter ch"          => "a:2.1.1 A:2.1.2 á:2.2.1 Á:2.2.2 ch:3.1.1"
+  "\u{feff}# Ours\r\n\r\nletter a  # first\r\nletter b" => "a:2.1.1 b:3.1.1"
+  "marks ' `\nletter a | á | à\nmarks ~" => "':0.4.0 `:0.5.0 a:2.1.1 á:2.2.1 à:2.3.1 ~:0.6.0"
+  `ignore - \s`                          => "-:  :"
+}
+
+fn groups(rules: Str) -> (Int, Int) {
+  alphabet = parse(rules)
+  (alphabet.numbers, alphabet.others)
+}
+
+test groups {
+  "letter a\nletter b"                  => (1, 4)
+  "others\nletter a\nnumbers\nletter b" => (4, 2)
+  "letter a\nnumbers"                   => (3, 4)
+}
+
+fn refusal(rules: Str) -> Text {
+  _ = parse(rules) catch e { return "{e}" }
+  "accepted"
+}
+
+test "malformed rules are refused where they go wrong" {
+  (rules, message) = each(
+    (
+      "letter a\n  leter b",
+      "line 2, column 3: 'leter' isn't letter, marks, ignore, numbers or others",
+    ),
+    ("| a", "line 1, column 1: '|' isn't letter, marks, ignore, numbers or others"),
+    ("letter", "line 1, column 7: a spelling is missing here"),
+    ("marks  # none", "line 1, column 6: a spelling is missing here"),
+    ("ignore", "line 1, column 7: a spelling is missing here"),
+    ("letter | a", "line 1, column 8: a spelling is missing here"),
+    ("letter ᚠ | | á", "line 1, column 12: a spelling is missing here"),
+    ("letter a |", "line 1, column 11: a spelling is missing here"),
+    ("letter a = b", "line 1, column 10: '=' doesn't belong here"),
+    ("ignore a | b", "line 1, column 10: '|' doesn't belong here"),
+    ("numbers first", "line 1, column 9: 'first' doesn't belong here"),
+    ("letter a a1", "line 1, column 10: 'a1' has a digit, and digits are kept for numbers"),
+    (`ignore \u{30}`, "line 1, column 8: '0' has a digit, and digits are kept for numbers"),
+    ("\nletter a\\", `line 2, column 9: the escapes are \s, \\, \|, \=, \# and \u{HEX}`),
+    ("letter a\u{a0}A", `line 1, column 9: this character can't be seen, so write it as \u{HEX}`),
+  )
+
+  expect refusal(rules) == message
+}
+
+test "contradictory rules are refused, and both places are named" {
+  (rules, message) = each(
+    (
+      "letter a\nletter b\nletter a",
+      "line 3, column 8: 'a' was already defined at line 1, column 8",
+    ),
+    ("letter a | a", "line 1, column 12: 'a' was already defined at line 1, column 8"),
+    ("ignore - h\nletter h", "line 2, column 8: 'h' was already defined at line 1, column 10"),
+    ("letter é\nmarks \\u\{e9}", "line 2, column 7: 'é' was already defined at line 1, column 8"),
+    (
+      "numbers\nletter a\nnumbers",
+      "line 3, column 1: these were already placed at line 1, column 1",
+    ),
+    ("others\n others", "line 2, column 2: these were already placed at line 1, column 1"),
+  )
+
+  expect refusal(rules) == message
+}

@@ -1,0 +1,16 @@
+// What a nation's rules come down to: each spelling stands for a few elements, and each element has
+// a weight at each of three levels.
+
+// A lighter weight is filed first. 0 means that there's nothing to weigh at that level.
+pub type Weight = Size
+
+pub data Element { letter: Weight, accent: Weight, case: Weight }
+
+// One or more characters that are read as a unit. One that's ignored has no elements.
+pub data Spelling { text: Text, elements: List<Element> }
+
+pub data Alphabet {
+  spellings: List<Spelling>,
+  numbers: Weight,  // The letter weight that every run of digits shares.
+  others: Weight,   // The one that the characters which the rules never mention share.
+}
