@@ -8,10 +8,13 @@ pub type Problem =
   | bad_escape
   | unknown_rule(Text)
   | missing_spelling
+  | missing_equals
   | unexpected(Text)
   | digit_in_spelling(Text)
   | defined_twice(spelling: Text, first: Place)
   | placed_twice(first: Place)
+  | undefined_part(Text)
+  | nested_expansion(Text)
 
 pub data RuleError { place: Place, problem: Problem }
 
@@ -24,12 +27,15 @@ pub Problem is Shown {
     match self {
       :invisible_character => `this character can't be seen, so write it as \u{HEX}`
       :bad_escape => `the escapes are \s, \\, \|, \=, \# and \u{HEX}`
-      :unknown_rule(word) => "'{word}' isn't letter, marks, ignore, numbers or others"
+      :unknown_rule(word) => "'{word}' isn't letter, expand, marks, ignore, numbers or others"
       :missing_spelling => "a spelling is missing here"
+      :missing_equals => "an expansion needs '=' after its one spelling"
       :unexpected(token) => "'{token}' doesn't belong here"
       :digit_in_spelling(spelling) => "'{spelling}' has a digit, and digits are kept for numbers"
       :defined_twice(spelling, first) => "'{spelling}' was already defined at {first}"
       :placed_twice(first) => "these were already placed at {first}"
+      :undefined_part(part) => "no rule defines '{part}' (put spaces between an expansion's parts)"
+      :nested_expansion(part) => "'{part}' is an expansion too, so write its parts instead"
     }
   }
 }

@@ -6,7 +6,7 @@ import ./tokens { Kind, Token, tokenize }
 // Numbers have this weight, which is below every letter's, unless a rule places them.
 const lightest: Weight = 1
 
-type Meaning = letter(Element) | mark(rank: Size) | ignored
+type Meaning = letter(Element) | mark(rank: Size) | ignored | expansion(parts: List<Token>)
 
 data Definition { place: Place, meaning: Meaning }
 
@@ -42,6 +42,7 @@ pub fn parse(rules: Str) -> Alphabet {
 fn Draft.read_rule(edit self, keyword: Token, edit line: Line) {
   match keyword.text {
     "letter" => @read_letter(edit line)
+    "expand" => @read_expansion(edit line)
     "marks" => for word in line.words() {
       @mark_count += 1
       @define(word, :mark(@mark_count))
@@ -67,6 +68,13 @@ fn Draft.read_letter(edit self, edit line: Line) {
   }
 
   @heaviest_accent = max(@heaviest_accent, accent)
+}
+
+// The parts are looked up once all the lines have been read, so they may be defined further down.
+fn Draft.read_expansion(edit self, edit line: Line) {
+  word = line.word()
+  if not line.skip(:equals) { refuse(line.place(), :missing_equals) }
+  @define(word, :expansion(line.words().list()))
 }
 
 fn Draft.place_group(edit self, keyword: Token, earlier: Placement?) -> Placement {
@@ -104,13 +112,30 @@ fn Draft.elements(self, meaning: Meaning) -> List<Element> {
     // A mark outweighs every letter's accent, so that it's never mistaken for one.
     :mark(rank) => [Element { letter: 0, accent: @heaviest_accent + rank, case: 0 }]
     :ignored => []
+    :expansion(parts) => parts.flat_map(part => @part_elements(part))
   }
+}
+
+fn Draft.part_elements(self, part: Token) -> List<Element> {
+  definition = @definitions.get(part.text) else refuse(part.place, :undefined_part(part.text))
+
+  // Expansions of expansions could go round in a circle, or double in length with every line.
+  if definition.meaning is :expansion(_) { refuse(part.place, :nested_expansion(part.text)) }
+  @elements(definition.meaning)
+}
+
+// Where the next token is, or where it's missing.
+fn Line.place(self) -> Place { @rest.first()?.place else @after }
+
+fn Line.word(edit self) -> Token {
+  if @rest.first()?.kind != :word { refuse(@place(), :missing_spelling) }
+  @advance(1)[0]
 }
 
 // Reads one word or more.
 fn Line.words(edit self) -> [Token] {
   count = @rest.find_where(token => token.kind != :word) else @rest.size
-  if count == 0 { refuse(@rest.first()?.place else @after, :missing_spelling) }
+  if count == 0 { refuse(@place(), :missing_spelling) }
   @advance(count)
 }
 

@@ -1,3 +1,5 @@
+import ./errors { Problem }
+
 // Shows each spelling with its elements, as letter.accent.case.
 fn weighed(rules: Str) -> Text {
   shown = parse(rules).spellings.map(spelling => {
@@ -36,9 +38,9 @@ test "malformed rules are refused where they go wrong" {
   (rules, message) = each(
     (
       "letter a\n  leter b",
-      "line 2, column 3: 'leter' isn't letter, marks, ignore, numbers or others",
+      "line 2, column 3: 'leter' isn't letter, expand, marks, ignore, numbers or others",
     ),
-    ("| a", "line 1, column 1: '|' isn't letter, marks, ignore, numbers or others"),
+    ("| a", "line 1, column 1: '|' isn't letter, expand, marks, ignore, numbers or others"),
     ("letter", "line 1, column 7: a spelling is missing here"),
     ("marks  # none", "line 1, column 6: a spelling is missing here"),
     ("ignore", "line 1, column 7: a spelling is missing here"),
@@ -74,4 +76,27 @@ test "contradictory rules are refused, and both places are named" {
   )
 
   expect refusal(rules) == message
+}
+
+test "an expansion weighs what its parts do, wherever they're defined" {
+  expect weighed("expand Þ = T h\nletter h\nletter t T") == "Þ:3.1.2+2.1.1 h:2.1.1 t:3.1.1 T:3.1.2"
+  expect weighed("letter a\nmarks '\nignore -\nexpand á=a - '").ends_with("á:2.1.1+0.2.0")
+}
+
+test "a bad expansion is refused where it goes wrong" {
+  (rules, (line, column), problem) = each(
+    ("expand", (1, 7), Problem.missing_spelling),
+    ("expand = a", (1, 8), :missing_spelling),
+    ("expand æ", (1, 9), :missing_equals),
+    ("expand æ Æ = a e", (1, 10), :missing_equals),
+    ("expand æ =", (1, 11), :missing_spelling),
+    ("expand æ = a = e", (1, 14), :unexpected("=")),
+    ("letter a\nletter e\nexpand æ = ae", (3, 12), :undefined_part("ae")),
+    ("expand Ⅸ = 9", (1, 12), :undefined_part("9")),
+    ("expand x = x", (1, 12), :nested_expansion("x")),
+    ("letter a\nexpand x = a y\nexpand y = x", (2, 14), :nested_expansion("y")),
+    ("letter a\nexpand a = a a", (2, 8), :defined_twice("a", Place { line: 1, column: 8 })),
+  )
+
+  expect refusal(rules) == "{Place { line, column }}: {problem}"
 }
