@@ -1,10 +1,21 @@
 // What a nation's rules come down to: each spelling stands for a few elements, and each element has
-// a weight at each of three levels.
+// a weight at each of three tiers.
 
-// A lighter weight is filed first. 0 means that there's nothing to weigh at that level.
+// A lighter weight is filed first. 0 means that there's nothing to weigh at that tier.
 pub type Weight = Size
 
 pub data Element { letter: Weight, accent: Weight, case: Weight }
+
+// In the order that they're compared.
+pub type Tier = letter | accent | case
+
+pub fn Element.weight(self, tier: Tier) -> Weight {
+  match tier {
+    :letter => @letter
+    :accent => @accent
+    :case => @case
+  }
+}
 
 // One or more characters that are read as a unit. One that's ignored has no elements.
 pub data Spelling { text: Text, elements: List<Element> }
