@@ -25,3 +25,12 @@ pub data Alphabet {
   numbers: Weight,  // The letter weight that every run of digits shares.
   others: Weight,   // The one that the characters which the rules never mention share.
 }
+
+// How much has to differ for two names not to count as the same. Each level includes those before
+// it, and at `spelling` a name is only the same as itself.
+pub table Level | tier_count: Size {
+  letter        | 1
+  accent        | 2
+  case          | 3
+  spelling      | 3
+}

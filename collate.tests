@@ -1,0 +1,93 @@
+const rules = """
+  letter \\s
+  numbers
+  letter a A | á Á
+  letter c C
+  letter d D
+  letter h H
+  letter ch Ch CH
+  letter l L
+  letter ll
+  letter llh
+  letter t T
+  marks ' ^
+  ignore -
+  expand þ = t h
+  expand Þ = T h
+  """
+
+// Expects each name to be filed before all those after it.
+fn expect_order(collator: Collator, names: [Str]) {
+  for index, first in names {
+    for second in names[index + 1..] { expect collator.key(first) < collator.key(second) }
+  }
+}
+
+fn is_tied(a: Str, b: Str, level: Level) -> Bool {
+  collator = Collator(rules)
+  collator.key(a, level) == collator.key(b, level)
+}
+
+test "a pair of letters is filed as one, and the longest contraction wins" {
+  expect_order(Collator(rules), ["c", "ca", "c-h", "ct", "d", "ht", "ch", "Ch", "cha", "la"])
+  expect_order(Collator(rules), [
+    "lh", "lt", "ll", "lla", "lll", "lllh", "llll", "llh", "llha", "t",
+  ])
+}
+
+test "a single rune is filed as two letters" {
+  expect_order(Collator(rules), ["td", "th", "þ", "Th", "Þ", "þa", "thd", "þt", "tch", "tl"])
+  expect is_tied("Þa", "Tha", :case)
+}
+
+test "any letter outweighs an accent, and any accent outweighs case" {
+  expect_order(Collator(rules), ["ada", "adA", "Ada", "adá", "Adá", "áda", "Áda", "adad", "ata"])
+}
+
+test "a mark counts as an accent, and an ignored spelling only breaks a tie" {
+  expect_order(Collator(rules), ["a-d", "ad", "Ad", "ad'", "a'd", "a^d", "ád", "'ad", "a-da"])
+}
+
+test "each level ignores the finer differences" {
+  expect is_tied("ada", "Á'DA", :letter) and not is_tied("ada", "ad", :letter)
+  expect is_tied("áda", "ÁDA", :accent) and not is_tied("ada", "áda", :accent)
+  expect is_tied("a-d 7", "ad 007", :case) and not is_tied("ada", "Ada", :case)
+  expect is_tied("ad", "ad", :spelling) and not is_tied("a-d", "ad", :spelling)
+}
+
+test "Gate 9 comes before Gate 10" {
+  names = ["Gate", "Gate 0", "Gate 00", "Gate 09", "Gate 9", "Gate 9a", "Gate 10", "Gate 100"]
+  expect_order(Collator(each(rules, "")), names)
+  expect_order(Collator(rules), ["1-2", "1-10", "2", "12", "a"])
+}
+
+test "numbers go by value however long they are" {
+  digits = each(19, 20, 247, 255, 65_535)
+  nines = "9".repeat(digits)
+  zeros = "0".repeat(digits)
+  expect_order(Collator(rules), ["{zeros}8", "8{nines[1..]}", "{nines}t", "1{zeros}", "01{nines}"])
+}
+
+test "unmentioned characters go by code point, after the letters unless they're placed" {
+  expect_order(Collator(rules), ["", "t", "\u{0}", "\u{0}a", "B", "b", "é", "ᚠ", "\u{10ffff}"])
+  expect_order(Collator("others\nletter a\nnumbers"), ["z", "ᚠ", "a", "1"])
+}
+
+test "an alphabet can have more letters than a byte can count" {
+  letters = List.filled_by(300, index => "{Char.of(u32(0x5000 - index)) else panic("not a char")}")
+  collator = Collator(letters.map(letter => "letter {letter}").join("\n"))
+  expect letters.map(letter => collator.key(letter)).is_sorted()
+}
+
+test "a key is added after what's already in a buffer" {
+  var buffer: List<u8> = [9]
+  Collator(rules).append_key(edit buffer, "Á 07", :case)
+  expect buffer == [9, 4, 2, 3, 1, '7', 0, 2, 1, 1, 0, 2, 1, 1, 0]
+}
+
+test "refused rules say where and why" {
+  expect Collator("letter a\nletter b a") fails RuleError {
+    place: Place { line: 2, column: 10 },
+    problem: :defined_twice("a", Place { line: 1, column: 8 }),
+  }
+}

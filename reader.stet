@@ -1,0 +1,67 @@
+// Turns a name into its weights at one tier, one at a time and only as they're asked for.
+import ./tables { Tables }
+import ./weights { Tier, Weight }
+
+// What a number or an unmentioned character weighs at the accent and case tiers.
+const plain: Weight = 1
+
+// All numbers share one letter weight, as do all unmentioned characters, and `detail` tells them
+// apart: a shorter one is first, and two of one size go by their bytes. For digits without leading
+// zeros that's the order of their values, and for UTF-8 it's the order of the code points.
+// Everything else has an empty detail. The weight is 0 at the end of the name.
+pub data Weighed { weight: Weight, detail: [u8] }
+
+pub type Reader { tables: read Tables, name: [u8], tier: Tier, at: Size, pending: [Weight] }
+
+pub fn Reader.new(tables: Tables, name: [u8], tier: Tier) -> Reader {
+  Reader { tables, name, tier, at: 0, pending: [] }
+}
+
+pub inline fn Reader.next(edit self) -> Weighed {
+  while @pending.is_empty() {
+    if @at >= @name.size { return Weighed { weight: 0, detail: [] } }
+    found = @tables.longest_match(@name, @at, @tier) else return @next_unmatched()
+    @pending = found.weights
+    @at = found.end
+  }
+
+  weight = @pending[0]
+  @pending = @pending[1..]
+  Weighed { weight, detail: [] }
+}
+
+inline fn Reader.next_unmatched(edit self) -> Weighed {
+  require @at < @name.size
+
+  rest = @name[@at..]
+  is_number = rest[0].is_digit()
+  size = if is_number { digit_count(rest) } else { char_size(rest) }
+  @at += size
+  if @tier != :letter { return Weighed { weight: plain, detail: [] } }
+  if is_number {
+    return Weighed { weight: @tables.numbers, detail: significant(rest[..size]) }
+  }
+
+  Weighed { weight: @tables.others, detail: rest[..size] }
+}
+
+fn digit_count(text: [u8]) -> Size {
+  var count: Size = 0
+  while count < text.size and text[count].is_digit() { count += 1 }
+  count
+}
+
+// Drops leading zeros, but leaves one digit.
+fn significant(digits: [u8]) -> [u8] {
+  var zeros: Size = 0
+  while zeros + 1 < digits.size and digits[zeros] == '0' { zeros += 1 }
+  digits[zeros..]
+}
+
+fn char_size(text: [u8]) -> Size {
+  var size: Size = 1
+  while size < text.size and is_inside_char(text[size]) { size += 1 }
+  size
+}
+
+fn is_inside_char(byte: u8) -> Bool { (byte & 0xc0) == 0x80 }
