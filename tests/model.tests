@@ -1,0 +1,147 @@
+// A slow, plain version of the ordering, and made-up nations to try it on. It works from
+// README.md's description, and uses none of the package's code.
+import random { Rng }
+
+pub type Rule =
+  | letter(accents: List<List<Text>>)
+  | expand(spelling: Text, parts: List<Text>)
+  | mark(Text)
+  | ignore(Text)
+  | numbers
+  | others
+
+pub data Nation { rules: List<Rule>, spellings: List<Text> }
+
+// A name's letters, accents, cases and characters, to be compared in that order. A letter is the
+// position of its rule, with a number's digits or an unmentioned character.
+pub data Filing {
+  letters: List<(Int, Text)> = [],
+  accents: List<Int> = [],
+  cases: List<Int> = [],
+  chars: List<Char> = [],
+}
+
+Filing is Ordered
+
+// There are few, so that spellings overlap, and some share their first or last bytes.
+const characters: List<Text> = ["a", "b", "c", " ", "é", "ê", "©", "ᚠ", "ᚡ", "𐐀", "\u{0}"]
+const numerals: List<Text> = ["0", "0", "1", "9", "10", "18446744073709551616"]
+
+pub fn Nation.written(self) -> Text {
+  lines = @rules.map(rule => match rule {
+    :letter(accents) => "letter {accents.map(cases => words(cases)).join(" | ")}"
+    :expand(spelling, parts) => "expand {words([spelling])} = {words(parts)}"
+    :mark(spelling) => "marks {words([spelling])}"
+    :ignore(spelling) => "ignore {words([spelling])}"
+    :numbers => "numbers"
+    :others => "others"
+  })
+
+  lines.join("\n")
+}
+
+fn words(spellings: [Text]) -> Text {
+  spellings.map(spelling => spelling.replace(" ", `\s`).replace("\u{0}", `\u{0}`)).join(" ")
+}
+
+// Keeps only the first `depth` of the four things that are compared.
+pub fn Nation.filing(self, name: Str, depth: Int) -> Filing {
+  var filing = Filing { chars: name.char_list() }, rest = name
+  while not rest.is_empty() {
+    digits = rest.first_bytes(rest.bytes.find_where(byte => not byte.is_digit()) else rest.size)
+    fitting = @spellings.filter(spelling => rest.starts_with(spelling))
+    var size = 0
+    if not digits.is_empty() {
+      // Numbers of one width are in order as text.
+      filing.add(@rules.find(:numbers) else -1, digits.pad_start(1000, '0'), 0, 0)
+      size = digits.size
+    } else if fitting.max_by(spelling => spelling.size) is some(longest) {
+      @file(longest, edit filing)
+      size = longest.size
+    } else {
+      filing.add(@rules.find(:others) else @rules.size, rest.first_chars(1), 0, 0)
+      size = rest.first_chars(1).size
+    }
+
+    rest = rest[size..]
+  }
+
+  if depth < 4 { filing.chars.clear() }
+  if depth < 3 { filing.cases.clear() }
+  if depth < 2 { filing.accents.clear() }
+  filing
+}
+
+fn Nation.file(self, spelling: Text, edit filing: Filing) {
+  for position, rule in @rules {
+    match rule {
+      :letter(accents) => for accent, cases in accents {
+        if cases.find(spelling) is some(case) { filing.add(position, "", accent, case) }
+      }
+      :expand(whole, parts) => if whole == spelling {
+        for part in parts { @file(part, edit filing) }
+      }
+      :mark(mark) => if mark == spelling { filing.accents.push(1000 + position) }
+      :ignore(_) | :numbers | :others => {}
+    }
+  }
+}
+
+fn Filing.add(edit self, position: Int, detail: Str, accent: Int, case: Int) {
+  @letters.push((position, detail))
+  @accents.push(accent)
+  @cases.push(case)
+}
+
+pub fn any_nation(edit rng: Rng) -> Nation {
+  few = rng.sample(characters, rng.between(1, characters.size))
+  var spellings = List<Text>()
+  for _ in 0..rng.below(25) {
+    spellings.push_unique(string_of(edit rng, few, pick(edit rng, [1, 1, 2, 2, 3, 4])))
+  }
+
+  var rules = List<Rule>(), unused = copy spellings, parts = List<Text>()
+  while unused.pop() is some(spelling) {
+    kind = rng.below(8)
+    if kind == 0 and not parts.is_empty() {
+      rules.push(:expand(spelling, List.filled_by(rng.between(1, 3), _ => pick(edit rng, parts))))
+      continue
+    }
+
+    parts.push(spelling)
+    if kind == 1 {
+      rules.push(:mark(spelling))
+    } else if kind == 2 {
+      rules.push(:ignore(spelling))
+    } else if kind <= 5 and edit rules.last() is some(:letter(accents)) {
+      if kind == 3 { accents.push([spelling]) } else { accents[accents.size - 1].push(spelling) }
+    } else {
+      rules.push(:letter([[spelling]]))
+    }
+  }
+
+  if rng.chance(0.5) { rules.push(:numbers) }
+  if rng.chance(0.5) { rules.push(:others) }
+  rng.shuffle(edit rules)
+  Nation { rules, spellings }
+}
+
+// Each name is an earlier one with a few characters changed, so that many nearly tie.
+pub fn Nation.any_names(self, edit rng: Rng, count: Size) -> List<Text> {
+  pieces = @spellings + @spellings + characters + numerals
+  var names: List<Text> = [string_of(edit rng, pieces, rng.below(12))]
+  while names.size < count {
+    earlier = pick(edit rng, names)
+    front = earlier.first_chars(rng.between(0, earlier.char_count()))
+    skipped = earlier.first_chars(front.char_count() + rng.below(4)).size
+    names.push("{front}{string_of(edit rng, pieces, rng.below(3))}{earlier[skipped..]}")
+  }
+
+  names
+}
+
+fn string_of(edit rng: Rng, pieces: [Text], count: Int) -> Text {
+  List.filled_by(count, _ => pick(edit rng, pieces)).join("")
+}
+
+fn pick<T: Copy>(edit rng: Rng, items: [T]) -> T { items[rng.below(items.size)] }
