@@ -4,8 +4,10 @@
 pub module
 
 import ./keys
+import ./lazy
 import ./rules/errors
 import ./rules/parser
+import ./seams { Seams }
 import ./tables { Tables }
 import ./weights
 
@@ -13,16 +15,37 @@ import ./weights
 // before it, and at `:spelling` a name is only the same as itself.
 pub type Level = weights.Level
 
+// Where one name is filed relative to another: `:before`, `:same` or `:after`.
+pub type Order = lazy.Order
+
 // Why rules were refused, as a `place` and a `problem`. It prints as "line 3, column 8: …".
 pub type RuleError = errors.RuleError
 pub type Place = errors.Place
 pub type Problem = errors.Problem
 
 // One nation's compiled rules. It never changes, so any number of tasks can read one.
-pub type Collator { tables: Tables }
+pub type Collator { tables: Tables, seams: Seams }
 
 pub fn Collator.new(rules: Str) -> Collator fails RuleError {
-  Collator { tables: Tables(parser.parse(rules)) }
+  alphabet = parser.parse(rules)
+  Collator { seams: Seams(alphabet.spellings), tables: Tables(alphabet) }
+}
+
+// Says where `a` is filed relative to `b`. It skips what the two share at the front, and weighs the
+// rest only until the order is decided.
+pub fn Collator.compare(self, a: Str, b: Str, level: Level = :spelling) -> Order {
+  claim never allocates
+  tested claim (result == :before) == (@key(a, level) < @key(b, level))
+  tested claim (result == :same) == (@key(a, level) == @key(b, level))
+
+  lazy.compare(@tables, @seams, a, b, level)
+}
+
+// Whether `a` is filed before `b`, in the form that `sort_with` and `partition_point` take.
+pub fn Collator.is_before(self, a: Str, b: Str, level: Level = :spelling) -> Bool {
+  claim never allocates
+
+  @compare(a, b, level) == :before
 }
 
 // Returns bytes whose plain order is the nation's order of names. A key can only be compared with

@@ -16,16 +16,21 @@ const rules = """
   expand Þ = T h
   """
 
-// Expects each name to be filed before all those after it.
+// Expects each name to be filed before all those after it, by its key and by comparison.
 fn expect_order(collator: Collator, names: [Str]) {
   for index, first in names {
-    for second in names[index + 1..] { expect collator.key(first) < collator.key(second) }
+    for second in names[index + 1..] {
+      expect collator.key(first) < collator.key(second)
+      expect collator.is_before(first, second) and collator.compare(second, first) == :after
+    }
   }
 }
 
 fn is_tied(a: Str, b: Str, level: Level) -> Bool {
   collator = Collator(rules)
-  collator.key(a, level) == collator.key(b, level)
+  is_same = collator.compare(a, b, level) == :same
+  expect is_same == (collator.key(a, level) == collator.key(b, level))
+  is_same
 }
 
 test "a pair of letters is filed as one, and the longest contraction wins" {
@@ -62,6 +67,7 @@ test "Gate 9 comes before Gate 10" {
 }
 
 test "numbers go by value however long they are" {
+  set_max_claim_steps(100_000_000)
   digits = each(19, 20, 247, 255, 65_535)
   nines = "9".repeat(digits)
   zeros = "0".repeat(digits)

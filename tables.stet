@@ -18,6 +18,12 @@ pub type Tables {
   weights: List<Weight>,
   pub readonly numbers: Weight,
   pub readonly others: Weight,
+} where nodes.size >= 256 and every node in nodes { node.is_within(nodes.size, weights.size) }
+
+// This is checked once, when the tables are built, so that reading them needs no checks.
+fn Node.is_within(self, node_count: Size, weight_count: Size) -> Bool {
+  @first_child + @child_count <= node_count
+    and @bounds[0] <= @bounds[1] <= @bounds[2] <= @bounds[3] <= weight_count
 }
 
 // A spelling that was found in a name: its weights at one tier, and where it ends.

@@ -1,16 +1,64 @@
-import collate { Collator, Level }
+import collate { Collator, Level, Order }
 import random
 import ./model
 
-test "keys are in the plain version's order, in any nation" (seed: u64, level: Level) {
-  var rng = random.new(seed)
-  nation = model.any_nation(edit rng)
+fn order_of<T: Ordered>(a: T, b: T) -> Order {
+  if a < b { :before } else if b < a { :after } else { :same }
+}
+
+// The plain version compares lists, which can't form a cycle, so nor can what agrees with it.
+fn expect_plain_order(nation: model.Nation, names: [Text], level: Level) {
   collator = Collator(nation.written())
-  names = nation.any_names(edit rng, 24)
   keys = names.map(name => collator.key(name, level))
   filings = names.map(name => nation.filing(name, Int(level) + 1))
-  for i in 0..names.size {
-    for j in 0..names.size { expect (keys[i] < keys[j]) == (filings[i] < filings[j]) }
+  for i, a in names {
+    for j, b in names {
+      expected = order_of(filings[i], filings[j])
+      expect order_of(keys[i], keys[j]) == expected
+      expect collator.compare(a, b, level) == expected
+    }
+  }
+}
+
+test "keys and comparisons agree with the plain version, in any nation" (seed: u64, level: Level) {
+  var rng = random.new(seed)
+  nation = model.any_nation(edit rng)
+  expect_plain_order(nation, nation.any_names(edit rng, 24), level)
+}
+
+test "they agree on every short name, where contractions overlap" {
+  nation = model.Nation {
+    rules: [
+      :letter([["ba"]]),
+      :letter([["a"], ["bb"]]),
+      :numbers,
+      :letter([["aba", "ab"]]),
+      :expand("aa", ["ba", "a"]),
+      :ignore("aab"),
+    ],
+    spellings: ["ba", "a", "bb", "aba", "ab", "aa", "aab"],
+  }
+
+  var names: List<Text> = [""]
+  for _ in 0..4 {
+    names = [""] + names.flat_map(name => ["a", "b", "0", "1"].map(c => name + c))
+  }
+
+  expect_plain_order(nation, names, :case)
+}
+
+test "no three texts form a cycle" (seed: u64, front: Text, ends: [Text; 3], level: Level) {
+  var rng = random.new(seed)
+  collator = Collator(model.any_nation(edit rng).written())
+  names = ends.map(end => front + end)
+  for a in names {
+    for b in names {
+      expect collator.is_before(a, b, level) == (collator.compare(b, a, level) == :after)
+      if collator.is_before(b, a, level) { continue }
+      for c in names {
+        expect collator.is_before(c, b, level) or not collator.is_before(c, a, level)
+      }
+    }
   }
 }
 
