@@ -8,6 +8,7 @@ import ./lazy
 import ./rules/errors
 import ./rules/parser
 import ./seams { Seams }
+import ./sorting
 import ./tables { Tables }
 import ./weights
 
@@ -46,6 +47,20 @@ pub fn Collator.is_before(self, a: Str, b: Str, level: Level = :spelling) -> Boo
   claim never allocates
 
   @compare(a, b, level) == :before
+}
+
+pub fn Collator.sort(self, edit names: [Text], level: Level = :spelling) {
+  @sort_by(edit names, name => name, level)
+}
+
+// Sorts anything that has a name. Items whose names are the same at `level` keep their order.
+pub fn Collator.sort_by<T: Any>(
+  self,
+  edit items: [T],
+  name_of: fn(T) -> Str,
+  level: Level = :spelling,
+) {
+  sorting.sort_by(@tables, @seams, edit items, name_of, level)
 }
 
 // Returns bytes whose plain order is the nation's order of names. A key can only be compared with

@@ -85,6 +85,24 @@ test "an alphabet can have more letters than a byte can count" {
   expect letters.map(letter => collator.key(letter)).is_sorted()
 }
 
+test "a list of names is sorted in place" {
+  var names: List<Text> = ["Cha 10", "da", "", "Cha 9", "Ada", "ada", "da", "cá"]
+  Collator(rules).sort(edit names)
+  expect names == ["", "ada", "Ada", "cá", "da", "da", "Cha 9", "Cha 10"]
+}
+
+data Town { name: Text, page: Int }
+
+test "records are sorted by their names, and ties keep their order" {
+  var towns = [
+    Town { name: "Ada", page: 1 },
+    Town { name: "ac", page: 2 },
+    Town { name: "ada", page: 3 },
+  ]
+  Collator(rules).sort_by(edit towns, town => town.name, :accent)
+  expect towns.map(town => town.page) == [2, 1, 3]
+}
+
 test "a key is added after what's already in a buffer" {
   var buffer: List<u8> = [9]
   Collator(rules).append_key(edit buffer, "Á 07", :case)

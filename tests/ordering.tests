@@ -47,6 +47,15 @@ test "they agree on every short name, where contractions overlap" {
   expect_plain_order(nation, names, :case)
 }
 
+test "a sort gives the plain version's list" (seed: u64, level: Level, count: u8) {
+  var rng = random.new(seed)
+  nation = model.any_nation(edit rng)
+  names = nation.any_names(edit rng, count).first_items(count).list()
+  var sorted = copy names
+  Collator(nation.written()).sort(edit sorted, level)
+  expect sorted == names.sorted_by(name => nation.filing(name, Int(level) + 1))
+}
+
 test "no three texts form a cycle" (seed: u64, front: Text, ends: [Text; 3], level: Level) {
   var rng = random.new(seed)
   collator = Collator(model.any_nation(edit rng).written())
