@@ -1,0 +1,97 @@
+// Times each way of sorting half a million names, and then some outsized inputs. It exits with 1 if
+// any answer is wrong.
+import collate { Collator, RuleError }
+import collate/nations
+import ./names
+
+const name_count = 500_000
+
+type WrongAnswer { job: Text }
+
+WrongAnswer is Shown {
+  fn text(self) -> Text { "wrong answer: {@job}" }
+}
+
+fn main() {
+  atlas = names.made_up(name_count)
+  time_sorts("Valdria", Collator(nations.valdria), atlas)
+  time_sorts("Skarn", Collator(nations.skarn), atlas)
+  time_sorts("Ilmare", Collator(nations.ilmare), atlas)
+  time_sorts("No rules", Collator(""), atlas)
+  time_long_names()
+  time_large_rules()
+}
+
+fn timed(job: Str, is_right: fn() -> Bool fails RuleError) {
+  start = Clock.monotonic()
+  if not is_right() { fail WrongAnswer { job } }
+  Console.print("{job.pad_end(54)}{"{(Clock.monotonic() - start).ms()}".pad_start(5)} ms")
+}
+
+fn time_sorts(nation: Str, collator: Collator, atlas: [Text]) {
+  var sorted = atlas.list(), by_keys = atlas.list(), by_comparisons = atlas.list()
+  timed("{nation}: sort", () => {
+    collator.sort(edit sorted)
+    sorted.size == atlas.size
+  })
+
+  timed("{nation}: by full keys", () => {
+    by_keys.sort_by(name => collator.key(name))
+    by_keys == sorted
+  })
+
+  timed("{nation}: by lazy comparisons", () => {
+    by_comparisons.sort_with((a, b) => collator.is_before(a, b))
+    by_comparisons == sorted
+  })
+}
+
+fn time_long_names() {
+  collator = Collator(nations.valdria)
+  nines = "9".repeat(20_000_000)
+  ells = "l".repeat(20_000_000)
+  for (job, first, second) in [
+    ("Two numbers of 20 million digits", "Gate 00{nines}8", "Gate {nines}9"),
+    ("Two runs of 10 million contractions", "{ells}lm", "{ells}ll"),
+    ("Two names of 20 MB that differ in case", "a{ells}", "A{ells}"),
+  ] {
+    timed(
+      job,
+      () => collator.is_before(first, second) and collator.key(first) < collator.key(second),
+    )
+  }
+
+  emms = "m".repeat(20_000_000)
+
+  // A comparison that weighed the whole of each name would take hours over this.
+  timed("100,000 comparisons of 20 MB that end at once", () => {
+    var count = 0
+    for skip in 1..=100_000 { count += Int(collator.is_before(ells[skip..], emms[skip..])) }
+    count == 100_000
+  })
+}
+
+fn time_large_rules() {
+  // Numbers in base 26, written in letters, and filed from the highest down.
+  spellings = List.filled_by(name_count, index => in_letters(name_count - index))
+  rules = spellings.map(spelling => "letter {spelling}").join("\n")
+  timed("Compiling 500,000 contractions, and sorting them", () => {
+    var sorted = spellings.reversed()
+    Collator(rules).sort(edit sorted)
+    sorted == spellings
+  })
+
+  long = "a".repeat(1_000_000)
+  timed("Compiling a contraction of a million letters", () => {
+    Collator("letter {long}\nletter a").is_before(long, "a")
+  })
+}
+
+fn in_letters(number: Int) -> Text {
+  var text = ""
+  for digit in number.to_radix(26).chars {
+    text.push_char(Char(u8(Int('a') + (digit.to_digit(26) else panic("not in base 26")))))
+  }
+
+  text
+}
