@@ -36,6 +36,8 @@ pub fn Collator.new(rules: Str) -> Collator fails RuleError {
 // rest only until the order is decided.
 pub fn Collator.compare(self, a: Str, b: Str, level: Level = :spelling) -> Order {
   claim never allocates
+  claim never panics
+  claim terminates
   tested claim (result == :before) == (@key(a, level) < @key(b, level))
   tested claim (result == :same) == (@key(a, level) == @key(b, level))
 
@@ -50,6 +52,8 @@ pub fn Collator.is_before(self, a: Str, b: Str, level: Level = :spelling) -> Boo
 }
 
 pub fn Collator.sort(self, edit names: [Text], level: Level = :spelling) {
+  claim is_permutation(names, old names)
+
   @sort_by(edit names, name => name, level)
 }
 
@@ -60,6 +64,8 @@ pub fn Collator.sort_by<T: Any>(
   name_of: fn(T) -> Str,
   level: Level = :spelling,
 ) {
+  claim is_permutation(items, old items)
+
   sorting.sort_by(@tables, @seams, edit items, name_of, level)
 }
 
@@ -73,5 +79,7 @@ pub fn Collator.key(self, name: Str, level: Level = :spelling) -> List<u8> {
 
 // Adds a name's key to the end of a buffer, so that many keys can share one allocation.
 pub fn Collator.append_key(self, edit buffer: List<u8>, name: Str, level: Level = :spelling) {
+  claim terminates
+
   keys.append_key(edit buffer, @tables, name, level)
 }

@@ -11,6 +11,8 @@ pub fn append_key(edit key: List<u8>, tables: Tables, name: [u8], level: Level) 
   for tier in Tier.all[..level.tier_count] {
     var reader = Reader(tables, name, tier)
     loop {
+      decreases (reader.unread(), reader.waiting())
+
       next = reader.next()
       append_number(edit key, next.weight)
       if next.weight == 0 { break }

@@ -22,6 +22,8 @@ pub fn compare(tables: Tables, seams: Seams, a: [u8], b: [u8], level: Level) -> 
 
 inline fn compare_tier(take a: Reader, take b: Reader) -> Order {
   loop {
+    decreases (a.unread(), a.waiting())
+
     left = a.next()
     right = b.next()
     if left.weight != right.weight { return compare_sizes(left.weight, right.weight) }

@@ -12,12 +12,18 @@ const plain: Weight = 1
 pub data Weighed { weight: Weight, detail: [u8] }
 
 pub type Reader { tables: read Tables, name: [u8], tier: Tier, at: Size, pending: [Weight] }
+  where at <= name.size
 
 pub fn Reader.new(tables: Tables, name: [u8], tier: Tier) -> Reader {
   Reader { tables, name, tier, at: 0, pending: [] }
 }
 
 pub inline fn Reader.next(edit self) -> Weighed {
+  claim @unread() <= (old self).unread()
+  claim if result.weight != 0 {
+    @unread() < (old self).unread() or @waiting() < (old self).waiting()
+  }
+
   while @pending.is_empty() {
     if @at >= @name.size { return Weighed { weight: 0, detail: [] } }
     found = @tables.longest_match(@name, @at, @tier) else return @next_unmatched()
@@ -29,6 +35,12 @@ pub inline fn Reader.next(edit self) -> Weighed {
   @pending = @pending[1..]
   Weighed { weight, detail: [] }
 }
+
+// How many bytes of the name haven't been looked at yet.
+pub spec fn Reader.unread(self) -> Int { @name.size - @at }
+
+// How many weights of the last spelling are still to come.
+pub spec fn Reader.waiting(self) -> Int { @pending.size }
 
 inline fn Reader.next_unmatched(edit self) -> Weighed {
   require @at < @name.size
@@ -45,8 +57,13 @@ inline fn Reader.next_unmatched(edit self) -> Weighed {
   Weighed { weight: @tables.others, detail: rest[..size] }
 }
 
+// The length of the run of digits that `text` starts with.
 fn digit_count(text: [u8]) -> Size {
-  var count: Size = 0
+  require not text.is_empty()
+
+  claim 1 <= result <= text.size
+
+  var count: Size = 1
   while count < text.size and text[count].is_digit() { count += 1 }
   count
 }
@@ -59,6 +76,10 @@ fn significant(digits: [u8]) -> [u8] {
 }
 
 fn char_size(text: [u8]) -> Size {
+  require not text.is_empty()
+
+  claim 1 <= result <= text.size
+
   var size: Size = 1
   while size < text.size and is_inside_char(text[size]) { size += 1 }
   size

@@ -36,6 +36,9 @@ inline fn Seams.can_cut(self, name: [u8], at: Size) -> Bool {
 
 // Returns the last position, up to `shared`, at which both names can be cut.
 pub inline fn Seams.back_up(self, a: [u8], b: [u8], shared: Size) -> Size {
+  claim result <= shared and @can_cut(a, result) and @can_cut(b, result)
+  claim every later in result + 1..=shared { not (@can_cut(a, later) and @can_cut(b, later)) }
+
   var at = shared
   while not (@can_cut(a, at) and @can_cut(b, at)) { at -= 1 }
   at

@@ -63,6 +63,7 @@ pub fn Tables.new(take alphabet: Alphabet) -> Tables {
     nodes[branch.node] = node
   }
 
+  // allow(slow-guard): it's one pass over the nodes, once for each set of rules.
   Tables { nodes, weights, numbers, others }
 }
 
@@ -83,6 +84,8 @@ fn add_weights(edit weights: List<Weight>, elements: [Element]) -> [Size; 4] {
 // Finds the longest spelling that starts at `start`.
 pub inline fn Tables.longest_match(self, name: [u8], start: Size, tier: Tier) -> Match? {
   require start < name.size
+
+  claim if result is some(found) { start < found.end <= name.size }
 
   var index: Size = name[start], at: Size = start + 1, best = index, best_end = at
   while at < name.size {
