@@ -6,7 +6,8 @@ import ./tokens { Kind, Token, tokenize }
 // Numbers have this weight, which is below every letter's, unless a rule places them.
 const lightest: Weight = 1
 
-type Meaning = letter(Element) | mark(rank: Size) | ignored | expansion(parts: List<Token>)
+type Meaning = simple(Simple) | expansion(parts: List<Token>)
+type Simple = letter(Element) | mark(rank: Size) | ignored
 
 data Definition { place: Place, meaning: Meaning }
 
@@ -27,6 +28,8 @@ type Draft {
 type Line { rest: [Token], after: Place }
 
 pub fn parse(rules: Str) -> Alphabet {
+  claim terminates
+
   var draft = Draft {}
   for index, text in rules.lines() {
     parts = tokenize(text, index + 1)
@@ -45,9 +48,9 @@ fn Draft.read_rule(edit self, keyword: Token, edit line: Line) {
     "expand" => @read_expansion(edit line)
     "marks" => for word in line.words() {
       @mark_count += 1
-      @define(word, :mark(@mark_count))
+      @define(word, :simple(:mark(@mark_count)))
     }
-    "ignore" => for word in line.words() { @define(word, :ignored) }
+    "ignore" => for word in line.words() { @define(word, :simple(:ignored)) }
     "numbers" => @numbers = @place_group(keyword, @numbers)
     "others" => @others = @place_group(keyword, @others)
     else => refuse(keyword.place, :unknown_rule(keyword.text))
@@ -59,8 +62,10 @@ fn Draft.read_letter(edit self, edit line: Line) {
   @last_letter += 1
   var accent: Weight = 1
   loop {
+    decreases line.rest.size
+
     for index, word in line.words() {
-      @define(word, :letter(Element { letter: @last_letter, accent, case: index + 1 }))
+      @define(word, :simple(:letter(Element { letter: @last_letter, accent, case: index + 1 })))
     }
 
     if not line.skip(:bar) { break }
@@ -108,20 +113,26 @@ fn Draft.finish(self) -> Alphabet {
 
 fn Draft.elements(self, meaning: Meaning) -> List<Element> {
   match meaning {
+    :simple(simple) => @simple_elements(simple)
+    :expansion(parts) => parts.flat_map(part => @simple_elements(@look_up(part)))
+  }
+}
+
+fn Draft.look_up(self, part: Token) -> Simple {
+  definition = @definitions.get(part.text) else refuse(part.place, :undefined_part(part.text))
+
+  // Expansions of expansions could go round in a circle, or double in length with every line.
+  :simple(simple) = definition.meaning else refuse(part.place, :nested_expansion(part.text))
+  simple
+}
+
+fn Draft.simple_elements(self, simple: Simple) -> List<Element> {
+  match simple {
     :letter(element) => [element]
     // A mark outweighs every letter's accent, so that it's never mistaken for one.
     :mark(rank) => [Element { letter: 0, accent: @heaviest_accent + rank, case: 0 }]
     :ignored => []
-    :expansion(parts) => parts.flat_map(part => @part_elements(part))
   }
-}
-
-fn Draft.part_elements(self, part: Token) -> List<Element> {
-  definition = @definitions.get(part.text) else refuse(part.place, :undefined_part(part.text))
-
-  // Expansions of expansions could go round in a circle, or double in length with every line.
-  if definition.meaning is :expansion(_) { refuse(part.place, :nested_expansion(part.text)) }
-  @elements(definition.meaning)
 }
 
 // Where the next token is, or where it's missing.
@@ -148,6 +159,8 @@ fn Line.skip(edit self, kind: Kind) -> Bool {
 
 fn Line.advance(edit self, count: Size) -> [Token] {
   require 1 <= count <= @rest.size
+
+  claim result.size == count and @rest.size == old @rest.size - count
 
   passed = @rest[..count]
   @after = passed[count - 1].after

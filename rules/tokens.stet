@@ -17,9 +17,9 @@ pub fn tokenize(line: Str, line_number: Int) -> List<Token> {
       '|' => tokens.push(Token { kind: :bar, text: "|", place, after })
       '=' => tokens.push(Token { kind: :equals, text: "=", place, after })
       else => {
-        word = read_word(chars, place)
-        at = word.after.column - 1
-        tokens.push(word)
+        (text, end) = read_word(chars, at, line_number)
+        tokens.push(Token { kind: :word, text, place, after: Place { ..place, column: end + 1 } })
+        at = end
         continue
       }
     }
@@ -30,15 +30,19 @@ pub fn tokenize(line: Str, line_number: Int) -> List<Token> {
   tokens
 }
 
-fn read_word(line: [Char], place: Place) -> Token {
-  var text = "", at: Size = place.column - 1
-  while at < line.size and line[at] is not ' ' | '\t' | '|' | '=' | '#' {
-    (char, width) = read_char(line[at..], Place { ..place, column: at + 1 })
+// Returns the word that starts at `start`, and where it ends.
+fn read_word(line: [Char], start: Size, line_number: Int) -> (Text, Size) {
+  require start < line.size
+
+  claim if succeeds { start < result.1 <= line.size }
+
+  var text = "", at = start
+  loop {
+    (char, width) = read_char(line[at..], Place { line: line_number, column: at + 1 })
     text.push_char(char)
     at += width
+    if at == line.size or line[at] is ' ' | '\t' | '|' | '=' | '#' { return (text, at) }
   }
-
-  Token { kind: :word, text, place, after: Place { ..place, column: at + 1 } }
 }
 
 // Returns a word's next character, and how many characters it took to write.
