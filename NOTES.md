@@ -15,3 +15,17 @@
 4. Gate 9 comes before Gate 10, however many digits the numbers have.
 5. Malformed or contradictory rules are refused, with the line and column at fault.
 6. Sorting loses no name, half a million take seconds at most, and a comparison never allocates.
+
+## Other rules that a user would notice
+- Text isn't normalized, and no case is implied. `é` as one character and as `e` with a combining
+  accent are different spellings, and a rule for `a` says nothing of `A`.
+- A number has no sign, point or separator. Even an ignored character ends it, so `1,000` is the
+  numbers 1 and 0.
+- Leading zeros count only at the `:spelling` level, where `Gate 09` comes before `Gate 9`.
+- An ignored character breaks a contraction, so with `ignore -`, `c-h` is c and then h.
+- An expansion's parts never contract with each other or with their neighbors.
+- Empty rules are accepted, and give numbers by value and everything else by code point.
+- Control characters, and blanks other than a space or a tab, are refused in rules unless they're
+  escaped or in a comment.
+- Only one fault in the rules is reported: one on the first line that has any, except that an
+  expansion's parts are looked up after every line has been read.

@@ -51,6 +51,7 @@ pub fn Collator.is_before(self, a: Str, b: Str, level: Level = :spelling) -> Boo
   @compare(a, b, level) == :before
 }
 
+// Sorts names in place. It needs room for one key per name, of about the name's size.
 pub fn Collator.sort(self, edit names: [Text], level: Level = :spelling) {
   claim is_permutation(names, old names)
 
