@@ -1,13 +1,68 @@
 // A name's sort key is its letter weights, then its accent weights, then its case weights, with a
 // zero byte after each tier, and last of all the name itself.
-import ./reader { Reader }
+import ./packed { first_long }
+import ./reader { Reader, read_packed }
 import ./tables { Tables }
 import ./weights { Level, Tier }
 
-// A number below this takes one byte. The eight bytes from here up say how many more follow.
-const first_long = 248
+// A key is put together on the stack if each of its four parts is shorter than this.
+const short = 96
+
+// Where each tier is gathered. The gaps leave room for a write of whole words to run over.
+const accents_start = short + 32
+const cases_start = 2 * accents_start
+const draft_size = 4 * accents_start
 
 pub fn append_key(edit key: List<u8>, tables: Tables, name: [u8], level: Level) {
+  tested claim same as append_plain_key
+
+  var draft = [u8(0); draft_size]
+  if draft_key(edit draft, tables, name, level) is some(size) {
+    key.extend(draft[..size])
+  } else {
+    append_plain_key(edit key, tables, name, level)
+  }
+}
+
+// Reads a name once, leaves its key at the front of `draft`, and returns the key's size. Returns
+// none if the name is long, or has something that can't be packed.
+inline fn draft_key(
+  edit draft: [u8; draft_size],
+  tables: Tables,
+  name: [u8],
+  level: Level,
+) -> Size? {
+  if name.size >= short { return none }
+  var at: Size = 0, letters: Size = 0, accents: Size = 0, cases: Size = 0
+  while at < name.size {
+    invariant letters < short and accents < short and cases < short
+
+    (packed, end) = try read_packed(tables, name, at)
+    draft.store_le64(letters, packed.letters)
+    draft.store_le32(accents_start + accents, packed.accents)
+    draft.store_le32(cases_start + cases, packed.cases)
+    letters += packed.letter_size
+    accents += packed.accent_size
+    cases += packed.case_size
+    if letters >= short or accents >= short or cases >= short { return none }
+    at = end
+  }
+
+  // Each tier is already followed by its zero.
+  var size = letters + 1
+  if level == :letter { return size }
+  for done in 0..=accents by 32 { draft.copy32(accents_start + done, size + done) }
+  size += accents + 1
+  if level == :accent { return size }
+  for done in 0..=cases by 32 { draft.copy32(cases_start + done, size + done) }
+  size += cases + 1
+  if level == :case { return size }
+  draft[size..size + name.size].copy_from(name)
+  size + name.size
+}
+
+// Reads a name once for each tier. This works for any name in any alphabet.
+fn append_plain_key(edit key: List<u8>, tables: Tables, name: [u8], level: Level) {
   for tier in Tier.all[..level.tier_count] {
     var reader = Reader(tables, name, tier)
     loop {
@@ -27,6 +82,7 @@ pub fn append_key(edit key: List<u8>, tables: Tables, name: [u8], level: Level) 
 }
 
 // A smaller number gets bytes that sort earlier, and no number's bytes are the start of another's.
+// The eight bytes from `first_long` up say how many more follow.
 inline fn append_number(edit key: List<u8>, number: Size) {
   if number < first_long {
     key.push(u8(number))

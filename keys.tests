@@ -1,3 +1,5 @@
+import ./rules/parser
+
 fn encoded(number: Size) -> List<u8> {
   var bytes = List<u8>()
   append_number(edit bytes, number)
@@ -19,4 +21,36 @@ test "a smaller number sorts first, whatever follows it" (a: Size, b: Size) {
 test "so it does where the number of bytes changes" {
   edge = each(248, 1 << 8, 1 << 16, 1 << 24, 1 << 32, 1 << 40, 1 << 48, 1 << 56)
   expect encoded(edge - 1) + [255] < encoded(edge)
+}
+
+const rules = """
+  letter a A | á
+  letter ch
+  marks '
+  ignore -
+  expand x = A ' á ch
+  expand y = a a a a a
+  expand z = ' ' ' '
+  """
+
+fn expect_plain_key(tables: Tables, name: Str) {
+  for level in Level.all {
+    var key: List<u8> = [9], plain: List<u8> = [9]
+    append_key(edit key, tables, name, level)
+    append_plain_key(edit plain, tables, name, level)
+    expect key == plain
+  }
+}
+
+test "a key has the same bytes on both sides of each limit of the draft" {
+  tables = Tables(parser.parse(rules))
+  piece = each("A", "á", "ch", "'", "-", "x", "y", "z", "1-", "?", "𐐀", "\u{0}")
+  for count in [0, 1, 7, 8, 15, 16, 23, 24, 31, 32, 47, 48, 63, 64, 95, 96] {
+    expect_plain_key(tables, piece.repeat(count))
+  }
+}
+
+test "so it does for numbers that are just short enough to pack, or too long" {
+  number = each("0", "000", "999999", "1000000", "00000000123456")
+  expect_plain_key(Tables(parser.parse(rules)), "a{number}A")
 }

@@ -1,4 +1,5 @@
 // Turns a name into its weights at one tier, one at a time and only as they're asked for.
+import ./packed { Packed }
 import ./tables { Tables }
 import ./weights { Tier, Weight }
 
@@ -55,6 +56,27 @@ inline fn Reader.next_unmatched(edit self) -> Weighed {
   }
 
   Weighed { weight: @tables.others, detail: rest[..size] }
+}
+
+// Reads the spelling, number or character at `start`, for all tiers at once, and says where it
+// ends. Returns none if its weights can't be packed.
+pub inline fn read_packed(tables: Tables, name: [u8], start: Size) -> (Packed, Size)? {
+  require start < name.size
+
+  claim if result is some((_, end)) { start < end <= name.size }
+
+  (index, end) = tables.walk(name, start)
+  if tables.nodes[index].packed is some(packed) { return (packed, end) }
+  if tables.nodes[index].is_spelling { return none }
+
+  rest = name[start..]
+  if rest[0].is_digit() {
+    size = digit_count(rest)
+    (try Packed.of_unmatched(tables.numbers, significant(rest[..size])), start + size)
+  } else {
+    size = char_size(rest)
+    (try Packed.of_unmatched(tables.others, rest[..size]), start + size)
+  }
 }
 
 // The length of the run of digits that `text` starts with.

@@ -1,20 +1,22 @@
 // The compiled form of an alphabet: a trie over the UTF-8 bytes of its spellings, in one flat list,
 // whose nodes point into one flat list of weights.
+import ./packed { Packed }
 import ./weights { Alphabet, Element, Spelling, Tier, Weight }
 
-type Node {
+pub type Node {
   // The children are side by side, with one for every byte from `low_byte` on, used or not. So
   // finding one takes a subtraction and no search.
   first_child: Size = 0,
   child_count: u8 = 0,
   low_byte: u8 = 0,
-  is_spelling: Bool = false,
+  pub readonly is_spelling: Bool = false,
   // The weights at tier t are weights[bounds[t]..bounds[t + 1]].
   bounds: [Size; 4] = [0; 4],
+  pub readonly packed: Packed? = none,  // The same weights, if they fit.
 }
 
 pub type Tables {
-  nodes: List<Node>,  // The first 256 are for a spelling's first byte.
+  pub readonly nodes: List<Node>,  // The first 256 are for a spelling's first byte.
   weights: List<Weight>,
   pub readonly numbers: Weight,
   pub readonly others: Weight,
@@ -45,6 +47,7 @@ pub fn Tables.new(take alphabet: Alphabet) -> Tables {
     if longer[0].text.size == branch.depth {
       node.is_spelling = true
       node.bounds = add_weights(edit weights, longer[0].elements)
+      node.packed = Packed.of_spelling(longer[0].elements)
       longer = longer[1..]
     }
 
@@ -87,6 +90,19 @@ pub inline fn Tables.longest_match(self, name: [u8], start: Size, tier: Tier) ->
 
   claim if result is some(found) { start < found.end <= name.size }
 
+  (index, end) = @walk(name, start)
+  found = @nodes[index]
+  if not found.is_spelling { return none }
+  Match { weights: @weights[found.bounds[Int(tier)]..found.bounds[Int(tier) + 1]], end }
+}
+
+// Returns the node of the longest spelling that starts at `start`, and where that ends. If there's
+// no such spelling, it's the first byte's node.
+pub inline fn Tables.walk(self, name: [u8], start: Size) -> (Size, Size) {
+  require start < name.size
+
+  claim result.0 < @nodes.size and start < result.1 <= name.size
+
   var index: Size = name[start], at: Size = start + 1, best = index, best_end = at
   while at < name.size {
     node = @nodes[index]
@@ -97,7 +113,5 @@ pub inline fn Tables.longest_match(self, name: [u8], start: Size, tier: Tier) ->
     if @nodes[index].is_spelling { (best, best_end) = (index, at) }
   }
 
-  found = @nodes[best]
-  if not found.is_spelling { return none }
-  Match { weights: @weights[found.bounds[Int(tier)]..found.bounds[Int(tier) + 1]], end: best_end }
+  (best, best_end)
 }

@@ -7,8 +7,8 @@ fn order_of<T: Ordered>(a: T, b: T) -> Order {
 }
 
 // The plain version compares lists, which can't form a cycle, so nor can what agrees with it.
-fn expect_plain_order(nation: model.Nation, names: [Text], level: Level) {
-  collator = Collator(nation.written())
+fn expect_plain_order(nation: model.Nation, names: [Text], level: Level, preamble: Str = "") {
+  collator = Collator(preamble + nation.written())
   keys = names.map(name => collator.key(name, level))
   filings = names.map(name => nation.filing(name, Int(level) + 1))
   for i, a in names {
@@ -24,6 +24,20 @@ test "keys and comparisons agree with the plain version, in any nation" (seed: u
   var rng = random.new(seed)
   nation = model.any_nation(edit rng)
   expect_plain_order(nation, nation.any_names(edit rng, 24), level)
+}
+
+// Letters and accents that no name has. They change no order, but make later weights heavier.
+fn unused_rules(count: Size) -> Text {
+  spellings = List.filled_by(count, index => "\\u\{{(0x5000 + index).hex(4)}}")
+  letters = spellings.map(spelling => "letter {spelling}\n").join("")
+  "{letters}letter {spellings.map(spelling => spelling.repeat(2)).join("|")}\n"
+}
+
+test "they agree where weights outgrow a byte" (seed: u64, level: Level) {
+  var rng = random.new(seed)
+  nation = model.any_nation(edit rng)
+  preamble = unused_rules(rng.between(240, 255))
+  expect_plain_order(nation, nation.any_names(edit rng, 12), level, preamble)
 }
 
 test "they agree on every short name, where contractions overlap" {
