@@ -1,5 +1,5 @@
 // Compares two names without building their keys.
-import ./reader { Reader }
+import ./reader { Reader, read_packed }
 import ./seams { Seams }
 import ./tables { Tables }
 import ./weights { Level, Tier }
@@ -9,18 +9,49 @@ pub type Order = before | same | after
 
 pub fn compare(tables: Tables, seams: Seams, a: [u8], b: [u8], level: Level) -> Order {
   shared = a.common_prefix(b).size
+  if shared == a.size and shared == b.size { return :same }
   start = seams.back_up(a, b, shared)
 
   // The letters nearly always decide, so the names are only read again if they tie.
-  for tier in Tier.all[..level.tier_count] {
-    order = compare_tier(Reader(tables, a[start..], tier), Reader(tables, b[start..], tier))
+  by_letters = compare_tier(tables, a[start..], b[start..], :letter)
+  if by_letters != :same { return by_letters }
+  for tier in Tier.all[1..level.tier_count] {
+    order = compare_tier(tables, a[start..], b[start..], tier)
     if order != :same { return order }
   }
 
   if level == :spelling { compare_bytes(a[shared..], b[shared..]) } else { :same }
 }
 
-inline fn compare_tier(take a: Reader, take b: Reader) -> Order {
+inline fn compare_tier(tables: Tables, a: [u8], b: [u8], tier: Tier) -> Order {
+  compare_packed(tables, a, b, tier) else compare_plainly(tables, a, b, tier)
+}
+
+// Compares the bytes that the two keys would have at one tier. Returns none if it comes to
+// something that can't be packed.
+inline fn compare_packed(tables: Tables, a: [u8], b: [u8], tier: Tier) -> Order? {
+  var a_at: Size = 0, b_at: Size = 0, left: u64 = 0, right: u64 = 0
+  loop {
+    decreases (a.size - a_at, left)
+
+    while left == 0 and a_at < a.size {
+      (packed, end) = try read_packed(tables, a, a_at)
+      (left, a_at) = (packed.bytes(tier), end)
+    }
+
+    while right == 0 and b_at < b.size {
+      (packed, end) = try read_packed(tables, b, b_at)
+      (right, b_at) = (packed.bytes(tier), end)
+    }
+
+    if left % 256 != right % 256 { return compare_sizes(Size(left % 256), Size(right % 256)) }
+    if left == 0 { return :same }
+    (left, right) = (left / 256, right / 256)
+  }
+}
+
+fn compare_plainly(tables: Tables, first: [u8], second: [u8], tier: Tier) -> Order {
+  var a = Reader(tables, first, tier), b = Reader(tables, second, tier)
   loop {
     decreases (a.unread(), a.waiting())
 

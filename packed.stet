@@ -1,6 +1,6 @@
 // Nearly every spelling, number or character adds only a few bytes to each tier of a key. Packed
 // into integers, those are copied or compared with no loop. What doesn't fit is left to a Reader.
-import ./weights { Element }
+import ./weights { Element, Tier }
 
 // In a key, a number below this takes one byte.
 pub const first_long = 248
@@ -13,6 +13,14 @@ pub data Packed {
   letter_size: u8 = 0,
   accent_size: u8 = 0,
   case_size: u8 = 0,
+}
+
+pub inline fn Packed.bytes(self, tier: Tier) -> u64 {
+  match tier {
+    :letter => @letters
+    :accent => @accents
+    :case => @cases
+  }
 }
 
 pub fn Packed.of_spelling(elements: [Element]) -> Packed? {
