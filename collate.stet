@@ -7,7 +7,6 @@ import ./keys
 import ./lazy
 import ./rules/errors
 import ./rules/parser
-import ./seams { Seams }
 import ./sorting
 import ./tables { Tables }
 import ./weights
@@ -25,27 +24,26 @@ pub type Place = errors.Place
 pub type Problem = errors.Problem
 
 // One nation's compiled rules. It never changes, so any number of tasks can read one.
-pub type Collator { tables: Tables, seams: Seams }
+pub type Collator { tables: Tables }
 
 pub fn Collator.new(rules: Str) -> Collator fails RuleError {
-  alphabet = parser.parse(rules)
-  Collator { seams: Seams(alphabet.spellings), tables: Tables(alphabet) }
+  Collator { tables: Tables(parser.parse(rules)) }
 }
 
 // Says where `a` is filed relative to `b`. It skips what the two share at the front, and weighs the
 // rest only until the order is decided.
-pub fn Collator.compare(self, a: Str, b: Str, level: Level = :spelling) -> Order {
+pub inline fn Collator.compare(self, a: Str, b: Str, level: Level = :spelling) -> Order {
   claim never allocates
   claim never panics
   claim terminates
   tested claim (result == :before) == (@key(a, level) < @key(b, level))
   tested claim (result == :same) == (@key(a, level) == @key(b, level))
 
-  lazy.compare(@tables, @seams, a, b, level)
+  lazy.compare(@tables, a, b, level)
 }
 
 // Whether `a` is filed before `b`, in the form that `sort_with` and `partition_point` take.
-pub fn Collator.is_before(self, a: Str, b: Str, level: Level = :spelling) -> Bool {
+pub inline fn Collator.is_before(self, a: Str, b: Str, level: Level = :spelling) -> Bool {
   claim never allocates
 
   @compare(a, b, level) == :before
@@ -67,7 +65,7 @@ pub fn Collator.sort_by<T: Any>(
 ) {
   claim is_permutation(items, old items)
 
-  sorting.sort_by(@tables, @seams, edit items, name_of, level)
+  sorting.sort_by(@tables, edit items, name_of, level)
 }
 
 // Returns bytes whose plain order is the nation's order of names. A key can only be compared with

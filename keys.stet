@@ -37,7 +37,14 @@ inline fn draft_key(
   while at < name.size {
     invariant letters < short and accents < short and cases < short
 
-    (packed, end) = try read_packed(tables, name, at)
+    // With a branch for a step of one byte, the next pass needn't wait for this one's lookup.
+    step = tables.pairs.step_at(name, at)
+    (packed, end) = if step.size == 1 {
+      (step.packed(), at + 1)
+    } else {
+      try read_packed(tables, name, at)
+    }
+
     draft.store_le64(letters, packed.letters)
     draft.store_le32(accents_start + accents, packed.accents)
     draft.store_le32(cases_start + cases, packed.cases)

@@ -1,55 +1,116 @@
 // Compares two names without building their keys.
+import hint
 import ./reader { Reader, read_packed }
-import ./seams { Seams }
 import ./tables { Tables }
 import ./weights { Level, Tier }
 
 // Where the first of two names is filed, relative to the second.
 pub type Order = before | same | after
 
-pub fn compare(tables: Tables, seams: Seams, a: [u8], b: [u8], level: Level) -> Order {
-  shared = a.common_prefix(b).size
-  if shared == a.size and shared == b.size { return :same }
-  start = seams.back_up(a, b, shared)
+// Most comparisons are decided by the letters at the first byte that differs. That much is inlined
+// into the caller's sort or search, and the rest is a call.
+pub inline fn compare(tables: Tables, a: [u8], b: [u8], level: Level) -> Order {
+  shared = shared_size(a, b)
+  if shared + 2 <= min(a.size, b.size) {
+    left = tables.pairs.step_at(a, shared).first_letter()
+    right = tables.pairs.step_at(b, shared).first_letter()
 
-  // The letters nearly always decide, so the names are only read again if they tie.
-  by_letters = compare_tier(tables, a[start..], b[start..], :letter)
-  if by_letters != :same { return by_letters }
-  for tier in Tier.all[1..level.tier_count] {
-    order = compare_tier(tables, a[start..], b[start..], tier)
-    if order != :same { return order }
+    // A cut at the very start is always safe, so any byte will do there, and saves a branch.
+    can_cut = tables.seams.can_cut_both(a[max(shared - 1, 0)], a[shared], b[shared])
+    if can_cut and left != right and min(left, right) != 0 {
+      return Order.all[2 * Int(left > right)]  // An `if` would be mispredicted half the time.
+    }
+  } else if shared == a.size and shared == b.size {
+    return :same
   }
 
-  if level == :spelling { compare_bytes(a[shared..], b[shared..]) } else { :same }
+  compare_after(tables, a, b, shared, level)
 }
 
-inline fn compare_tier(tables: Tables, a: [u8], b: [u8], tier: Tier) -> Order {
-  compare_packed(tables, a, b, tier) else compare_plainly(tables, a, b, tier)
+// How many bytes two names share at the front. Its loads overlap, so that a name of four bytes or
+// more needs no loop over single bytes.
+inline fn shared_size(a: [u8], b: [u8]) -> Size {
+  claim result <= a.size and result <= b.size
+
+  size = min(a.size, b.size)
+  if size < 4 { return a.common_prefix(b).size }
+  last = min(size - 4, 4)
+  low = u64(a.load_le32(0) ^ b.load_le32(0))
+  high = u64(a.load_le32(last) ^ b.load_le32(last))
+
+  var start: Size = 0, difference = low | (high << (8 * last))
+  while difference == 0 {
+    invariant start <= size
+
+    if start + 8 >= size { return size }
+    start = min(start + 8, size - 8)
+    difference = a.load_le64(start) ^ b.load_le64(start)
+  }
+
+  start + (difference.trailing_zeros() >> 3)
 }
 
-// Compares the bytes that the two keys would have at one tier. Returns none if it comes to
-// something that can't be packed.
-inline fn compare_packed(tables: Tables, a: [u8], b: [u8], tier: Tier) -> Order? {
-  var a_at: Size = 0, b_at: Size = 0, left: u64 = 0, right: u64 = 0
+fn compare_after(tables: Tables, a: [u8], b: [u8], shared: Size, level: Level) -> Order {
+  require shared <= a.size, shared <= b.size
+
+  hint.no_inline()
+  start = tables.seams.back_up(a, b, shared)
+  by_letters = compare_tier(tables, a, b, start, :letter)
+  if by_letters != :same { return by_letters }
+  break_tie(tables, a[start..], b[start..], level)
+}
+
+// The letters nearly always decide, so the names are only read again if they tie.
+fn break_tie(tables: Tables, a: [u8], b: [u8], level: Level) -> Order {
+  hint.no_inline()
+  if level == :letter { return :same }
+  by_accents = compare_tier(tables, a, b, 0, :accent)
+  if by_accents != :same or level == :accent { return by_accents }
+  by_cases = compare_tier(tables, a, b, 0, :case)
+  if by_cases != :same or level == :case { return by_cases }
+  compare_bytes(a, b)
+}
+
+// Compares the bytes that the two keys would have at one tier, from `start` in both names.
+inline fn compare_tier(tables: Tables, a: [u8], b: [u8], start: Size, tier: Tier) -> Order {
+  require start <= a.size, start <= b.size
+
+  var a_at = start, b_at = start, left: u64 = 0, right: u64 = 0
   loop {
+    invariant a_at <= a.size and b_at <= b.size
     decreases (a.size - a_at, left)
 
-    while left == 0 and a_at < a.size {
-      (packed, end) = try read_packed(tables, a, a_at)
-      (left, a_at) = (packed.bytes(tier), end)
-    }
-
-    while right == 0 and b_at < b.size {
-      (packed, end) = try read_packed(tables, b, b_at)
-      (right, b_at) = (packed.bytes(tier), end)
-    }
-
-    if left % 256 != right % 256 { return compare_sizes(Size(left % 256), Size(right % 256)) }
+    if left == 0 { (left, a_at) = next_bytes(tables, a, a_at, tier) else break }
+    if right == 0 { (right, b_at) = next_bytes(tables, b, b_at, tier) else break }
+    if left % 256 < right % 256 { return :before }
+    if left % 256 > right % 256 { return :after }
     if left == 0 { return :same }
     (left, right) = (left / 256, right / 256)
   }
+
+  compare_plainly(tables, a[start..], b[start..], tier)
 }
 
+// Reads up to the next thing that weighs anything at this tier, and returns its packed bytes and
+// where it ends. The bytes are 0 at the end of the name, and it's none if they can't be packed.
+inline fn next_bytes(tables: Tables, name: [u8], start: Size, tier: Tier) -> (u64, Size)? {
+  require start <= name.size
+
+  claim if result is some((bytes, end)) {
+    start <= end <= name.size and (bytes == 0 or start < end)
+  }
+
+  var at = start
+  while at < name.size {
+    (packed, end) = try read_packed(tables, name, at)
+    at = end
+    if packed.bytes(tier) != 0 { return (packed.bytes(tier), at) }
+  }
+
+  (0, at)
+}
+
+// Compares one tier a weight at a time. This works for any names in any alphabet.
 fn compare_plainly(tables: Tables, first: [u8], second: [u8], tier: Tier) -> Order {
   var a = Reader(tables, first, tier), b = Reader(tables, second, tier)
   loop {

@@ -5,33 +5,41 @@
 // those of its front followed by those of its back. Equal fronts then can't affect the order.
 import ./weights { Spelling }
 
-// One bit for each pair of bytes, which is set if a cut between them could split something.
-pub type Seams { joined: Box<[u64; 1024]> }
+const inside_char: u32 = 1
+const digit: u32 = 2
+
+// Each byte that can continue something has a bit, and `joins` has, for each byte, the bits of
+// those that it can be joined to. If the bits run out they're shared, which only rules out some
+// safe cuts.
+pub type Seams { bits: [u32; 256], joins: [u32; 256] }
 
 pub fn Seams.new(spellings: [Spelling]) -> Seams {
-  var seams = Seams { joined: Box.of([0; 1024]) }
-  for before in 0..256 {
-    for inside_char in 0x80..0xc0 { seams.join(u8(before), u8(inside_char)) }
-  }
-
-  for before in "0123456789".bytes {
-    for after in "0123456789".bytes { seams.join(before, after) }
-  }
-
+  var bits = [u32(0); 256], joins = [inside_char; 256], next_bit = 2
+  bits[0x80..0xc0].fill(inside_char)
+  bits[Int('0')..=Int('9')].fill(digit)
+  joins[Int('0')..=Int('9')].fill(inside_char | digit)
   for spelling in spellings {
-    for at in 1..spelling.text.size { seams.join(spelling.text[at - 1], spelling.text[at]) }
+    for at in 1..spelling.text.size {
+      byte = spelling.text[at]
+      if bits[byte] == 0 {
+        bits[byte] = u32(1) << next_bit
+        next_bit = if next_bit < 31 { next_bit + 1 } else { 2 }
+      }
+
+      joins[spelling.text[at - 1]] |= bits[byte]
+    }
   }
 
-  seams
+  Seams { bits, joins }
 }
 
-fn Seams.join(edit self, before: u8, after: u8) {
-  @joined[Int(before) * 4 + after / 64] |= u64(1) << (after % 64)
+// Whether a cut after `before` is safe in two names that go on with `a` and with `b`.
+pub inline fn Seams.can_cut_both(self, before: u8, a: u8, b: u8) -> Bool {
+  (@joins[before] & (@bits[a] | @bits[b])) == 0
 }
 
 inline fn Seams.can_cut(self, name: [u8], at: Size) -> Bool {
-  if at == 0 or at >= name.size { return true }
-  ((@joined[Int(name[at - 1]) * 4 + name[at] / 64] >> (name[at] % 64)) & 1) == 0
+  at == 0 or at >= name.size or (@joins[name[at - 1]] & @bits[name[at]]) == 0
 }
 
 // Returns the last position, up to `shared`, at which both names can be cut.

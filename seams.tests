@@ -17,3 +17,12 @@ test skipped {
   "Gate 10a", "Gate 10b"   => "Gate 10"
   "ᚠᚡ", "ᚠᚢ"               => "ᚠ"
 }
+
+test "no contraction is cut when more bytes can continue one than there are bits" {
+  contractions = List.filled_by(60, index => "{Char(u8(125 - index))}{Char(u8(60 + index))}")
+  seams = Seams(contractions.map(text => Spelling { text, elements: [] }))
+  for text in contractions {
+    expect seams.back_up(text, text[..1], 1) == 0
+    expect not seams.can_cut_both(text[0], ' ', text[1])
+  }
+}

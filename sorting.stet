@@ -3,20 +3,13 @@
 // on to the lazy comparison.
 import ./keys
 import ./lazy
-import ./seams { Seams }
 import ./tables { Tables }
 import ./weights { Level }
 
 // Where an item was before the sort, and where its letters' key is in the buffer.
 data Entry { source: Size, key_start: Size, key_end: Size }
 
-pub fn sort_by<T: Any>(
-  tables: Tables,
-  seams: Seams,
-  edit items: [T],
-  name_of: fn(T) -> Str,
-  level: Level,
-) {
+pub fn sort_by<T: Any>(tables: Tables, edit items: [T], name_of: fn(T) -> Str, level: Level) {
   var letters = List<u8>(), entries = List<Entry>()
   for source, item in items {
     key_start = letters.size
@@ -30,8 +23,7 @@ pub fn sort_by<T: Any>(
   for end in 1..=entries.size {
     if end < entries.size and entries[end].key(letters) == entries[start].key(letters) { continue }
     entries[start..end].sort_with((a, b) => {
-      lazy.compare(tables, seams, name_of(items[a.source]), name_of(items[b.source]), level)
-        == :before
+      lazy.compare(tables, name_of(items[a.source]), name_of(items[b.source]), level) == :before
     })
 
     start = end

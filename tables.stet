@@ -1,6 +1,8 @@
 // The compiled form of an alphabet: a trie over the UTF-8 bytes of its spellings, in one flat list,
 // whose nodes point into one flat list of weights.
 import ./packed { Packed }
+import ./pairs { Pairs }
+import ./seams { Seams }
 import ./weights { Alphabet, Element, Spelling, Tier, Weight }
 
 pub type Node {
@@ -20,6 +22,8 @@ pub type Tables {
   weights: List<Weight>,
   pub readonly numbers: Weight,
   pub readonly others: Weight,
+  pub readonly pairs: Pairs,
+  pub readonly seams: Seams,
 } where nodes.size >= 256 and every node in nodes { node.is_within(nodes.size, weights.size) }
 
 // This is checked once, when the tables are built, so that reading them needs no checks.
@@ -35,6 +39,7 @@ pub data Match { weights: [Weight], end: Size }
 data Branch { node: Size, depth: Size, spellings: [Spelling] }
 
 pub fn Tables.new(take alphabet: Alphabet) -> Tables {
+  pairs = Pairs(alphabet)
   Alphabet { spellings, numbers, others } = take alphabet
   in_order = spellings.sorted_by(spelling => spelling.text[..])
   var nodes = List.filled(256, Node {}), weights = List<Weight>(), waiting = List<Branch>()
@@ -67,7 +72,7 @@ pub fn Tables.new(take alphabet: Alphabet) -> Tables {
   }
 
   // allow(slow-guard): it's one pass over the nodes, once for each set of rules.
-  Tables { nodes, weights, numbers, others }
+  Tables { nodes, weights, numbers, others, pairs, seams: Seams(in_order) }
 }
 
 // Adds one spelling's weights a tier at a time, without the zeros, and returns its node's bounds.
