@@ -49,11 +49,12 @@ pub inline fn Collator.is_before(self, a: Str, b: Str, level: Level = :spelling)
   @compare(a, b, level) == :before
 }
 
-// Sorts names in place. It needs room for one key per name, of about the name's size.
+// Sorts names in place. It needs room for about the name's size and 16 bytes more, for each name.
+// A long list is shared among the cores, with the same result on any number of them.
 pub fn Collator.sort(self, edit names: [Text], level: Level = :spelling) {
   claim is_permutation(names, old names)
 
-  @sort_by(edit names, name => name, level)
+  sorting.sort(@tables, edit names, level)
 }
 
 // Sorts anything that has a name. Items whose names are the same at `level` keep their order.

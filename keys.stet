@@ -1,6 +1,6 @@
 // A name's sort key is its letter weights, then its accent weights, then its case weights, with a
 // zero byte after each tier, and last of all the name itself.
-import ./packed { first_long }
+import ./packed { Packed, first_long }
 import ./reader { Reader, read_packed }
 import ./tables { Tables }
 import ./weights { Level, Tier }
@@ -37,14 +37,7 @@ inline fn draft_key(
   while at < name.size {
     invariant letters < short and accents < short and cases < short
 
-    // With a branch for a step of one byte, the next pass needn't wait for this one's lookup.
-    step = tables.pairs.step_at(name, at)
-    (packed, end) = if step.size == 1 {
-      (step.packed(), at + 1)
-    } else {
-      try read_packed(tables, name, at)
-    }
-
+    (packed, end) = try read_next(tables, name, at)
     draft.store_le64(letters, packed.letters)
     draft.store_le32(accents_start + accents, packed.accents)
     draft.store_le32(cases_start + cases, packed.cases)
@@ -66,6 +59,61 @@ inline fn draft_key(
   if level == :case { return size }
   draft[size..size + name.size].copy_from(name)
   size + name.size
+}
+
+// Writes a name's key at the letter level into `buffer` from `start`, and returns where it ends.
+// The buffer grows if it needs to, and what's left past the key means nothing.
+pub inline fn write_letter_key(
+  edit buffer: List<u8>,
+  start: Size,
+  tables: Tables,
+  name: [u8],
+) -> Size {
+  require start <= buffer.size
+
+  tested claim buffer[..result] == old buffer[..start] + plain_letter_key(tables, name)
+
+  room = start + name.size + short
+  if buffer.size < room { buffer.grow_to(room + draft_size, 0) }
+  if draft_letters(edit buffer[start..], tables, name) is some(size) { return start + size }
+  buffer.truncate(start)
+  append_plain_key(edit buffer, tables, name, :letter)
+  buffer.size
+}
+
+// As `draft_key`, for the letters alone. Returns none if they might not fit.
+fn draft_letters(edit draft: [u8], tables: Tables, name: [u8]) -> Size? {
+  var at: Size = 0, size: Size = 0
+  while size + 8 <= draft.size {
+    if at >= name.size {
+      draft[size] = 0
+      return size + 1
+    }
+
+    (packed, end) = try read_next(tables, name, at)
+    draft.store_le64(size, packed.letters)
+    size += packed.letter_size
+    at = end
+  }
+
+  none
+}
+
+// As `read_packed`. With a branch for a step of one byte, a loop over a whole name can start on the
+// next step before this one has been looked up.
+inline fn read_next(tables: Tables, name: [u8], at: Size) -> (Packed, Size)? {
+  require at < name.size
+
+  claim if result is some((_, end)) { at < end <= name.size }
+
+  step = tables.pairs.step_at(name, at)
+  if step.size == 1 { (step.packed(), at + 1) } else { read_packed(tables, name, at) }
+}
+
+fn plain_letter_key(tables: Tables, name: [u8]) -> List<u8> {
+  var key = List<u8>()
+  append_plain_key(edit key, tables, name, :letter)
+  key
 }
 
 // Reads a name once for each tier. This works for any name in any alphabet.

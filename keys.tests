@@ -40,12 +40,16 @@ fn expect_plain_key(tables: Tables, name: Str) {
     append_plain_key(edit plain, tables, name, level)
     expect key == plain
   }
+
+  var buffer: List<u8> = [9, 9]
+  end = write_letter_key(edit buffer, 1, tables, name)
+  expect buffer[..end] == [9] + plain_letter_key(tables, name)
 }
 
 test "a key has the same bytes on both sides of each limit of the draft" {
   tables = Tables(parser.parse(rules))
   piece = each("A", "á", "ch", "'", "-", "x", "y", "z", "1-", "?", "𐐀", "\u{0}")
-  for count in [0, 1, 7, 8, 15, 16, 23, 24, 31, 32, 47, 48, 63, 64, 95, 96] {
+  for count in [0, 1, 7, 8, 15, 16, 23, 24, 31, 32, 47, 48, 63, 64, 95, 96, 400] {
     expect_plain_key(tables, piece.repeat(count))
   }
 }

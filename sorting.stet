@@ -1,54 +1,99 @@
 // Sorts many names. Comparing them pairwise would weigh each name's letters some twenty times, so
-// they're weighed once, into one buffer, and sorted as bytes. Only the names whose letters tie go
-// on to the lazy comparison.
-import ./keys
+// they're weighed once, into keys. Only the names whose letters tie go on to the lazy comparison. A
+// long list is shared among the cores.
+import parallel
+import sorted/numbers { sort_u64s }
 import ./lazy
+import ./letter_keys { LetterKeys, batch_size }
 import ./tables { Tables }
 import ./weights { Level }
 
-// Where an item was before the sort, and where its letters' key is in the buffer.
-data Entry { source: Size, key_start: Size, key_end: Size }
+// Up to this many names are sorted sooner without keys.
+const few = 16
+
+// How many swaps are under way at once, so that their waits for memory overlap.
+const swaps_at_once = 256
+
+pub fn sort(tables: Tables, edit names: [Text], level: Level) {
+  if names.size <= few { return sort_by(tables, edit names, name => name, level) }
+  sources = sorted_indexes(tables, names.size, index => names[index], level)
+  rearrange(edit names, inverse(sources))
+}
 
 pub fn sort_by<T: Any>(tables: Tables, edit items: [T], name_of: fn(T) -> Str, level: Level) {
-  var letters = List<u8>(), entries = List<Entry>()
-  for source, item in items {
-    key_start = letters.size
-    keys.append_key(edit letters, tables, name_of(item), :letter)
-    entries.push(Entry { source, key_start, key_end: letters.size })
+  if items.size <= few {
+    return items.sort_with((a, b) => lazy.compare(tables, name_of(a), name_of(b), level) == :before)
   }
 
-  entries.sort_by(entry => entry.key(letters))
-
-  var start: Size = 0
-  for end in 1..=entries.size {
-    if end < entries.size and entries[end].key(letters) == entries[start].key(letters) { continue }
-    entries[start..end].sort_with((a, b) => {
-      lazy.compare(tables, name_of(items[a.source]), name_of(items[b.source]), level) == :before
-    })
-
-    start = end
+  sources = {
+    // `name_of` may have effects, so other cores can't call it.
+    names: List<Str> = items.map(item => name_of(item))
+    sorted_indexes(tables, names.size, index => names[index], level)
   }
 
-  rearrange(edit items, entries.map(entry => entry.source))
+  rearrange(edit items, inverse(sources))
 }
 
-fn Entry.key(self, letters: [u8]) -> [u8] {
-  from letters
+// Returns the names' indexes in filing order.
+fn sorted_indexes(
+  tables: Tables,
+  count: Size,
+  name_at: pure fn(Size) -> Str,
+  level: Level,
+) -> List<u64> {
+  keys = LetterKeys(tables, count, name_at)
+  var entries = parallel.filled_by(count, index => keys.entry(index, 0))
+  sort_u64s(edit entries)
 
-  letters[@key_start..@key_end]
-}
+  // A part ends where a run does, so that each can be finished by itself.
+  var bounds: List<Int> = [0], end: Size = 0
+  while end < count {
+    end = keys.end_of_run(entries, min(end + batch_size, count - 1))
+    bounds.push(end)
+  }
 
-// Moves the item at sources[i] to i, for every i. It goes round each cycle with swaps, so that no
-// item is copied, and marks a finished position by making it its own source.
-fn rearrange<T: Any>(edit items: [T], take sources: List<Size>) {
-  for first in 0..sources.size {
-    var at: Size = first
-    while sources[at] != first {
-      source = replace(edit sources[at], at)
-      items.swap(at, source)
-      at = source
+  parallel.parts(edit entries, bounds, (_, edit part) => {
+    ties = keys.finish_sort(edit part)
+    for edit entry in part { entry = u64(keys.index(entry)) }
+
+    // The names are scattered, so all are asked for before any is waited for.
+    for tie in ties {
+      for index in part[tie.start..tie.end] { name_at(Size(index)).bytes.prefetch(0) }
     }
 
-    sources[at] = at
+    for tie in ties {
+      part[tie.start..tie.end].sort_with((a, b) => {
+        lazy.compare(tables, name_at(Size(a)), name_at(Size(b)), level) == :before
+      })
+    }
+  })
+
+  entries
+}
+
+// Turns where each item comes from into where each goes.
+fn inverse(sources: [u64]) -> List<Size> {
+  var targets = List<Size>.filled(sources.size, 0)
+  for target, source in sources { targets[Size(source)] = target }
+  targets
+}
+
+// Moves the item at i to targets[i], for every i. Each swap puts one item in its place, so none is
+// copied.
+fn rearrange<T: Any>(edit items: [T], take targets: List<Size>) {
+  for start in 0..items.size by swaps_at_once {
+    // The positions that don't have their own item yet.
+    var open = List.filled_by(min(swaps_at_once, items.size - start), offset => start + offset)
+    while not open.is_empty() {
+      for at in open {
+        target = targets[at]
+        items.swap(at, target)
+        targets.swap(at, target)
+        items.prefetch(targets[at])
+        targets.prefetch(targets[at])
+      }
+
+      open.retain(at => targets[at] != at)
+    }
   }
 }

@@ -1,0 +1,97 @@
+// The letter keys of a list of names, and a sort of them that goes a few bytes at a time.
+import parallel
+import sorted/numbers { sort_u64s }
+import ./keys
+import ./tables { Tables }
+
+// How many names a core is given at a time.
+pub const batch_size = 1024
+
+// A name's index is in the low bits, and a few bytes of its key are in the high ones. So entries
+// sort as plain numbers, and those that tie keep their order.
+pub type Entry = u64
+
+// Some entries whose keys agree on their first `depth` bytes.
+pub data Run { start: Size, end: Size, depth: Size }
+
+// Key i is bytes[bounds[i]..bounds[i + 1]]. Eight spare bytes follow the last, so that a whole word
+// can be loaded from any point in a key.
+type Batch { bytes: List<u8>, bounds: List<Size> }
+
+// `width` is how many bytes of a key fit in an Entry, and `index_mask` covers the rest of it.
+pub type LetterKeys { batches: List<Batch>, width: Int where 1 <= it <= 7, index_mask: u64 }
+
+pub fn LetterKeys.new(tables: Tables, count: Size, name_at: pure fn(Size) -> Str) -> LetterKeys {
+  require count >= 2
+
+  batches = parallel.filled_by(count.ceil_div(batch_size), number => {
+    first = number * batch_size
+    size = min(batch_size, count - first)
+    var bytes = List<u8>(), bounds = List<Size>.filled(size + 1, 0)
+    for at in 0..size {
+      bounds[at + 1] = keys.write_letter_key(edit bytes, bounds[at], tables, name_at(first + at))
+    }
+
+    bytes.truncate(bounds[size])
+    bytes.put_le64(0)
+    bytes.shrink_to_fit()
+    Batch { bytes, bounds }
+  })
+
+  width = (64 - u64(count - 1).bit_width()) / 8
+  LetterKeys { batches, width, index_mask: u64.max_value() >> (8 * width) }
+}
+
+// Makes an entry of a key's bytes from `depth` on, with zeros for those past its end.
+pub inline fn LetterKeys.entry(self, index: Size, depth: Size) -> Entry {
+  (bytes, start, end) = @locate(index)
+  size = min(end - start - depth, @width)
+  (bytes.load_be64(start + depth) & ~(u64.max_value() >> (8 * size))) | u64(index)
+}
+
+pub inline fn LetterKeys.index(self, entry: Entry) -> Size { Size(entry & @index_mask) }
+
+// Returns the bytes of a key's batch, and where the key starts and ends in them.
+inline fn LetterKeys.locate(self, index: Size) -> ([u8], Size, Size) {
+  batch = @batches[index / batch_size]
+  (batch.bytes[..], batch.bounds[index % batch_size], batch.bounds[index % batch_size + 1])
+}
+
+// Finds the first of some sorted entries, after `start`, that has other bytes than that one.
+pub inline fn LetterKeys.end_of_run(self, entries: [Entry], start: Size) -> Size {
+  highest = entries[start] | @index_mask
+  var end: Size = start + 1
+  while end < entries.size and entries[end] <= highest { end += 1 }
+  end
+}
+
+// Takes entries that are sorted by their keys' first bytes, and sorts them by the rest. Returns the
+// runs whose whole keys are the same.
+pub fn LetterKeys.finish_sort(self, edit entries: [Entry]) -> List<Run> {
+  // The keys are scattered, so all are asked for before any is waited for.
+  for entry in entries {
+    (bytes, start, _) = @locate(@index(entry))
+    bytes.prefetch(start + @width)
+  }
+
+  var ties = List<Run>(), waiting: List<Run> = [Run { start: 0, end: entries.size, depth: 0 }]
+  while waiting.pop() is some(run) {
+    if run.depth > 0 {
+      for edit entry in entries[run.start..run.end] { entry = @entry(@index(entry), run.depth) }
+      sort_u64s(edit entries[run.start..run.end])
+    }
+
+    var start = run.start
+    while start < run.end {
+      inner = Run { start, end: @end_of_run(entries[..run.end], start), depth: run.depth + @width }
+      start = inner.end
+      if inner.end - inner.start == 1 { continue }
+
+      // No key is the start of another, so if one of these has ended, they all have.
+      (_, key_start, key_end) = @locate(@index(entries[inner.start]))
+      if key_end - key_start > inner.depth { waiting.push(inner) } else { ties.push(inner) }
+    }
+  }
+
+  ties
+}

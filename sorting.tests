@@ -1,0 +1,31 @@
+import random
+import ./rules/parser
+
+const pieces: List<Text> = ["a", "A", "á", "b", "ab", "-", "0", "7", "\u{0}", "aaaaaaaaaaaaaa"]
+
+test "a sort gives what comparing pairs does, at each size where it changes its method" {
+  count = each(few, few + 1, 256, 257, batch_size, batch_size + 1, 2 * batch_size + 50)
+  level = each(Level.letter, Level.spelling)
+  tables = Tables(parser.parse("letter a A | á\nletter b\nletter ab\nignore -"))
+  var rng = random.new(u64(count))
+  names = List.filled_by(count, _ => {
+    List.filled_by(rng.below(7), _ => copy pieces[rng.below(pieces.size)]).join("")
+  })
+
+  var plain = copy names, sorted = copy names, by_name = copy names
+  plain.sort_with((a, b) => lazy.compare(tables, a, b, level) == :before)
+  sort(tables, edit sorted, level)
+  sort_by(tables, edit by_name, name => name, level)
+  expect sorted == plain and by_name == plain
+}
+
+type Count = Int where 0 <= it <= 3 * swaps_at_once
+
+test "each item is moved to its target" (seed: u64, count: Count) {
+  in_order = List<Size>.filled_by(count, index => index)
+  var rng = random.new(seed), targets = copy in_order
+  rng.shuffle(edit targets)
+  var items = copy targets
+  rearrange(edit items, targets)
+  expect items == in_order
+}
