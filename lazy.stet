@@ -1,6 +1,6 @@
 // Compares two names without building their keys.
 import hint
-import ./reader { Reader, read_packed }
+import ./reader { Reader, first_letter, read_packed }
 import ./tables { Tables }
 import ./weights { Level, Tier }
 
@@ -27,13 +27,13 @@ pub inline fn compare(tables: Tables, a: [u8], b: [u8], level: Level) -> Order {
   compare_after(tables, a, b, shared, level)
 }
 
-// How many bytes two names share at the front. Its loads overlap, so that a name of four bytes or
-// more needs no loop over single bytes.
+// How many bytes two names share at the front. Its loads overlap, so that names of the usual sizes
+// need no loop over single bytes. For long ones, `common_prefix` is faster.
 inline fn shared_size(a: [u8], b: [u8]) -> Size {
   claim result <= a.size and result <= b.size
 
   size = min(a.size, b.size)
-  if size < 4 { return a.common_prefix(b).size }
+  if not (4 <= size <= 128) { return a.common_prefix(b).size }
   last = min(size - 4, 4)
   low = u64(a.load_le32(0) ^ b.load_le32(0))
   high = u64(a.load_le32(last) ^ b.load_le32(last))
@@ -55,9 +55,33 @@ fn compare_after(tables: Tables, a: [u8], b: [u8], shared: Size, level: Level) -
 
   hint.no_inline()
   start = tables.seams.back_up(a, b, shared)
+  if both_need_trie(tables, a, b, start) {
+    by_first = compare_first_letters(tables, a[start..], b[start..])
+    if by_first != :same { return by_first }
+  }
+
   by_letters = compare_tier(tables, a, b, start, :letter)
   if by_letters != :same { return by_letters }
   break_tie(tables, a[start..], b[start..], level)
+}
+
+inline fn both_need_trie(tables: Tables, a: [u8], b: [u8], at: Size) -> Bool {
+  at < a.size
+    and at < b.size
+    and (tables.pairs.step_at(a, at).size | tables.pairs.step_at(b, at).size) == 0
+}
+
+// Two numbers, say, are likely to decide the order by themselves, so packing them wouldn't pay.
+// Returns `:same` if the first letters don't decide it.
+fn compare_first_letters(tables: Tables, a: [u8], b: [u8]) -> Order {
+  require not a.is_empty(), not b.is_empty()
+
+  hint.no_inline()
+  left = first_letter(tables, a)
+  right = first_letter(tables, b)
+  if left.weight == 0 or right.weight == 0 { return :same }
+  if left.weight != right.weight { return compare_sizes(left.weight, right.weight) }
+  compare_details(left.detail, right.detail)
 }
 
 // The letters nearly always decide, so the names are only read again if they tie.

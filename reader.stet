@@ -59,6 +59,21 @@ inline fn Reader.next_unmatched(edit self) -> Weighed {
   Weighed { weight: @tables.others, detail: rest[..size] }
 }
 
+// The first letter weight of the spelling, number or character that a name starts with, or 0 if
+// that has none.
+pub inline fn first_letter(tables: Tables, name: [u8]) -> Weighed {
+  require not name.is_empty()
+
+  if name[0].is_digit() {
+    return Weighed { weight: tables.numbers, detail: significant(name[..digit_count(name)]) }
+  }
+
+  found = tables.longest_match(name, 0, :letter)
+    else return Weighed { weight: tables.others, detail: name[..char_size(name)] }
+
+  Weighed { weight: found.weights.first() else 0, detail: [] }
+}
+
 // Reads the spelling, number or character at `start`, for all tiers at once, and says where it
 // ends. Returns none if its weights can't be packed.
 pub inline fn read_packed(tables: Tables, name: [u8], start: Size) -> (Packed, Size)? {
