@@ -1,5 +1,4 @@
 // Compares two names without building their keys.
-import hint
 import ./reader { Reader, first_letter, read_packed }
 import ./tables { Tables }
 import ./weights { Level, Tier }
@@ -53,7 +52,6 @@ inline fn shared_size(a: [u8], b: [u8]) -> Size {
 fn compare_after(tables: Tables, a: [u8], b: [u8], shared: Size, level: Level) -> Order {
   require shared <= a.size, shared <= b.size
 
-  hint.no_inline()
   start = tables.seams.back_up(a, b, shared)
   if both_need_trie(tables, a, b, start) {
     by_first = compare_first_letters(tables, a[start..], b[start..])
@@ -76,7 +74,6 @@ inline fn both_need_trie(tables: Tables, a: [u8], b: [u8], at: Size) -> Bool {
 fn compare_first_letters(tables: Tables, a: [u8], b: [u8]) -> Order {
   require not a.is_empty(), not b.is_empty()
 
-  hint.no_inline()
   left = first_letter(tables, a)
   right = first_letter(tables, b)
   if left.weight == 0 or right.weight == 0 { return :same }
@@ -86,7 +83,6 @@ fn compare_first_letters(tables: Tables, a: [u8], b: [u8]) -> Order {
 
 // The letters nearly always decide, so the names are only read again if they tie.
 fn break_tie(tables: Tables, a: [u8], b: [u8], level: Level) -> Order {
-  hint.no_inline()
   if level == :letter { return :same }
   by_accents = compare_tier(tables, a, b, 0, :accent)
   if by_accents != :same or level == :accent { return by_accents }

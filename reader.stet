@@ -1,5 +1,4 @@
 // Turns a name into its weights at one tier, one at a time and only as they're asked for.
-import hint
 import ./packed { Packed }
 import ./tables { Tables }
 import ./weights { Tier, Weight }
@@ -84,7 +83,6 @@ pub inline fn read_packed(tables: Tables, name: [u8], start: Size) -> (Packed, S
   step = tables.pairs.step_at(name, start)
   if step.size != 0 { return (step.packed(), start + step.size) }
 
-  hint.cold_path()
   (index, end) = tables.walk(name, start)
   if tables.nodes[index].packed is some(packed) { return (packed, end) }
   if tables.nodes[index].is_spelling { return none }
