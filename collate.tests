@@ -76,6 +76,7 @@ test "numbers go by value however long they are" {
 
 test "unmentioned characters go by code point, after the letters unless they're placed" {
   expect_order(Collator(rules), ["", "t", "\u{0}", "\u{0}a", "B", "b", "é", "ᚠ", "\u{10ffff}"])
+  expect_order(Collator(rules), ["a\u{0}t", "A\u{1}"])
   expect_order(Collator("others\nletter a\nnumbers"), ["z", "ᚠ", "a", "1"])
 }
 

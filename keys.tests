@@ -48,7 +48,7 @@ fn expect_plain_key(tables: Tables, name: Str) {
 
 test "a key has the same bytes on both sides of each limit of the draft" {
   tables = Tables(parser.parse(rules))
-  piece = each("A", "á", "ch", "'", "-", "x", "y", "z", "1-", "?", "𐐀", "\u{0}")
+  piece = each("A", "A'", "á", "ch", "'", "-", "x", "y", "z", "1-", "?", "𐐀", "\u{0}")
   for count in [0, 1, 7, 8, 15, 16, 23, 24, 31, 32, 47, 48, 63, 64, 95, 96, 400] {
     expect_plain_key(tables, piece.repeat(count))
   }
