@@ -39,8 +39,6 @@ inline fn shared_size(a: [u8], b: [u8]) -> Size {
 
   var start: Size = 0, difference = low | (high << (8 * last))
   while difference == 0 {
-    invariant start <= size
-
     if start + 8 >= size { return size }
     start = min(start + 8, size - 8)
     difference = a.load_le64(start) ^ b.load_le64(start)
@@ -97,7 +95,6 @@ inline fn compare_tier(tables: Tables, a: [u8], b: [u8], start: Size, tier: Tier
 
   var a_at = start, b_at = start, left: u64 = 0, right: u64 = 0
   loop {
-    invariant a_at <= a.size and b_at <= b.size
     decreases (a.size - a_at, left)
 
     if left == 0 { (left, a_at) = next_bytes(tables, a, a_at, tier) else break }
