@@ -9,7 +9,7 @@ import ./tables { Tables }
 import ./weights { Level }
 
 // Up to this many names are sorted sooner without keys.
-const few = 16
+const few = 32
 
 // How many swaps are under way at once, so that their waits for memory overlap.
 const swaps_at_once = 256
