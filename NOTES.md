@@ -24,6 +24,8 @@
 - Leading zeros count only at the `:spelling` level, where `Gate 09` comes before `Gate 9`.
 - An ignored character breaks a contraction, so with `ignore -`, `c-h` is c and then h.
 - An expansion's parts never contract with each other or with their neighbors.
+- A sort of a long list may use every core, and gives the same list on any number of them.
+  `sort_by` calls its function only on the caller's thread.
 - Empty rules are accepted, and give numbers by value and everything else by code point.
 - Control characters, and blanks other than a space or a tab, are refused in rules unless they're
   escaped or in a comment.

@@ -58,19 +58,31 @@ Two names are compared by all their letters, then by all their accents, and then
 
 A comparison skips the bytes that the names share at the front, backs up until no character, contraction or number is cut (seams.stet), and weighs the rest only until the order is decided (lazy.stet). Spellings are found in a byte trie (tables.stet), so the time is linear in the names' length, times the longest contraction's at worst.
 
-On one core, `sort` takes 0.3 s for half a million made-up names, and sorting them by `is_before` alone takes 0.7 s. To time it yourself, build the benchmark with `stet build bench/main.stet -o tmp/bench`, and run tmp/bench.
+## Speed
+Most spellings are looked up by two bytes, without the trie (pairs.stet), and their weights are packed into integers (packed.stet). What doesn't fit, such as a number of over six digits or a letter past about the 245th, takes a plain and slower path with the same answers. A sort builds one letter key per name, sorts those as numbers (letter_keys.stet), and shares a long list among the cores.
+
+| For half a million made-up names | Time |
+|-|-|
+| `sort` or `sort_by` | 0.05 s on four cores, or 0.12 s on one |
+| Sorting by `is_before` alone | 0.43 s |
+| Finding each by binary search | 0.65 s |
+| Building every key | 0.06 s |
+
+To time it yourself, build the benchmark with `stet build bench/gazetteer.stet -o tmp/gazetteer`, and run tmp/gazetteer.
 
 ## What's proved, and what's tested
 Proved, for any rules and any names:
 - `compare` never allocates, never panics and always ends.
-- The point that it backs up to is the last one in the shared prefix that the table of joined bytes allows in both names. That the table is right is only tested.
+- When it backs up, it stops at the last point that the table of joined bytes allows in both names. That the table is right, and that the shared prefix is measured rightly, are only tested.
 - Building a key ends, and so does parsing rules.
-- `sort` loses and duplicates no name. This says nothing of their order, and for `sort_by` it's proved only on Texts.
+- `sort` loses and duplicates no name. This says nothing of their order, and for `sort_by` it's proved only on the benchmark's records.
 
 Checked as rules are compiled: every position stored in the tables is in range, which the proof that `compare` can't panic relies on.
 
 Only tested:
 - `compare` agrees with comparing full keys, so three names never form a cycle.
 - Keys, comparisons and sorts give the order described above. They're compared with a slow, plain version (tests/model.tests) on generated nations and names.
+- The fast way to build a key gives the same bytes as the plain way. On half a million names, every answer matches a digest from before the package was tuned (test/gazetteer.sh).
+- Sorting and building keys don't panic, and sorting ends.
 - Bad rules are refused at the right place, and compiling rules doesn't panic.
 - The speed, on half a million names, numbers of 20 million digits and half a million rules (test/full_size.sh).

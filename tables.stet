@@ -1,5 +1,6 @@
 // The compiled form of an alphabet: a trie over the UTF-8 bytes of its spellings, in one flat list,
-// whose nodes point into one flat list of weights.
+// whose nodes point into one flat list of weights. With it are the Pairs that let most spellings
+// skip it, and the Seams.
 import ./packed { Packed }
 import ./pairs { Pairs }
 import ./seams { Seams }
