@@ -25,7 +25,10 @@ Filing is Ordered
 
 // There are few, so that spellings overlap, and some share their first or last bytes.
 const characters: List<Text> = ["a", "b", "c", " ", "é", "ê", "©", "ᚠ", "ᚡ", "𐐀", "\u{0}"]
-const numerals: List<Text> = ["0", "0", "1", "9", "10", "18446744073709551616"]
+const numerals: List<Text> = ["0", "0", "1", "9", "10", "99999", "18446744073709551616"]
+
+// More of these can continue a contraction than the seams have bits for.
+const latin = "defghijklmnopqrstuvwxyzABCDEFGHIJKLMNOPQRSTUVWXYZ"
 
 pub fn Nation.written(self) -> Text {
   lines = @rules.map(rule => match rule {
@@ -100,11 +103,29 @@ pub fn any_nation(edit rng: Rng) -> Nation {
     spellings.push_unique(string_of(edit rng, few, pick(edit rng, [1, 1, 2, 2, 3, 4])))
   }
 
+  nation_of(edit rng, spellings, 3)
+}
+
+// A nation with a large alphabet, and with some expansions that are too long to pack.
+pub fn any_large_nation(edit rng: Rng) -> Nation {
+  many = characters + latin.char_list().map(char => "{char}")
+  var spellings = many.map(last => pick(edit rng, many) + last)
+  for _ in 0..60 {
+    front = if rng.chance(0.5) { pick(edit rng, spellings) } else { "" }
+    spellings.push_unique(front + string_of(edit rng, many, pick(edit rng, [1, 1, 1, 2, 5])))
+  }
+
+  rng.shuffle(edit spellings)
+  nation_of(edit rng, spellings, 12)
+}
+
+fn nation_of(edit rng: Rng, take spellings: List<Text>, most_parts: Int) -> Nation {
   var rules = List<Rule>(), unused = copy spellings, parts = List<Text>()
   while unused.pop() is some(spelling) {
     kind = rng.below(8)
     if kind == 0 and not parts.is_empty() {
-      rules.push(:expand(spelling, List.filled_by(rng.between(1, 3), _ => pick(edit rng, parts))))
+      count = rng.between(1, most_parts)
+      rules.push(:expand(spelling, List.filled_by(count, _ => pick(edit rng, parts))))
       continue
     }
 

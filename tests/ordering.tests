@@ -26,6 +26,45 @@ test "keys and comparisons agree with the plain version, in any nation" (seed: u
   expect_plain_order(nation, nation.any_names(edit rng, 24), level)
 }
 
+test "they agree in a large nation" (seed: u64, level: Level) {
+  var rng = random.new(seed)
+  nation = model.any_large_nation(edit rng)
+  expect_plain_order(nation, nation.any_names(edit rng, 16), level)
+}
+
+test "they agree where a name stops inside a contraction, though seams share their bits" {
+  var rng = random.new(u64(each(0..3)))
+  nation = model.any_large_nation(edit rng)
+  joined = Set.of(nation.spellings.flat_map(spelling => spelling.bytes[1..].list()))
+  expect joined.count(byte => byte < 0x80) > 32
+  for spelling in nation.spellings {
+    front = spelling.first_chars(spelling.char_count() - 1)
+    expect_plain_order(nation, ["{spelling}!!", "{front}!!", "{front}~~", "{front}"], :case)
+  }
+}
+
+test "they agree that an expansion is its parts, though it's too long to pack" {
+  var rng = random.new(u64(each(0..3))), longest = 0
+  nation = model.any_large_nation(edit rng)
+  for rule in nation.rules {
+    :expand(whole, parts) = rule else continue
+    longest = max(longest, nation.filing(whole, 1).letters.size)
+    spelled = parts.join("")
+    names: List<Text> = [whole, spelled, "{whole}a", "{spelled}a", "1{whole}", "1{parts[0]}"]
+    for level in Level.all { expect_plain_order(nation, names, level) }
+  }
+
+  expect longest > 4
+}
+
+test "they agree on long names that differ only in the middle" (seed: u64, level: Level) {
+  var rng = random.new(seed)
+  nation = model.any_nation(edit rng)
+  front = nation.any_names(edit rng, rng.between(1, 12)).join("!")
+  back = nation.any_names(edit rng, rng.between(1, 4)).join("!")
+  expect_plain_order(nation, nation.any_names(edit rng, 6).map(name => front + name + back), level)
+}
+
 // Letters and accents that no name has. They change no order, but make later weights heavier.
 fn unused_rules(count: Size) -> Text {
   spellings = List.filled_by(count, index => "\\u\{{(0x5000 + index).hex(4)}}")
@@ -68,6 +107,17 @@ test "a sort gives the plain version's list" (seed: u64, level: Level, count: u8
   var sorted = copy names
   Collator(nation.written()).sort(edit sorted, level)
   expect sorted == names.sorted_by(name => nation.filing(name, Int(level) + 1))
+}
+
+test "so does a sort of records, in a large nation with heavy weights" (seed: u64, level: Level) {
+  var rng = random.new(seed)
+  nation = model.any_large_nation(edit rng)
+  names = nation.any_names(edit rng, 60)
+  towns = List.filled_by(names.size, page => (copy names[page], page))
+  var sorted = copy towns
+  collator = Collator(unused_rules(rng.between(200, 255)) + nation.written())
+  collator.sort_by(edit sorted, town => town.0, level)
+  expect sorted == towns.sorted_by(town => nation.filing(town.0, Int(level) + 1))
 }
 
 test "no three texts form a cycle" (seed: u64, front: Text, ends: [Text; 3], level: Level) {
