@@ -1,4 +1,6 @@
 // Compares two names without building their keys.
+part proofs/shared_size
+
 import ./reader { Reader, first_letter, read_packed }
 import ./tables { Tables }
 import ./weights { Level, Tier }
@@ -30,6 +32,8 @@ pub inline fn compare(tables: Tables, a: [u8], b: [u8], level: Level) -> Order {
 // need no loop over single bytes. For long ones, `common_prefix` is faster.
 inline fn shared_size(a: [u8], b: [u8]) -> Size {
   claim result <= a.size and result <= b.size
+  claim every at in 0..result { a[at] == b[at] }
+  claim result == min(a.size, b.size) or a[result] != b[result]
 
   size = min(a.size, b.size)
   if not (4 <= size <= 128) { return a.common_prefix(b).size }
@@ -38,12 +42,20 @@ inline fn shared_size(a: [u8], b: [u8]) -> Size {
   high = u64(a.load_le32(last) ^ b.load_le32(last))
 
   var start: Size = 0, difference = low | (high << (8 * last))
+  proof halves_mark_differences(a, b, last, difference)
   while difference == 0 {
+    invariant start == 0 or start + 8 <= size
+    invariant every at in 0..start { a[at] == b[at] }
+    invariant marks_differences(difference, a, b, start)
+
+    proof first_difference_is_found(difference, a, b, start)
     if start + 8 >= size { return size }
     start = min(start + 8, size - 8)
     difference = a.load_le64(start) ^ b.load_le64(start)
+    proof words_mark_differences(a, b, start)
   }
 
+  proof first_difference_is_found(difference, a, b, start)
   start + (difference.trailing_zeros() >> 3)
 }
 

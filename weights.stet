@@ -26,6 +26,30 @@ pub data Alphabet {
   others: Weight,   // The one that the characters which the rules never mention share.
 }
 
+// What the tables take for granted of an alphabet.
+pub spec fn Alphabet.is_valid(self) -> Bool {
+  @numbers != 0
+    and @others != 0
+    and @numbers != @others
+    and (every spelling in @spellings { is_word(spelling.text) })
+    and (every spelling in @spellings { are_valid(spelling.elements, @numbers, @others) })
+    and @spellings.all_distinct(spelling => spelling.text)
+}
+
+pub spec fn is_word(text: [u8]) -> Bool {
+  text.size > 0 and every byte in text { not byte.is_digit() }
+}
+
+// Each is a letter or a mark, and can't be taken for a number or an unmentioned character.
+pub spec fn are_valid(elements: [Element], numbers: Int, others: Int) -> Bool {
+  every element in elements {
+    element.accent != 0
+      and (element.letter == 0) == (element.case == 0)
+      and element.letter != numbers
+      and element.letter != others
+  }
+}
+
 // How much has to differ for two names not to count as the same. Each level includes those before
 // it, and at `spelling` a name is only the same as itself.
 pub table Level | tier_count: Size {

@@ -1,5 +1,5 @@
 // Reads a nation's rules, and gives each spelling its weights. README.md describes the notation.
-import ../weights { Alphabet, Element, Spelling, Weight }
+import ../weights { Alphabet, Element, Spelling, Weight, are_valid, is_word }
 import ./errors { Place, refuse }
 import ./tokens { Kind, Token, tokenize }
 
@@ -23,12 +23,32 @@ type Draft {
   numbers: Placement? = none,
   others: Placement? = none,
 }
+  claim @last_letter >= lightest and @heaviest_accent >= 1
+  claim if @numbers is some(placed) { lightest < placed.weight <= @last_letter }
+  claim if @others is some(placed) {
+    lightest < placed.weight <= @last_letter and placed.weight != @numbers?.weight
+  }
+  claim every text, _ in @definitions { is_word(text) }
+  claim every _, definition in @definitions {
+    fits(definition.meaning, @last_letter, @numbers, @others)
+  }
+
+// A letter weighs something at each tier, and its letter weight isn't one of the two groups'.
+spec fn fits(meaning: Meaning, last_letter: Int, numbers: Placement?, others: Placement?) -> Bool {
+  :simple(:letter(element)) = meaning else return true
+  lightest < element.letter <= last_letter
+    and element.letter != numbers?.weight
+    and element.letter != others?.weight
+    and element.accent != 0
+    and element.case != 0
+}
 
 // The tokens of a line that are still to be read, and the place just past the last that was.
 type Line { rest: [Token], after: Place }
 
 pub fn parse(rules: Str) -> Alphabet {
   claim terminates
+  claim if succeeds { result.is_valid() }
 
   var draft = Draft {}
   for index, text in rules.lines() {
@@ -89,6 +109,8 @@ fn Draft.place_group(edit self, keyword: Token, earlier: Placement?) -> Placemen
 }
 
 fn Draft.define(edit self, word: Token, take meaning: Meaning) {
+  proved require fits(meaning, @last_letter, @numbers, @others)
+
   // A spelling that took a digit out of its run would change the number's value.
   if word.text.bytes.any(byte => byte.is_digit()) {
     refuse(word.place, :digit_in_spelling(word.text))
@@ -102,16 +124,25 @@ fn Draft.define(edit self, word: Token, take meaning: Meaning) {
 }
 
 fn Draft.finish(self) -> Alphabet {
+  claim if succeeds { result.is_valid() }
+
   Alphabet {
     spellings: @definitions.map((text, definition) => {
       Spelling { text, elements: @elements(definition.meaning) }
     }),
-    numbers: @numbers?.weight else lightest,
-    others: @others?.weight else (@last_letter + 1),
+    numbers: @numbers_weight(),
+    others: @others_weight(),
   }
 }
 
+fn Draft.numbers_weight(self) -> Int { @numbers?.weight else lightest }
+
+fn Draft.others_weight(self) -> Int { @others?.weight else (@last_letter + 1) }
+
 fn Draft.elements(self, meaning: Meaning) -> List<Element> {
+  proved require fits(meaning, @last_letter, @numbers, @others)
+  claim if succeeds { are_valid(result, @numbers_weight(), @others_weight()) }
+
   match meaning {
     :simple(simple) => @simple_elements(simple)
     :expansion(parts) => parts.flat_map(part => @simple_elements(@look_up(part)))
@@ -119,6 +150,8 @@ fn Draft.elements(self, meaning: Meaning) -> List<Element> {
 }
 
 fn Draft.look_up(self, part: Token) -> Simple {
+  claim if succeeds { fits(:simple(result), @last_letter, @numbers, @others) }
+
   definition = @definitions.get(part.text) else refuse(part.place, :undefined_part(part.text))
 
   // Expansions of expansions could go round in a circle, or double in length with every line.
@@ -127,6 +160,10 @@ fn Draft.look_up(self, part: Token) -> Simple {
 }
 
 fn Draft.simple_elements(self, simple: Simple) -> List<Element> {
+  claim if fits(:simple(simple), @last_letter, @numbers, @others) {
+    are_valid(result, @numbers_weight(), @others_weight())
+  }
+
   match simple {
     :letter(element) => [element]
     // A mark outweighs every letter's accent, so that it's never mistaken for one.

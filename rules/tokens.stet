@@ -4,7 +4,7 @@ import ./errors { Place, refuse }
 pub type Kind = word | bar | equals
 
 // A word's text has had its escapes replaced by what they stand for. `after` is just past its end.
-pub data Token { kind: Kind, text: Text, place: Place, after: Place }
+pub data Token { kind: Kind, text: Text, place: Place, after: Place } where text.size > 0
 
 pub fn tokenize(line: Str, line_number: Int) -> List<Token> {
   chars = line.char_list()
@@ -34,7 +34,7 @@ pub fn tokenize(line: Str, line_number: Int) -> List<Token> {
 fn read_word(line: [Char], start: Size, line_number: Int) -> (Text, Size) {
   require start < line.size
 
-  claim if succeeds { start < result.1 <= line.size }
+  claim if succeeds { start < result.1 <= line.size and result.0.size > 0 }
 
   var text = "", at = start
   loop {
