@@ -16,7 +16,7 @@ import ./weights
 pub type Level = weights.Level
 
 // Where one name is filed relative to another: `:before`, `:same` or `:after`.
-pub type Order = lazy.Order
+pub type Order = weights.Order
 
 // Why rules were refused, as a `place` and a `problem`. It prints as "line 3, column 8: …".
 pub type RuleError = errors.RuleError

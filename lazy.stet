@@ -3,10 +3,7 @@ part proofs/shared_size
 
 import ./reader { Reader, first_letter, read_packed }
 import ./tables { Tables }
-import ./weights { Level, Tier }
-
-// Where the first of two names is filed, relative to the second.
-pub type Order = before | same | after
+import ./weights { Level, Order, Tier }
 
 // Most comparisons are decided by the letters at the first byte that differs. That much is inlined
 // into the caller's sort or search, and the rest is a call.

@@ -28,6 +28,8 @@ pub data Alphabet {
 
 // What the tables take for granted of an alphabet.
 pub spec fn Alphabet.is_valid(self) -> Bool {
+  opaque
+
   @numbers != 0
     and @others != 0
     and @numbers != @others
@@ -49,6 +51,9 @@ pub spec fn are_valid(elements: [Element], numbers: Int, others: Int) -> Bool {
       and element.letter != others
   }
 }
+
+// Where the first of two names is filed, relative to the second.
+pub type Order = before | same | after
 
 // How much has to differ for two names not to count as the same. Each level includes those before
 // it, and at `spelling` a name is only the same as itself.

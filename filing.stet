@@ -1,0 +1,129 @@
+// The order that README.md describes, in terms of an alphabet alone. None of this is compiled. It's
+// what the comparison, the keys and the sort are proved to follow, so it calls none of their code.
+import ./weights { Alphabet, Element, Level, Order, Spelling, Tier }
+
+// One thing that's weighed. Only a number or an unmentioned character has a detail.
+pub spec data Item { weight: Int, detail: List<u8> = [] }
+
+// Any difference of letter outweighs accents, which outweigh case.
+pub spec fn order(alphabet: Alphabet, a: [u8], b: [u8], level: Level) -> Order {
+  opaque
+
+  by_letters = tier_order(alphabet, a, b, :letter)
+  if by_letters != :same or level == :letter { return by_letters }
+  by_accents = tier_order(alphabet, a, b, :accent)
+  if by_accents != :same or level == :accent { return by_accents }
+  by_cases = tier_order(alphabet, a, b, :case)
+  if by_cases != :same or level == :case { return by_cases }
+  byte_order(a, b)
+}
+
+pub spec fn tier_order(alphabet: Alphabet, a: [u8], b: [u8], tier: Tier) -> Order {
+  list_order(items(alphabet, a, tier), items(alphabet, b, tier))
+}
+
+// The first items that differ decide, and a list that runs out comes first.
+pub spec fn list_order(a: [Item], b: [Item]) -> Order {
+  decreases a.size
+
+  if a.size == 0 or b.size == 0 { return number_order(a.size, b.size) }
+  first = item_order(a[0], b[0])
+  if first != :same { first } else { list_order(a[1..], b[1..]) }
+}
+
+pub spec fn item_order(a: Item, b: Item) -> Order {
+  if a.weight != b.weight { return number_order(a.weight, b.weight) }
+  if a.detail.size != b.detail.size { return number_order(a.detail.size, b.detail.size) }
+  byte_order(a.detail, b.detail)
+}
+
+pub spec fn number_order(a: Int, b: Int) -> Order {
+  if a < b { :before } else if a == b { :same } else { :after }
+}
+
+pub spec fn byte_order(a: [u8], b: [u8]) -> Order {
+  if a == b { :same } else if a.less(b) { :before } else { :after }
+}
+
+// A name is read from the left, a unit at a time.
+pub spec fn items(alphabet: Alphabet, name: [u8], tier: Tier) -> [Item] {
+  opaque
+
+  decreases name.size
+
+  if name.size == 0 { return [] }
+  unit_items(alphabet, name, tier) + items(alphabet, name[unit_size(alphabet, name)..], tier)
+}
+
+// The unit at the front of a name is the longest spelling there, or else a number or a character.
+pub spec fn unit_size(alphabet: Alphabet, name: [u8]) -> Int {
+  opaque
+
+  require name.size > 0
+
+  claim 1 <= result <= name.size
+
+  if longest(alphabet.spellings, name) is some(spelling) { return max(spelling.text.size, 1) }
+  1 + if name[0].is_digit() { leading_digits(name[1..]) } else { rest_of_char(name[1..]) }
+}
+
+pub spec fn unit_items(alphabet: Alphabet, name: [u8], tier: Tier) -> [Item] {
+  opaque
+
+  require name.size > 0
+
+  if longest(alphabet.spellings, name) is some(spelling) {
+    return bare_items(weights_at(spelling.elements, tier))
+  }
+
+  unit = name[..unit_size(alphabet, name)]
+  if tier != :letter { return [Item { weight: 1 }] }
+  if name[0].is_digit() {
+    return [Item { weight: alphabet.numbers, detail: without_zeros(unit) }]
+  }
+
+  [Item { weight: alphabet.others, detail: unit }]
+}
+
+pub spec fn longest(spellings: [Spelling], name: [u8]) -> Spelling? {
+  opaque
+
+  decreases spellings.size
+
+  claim if result is some(found) { spellings.has(found) and begins(name, found.text) }
+  claim every other in spellings {
+    if begins(name, other.text) { result is some(found) and other.text.size <= found.text.size }
+  }
+
+  last = spellings.last() else return none
+  best = longest(spellings[..spellings.size - 1], name)
+  if begins(name, last.text) and last.text.size >= (best?.text.size else 0) { last } else { best }
+}
+
+pub spec fn begins(name: [u8], front: [u8]) -> Bool {
+  front.size <= name.size and every at in 0..front.size { name[at] == front[at] }
+}
+
+// An expansion weighs what its parts do.
+pub spec fn weights_at(elements: [Element], tier: Tier) -> [Int] {
+  elements.map(element => Int(element.weight(tier))).filter(weight => weight != 0)
+}
+
+pub spec fn bare_items(weights: [Int]) -> [Item] { weights.map(weight => Item { weight }) }
+
+pub spec fn leading_digits(text: [u8]) -> Int {
+  text.find_where(byte => not byte.is_digit()) else text.size
+}
+
+// In UTF-8, these are the bytes that can't start a character.
+pub spec fn rest_of_char(text: [u8]) -> Int {
+  text.find_where(byte => not (0x80 <= byte < 0xc0)) else text.size
+}
+
+pub spec fn without_zeros(digits: [u8]) -> [u8] {
+  decreases digits.size
+
+  claim min(digits.size, 1) <= result.size <= digits.size
+
+  if digits.size > 1 and digits[0] == '0' { without_zeros(digits[1..]) } else { digits }
+}
