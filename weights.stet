@@ -42,13 +42,15 @@ pub spec fn is_word(text: [u8]) -> Bool {
   text.size > 0 and every byte in text { not byte.is_digit() }
 }
 
-// Each is a letter or a mark, and can't be taken for a number or an unmentioned character.
+// A letter weighs something at each tier, and a mark has only an accent.
+pub spec fn Element.is_letter_or_mark(self) -> Bool {
+  @accent != 0 and (@letter == 0) == (@case == 0)
+}
+
+// None can be taken for a number or an unmentioned character.
 pub spec fn are_valid(elements: [Element], numbers: Int, others: Int) -> Bool {
   every element in elements {
-    element.accent != 0
-      and (element.letter == 0) == (element.case == 0)
-      and element.letter != numbers
-      and element.letter != others
+    element.is_letter_or_mark() and element.letter != numbers and element.letter != others
   }
 }
 
