@@ -3,7 +3,10 @@
 // A name can be cut between two bytes if those never stand side by side within one character,
 // number or spelling. Nothing that's read as a unit can cross such a cut, so the name's weights are
 // those of its front followed by those of its back. Equal fronts then can't affect the order.
-import ./weights { Spelling }
+part proofs/seams
+
+import ./filing { items, list_order, longest, order, unit_items, unit_size }
+import ./weights { Alphabet, Level, Spelling, Tier }
 
 const inside_char: u32 = 1
 const digit: u32 = 2
@@ -14,12 +17,22 @@ const digit: u32 = 2
 pub type Seams { bits: [u32; 256], joins: [u32; 256] }
 
 pub fn Seams.new(spellings: [Spelling]) -> Seams {
+  claim result.cover(spellings)
+
   var bits = [u32(0); 256], joins = [inside_char; 256], next_bit = 2
   bits[0x80..0xc0].fill(inside_char)
   bits[Int('0')..=Int('9')].fill(digit)
   joins[Int('0')..=Int('9')].fill(inside_char | digit)
-  for spelling in spellings {
+  for done, spelling in spellings {
+    invariant 2 <= next_bit <= 31 and Seams { bits, joins }.cover(spellings[..done])
+
     for at in 1..spelling.text.size {
+      invariant 2 <= next_bit <= 31 and Seams { bits, joins }.cover(spellings[..done])
+      invariant every before in 1..min(at, spelling.text.size) {
+        Seams { bits, joins }.join(spelling.text[before - 1], spelling.text[before])
+      }
+
+      spec earlier = Seams { bits, joins }
       byte = spelling.text[at]
       if bits[byte] == 0 {
         bits[byte] = u32(1) << next_bit
@@ -27,18 +40,45 @@ pub fn Seams.new(spellings: [Spelling]) -> Seams {
       }
 
       joins[spelling.text[at - 1]] |= bits[byte]
+      prove every x: u8 {
+        every y: u8 {
+          if earlier.join(x, y) { Seams { bits, joins }.join(x, y) }
+        }
+      }
     }
   }
 
   Seams { bits, joins }
 }
 
+// Any two bytes that can stand side by side in a character, a number or a spelling are joined.
+pub spec fn Seams.cover(self, spellings: [Spelling]) -> Bool {
+  (every first: u8 {
+    every second: u8 {
+      if 0x80 <= second < 0xc0 or (first.is_digit() and second.is_digit()) { @join(first, second) }
+    }
+  })
+    and every spelling in spellings {
+      every at in 1..spelling.text.size { @join(spelling.text[at - 1], spelling.text[at]) }
+    }
+}
+
+pub spec fn Seams.join(self, first: u8, second: u8) -> Bool { (@joins[first] & @bits[second]) != 0 }
+
+pub spec fn Seams.allow_cut(self, name: [u8], at: Int) -> Bool {
+  at <= 0 or at >= name.size or not @join(name[at - 1], name[at])
+}
+
 // Whether a cut after `before` is safe in two names that go on with `a` and with `b`.
 pub inline fn Seams.can_cut_both(self, before: u8, a: u8, b: u8) -> Bool {
+  claim result == (not @join(before, a) and not @join(before, b))
+
   (@joins[before] & (@bits[a] | @bits[b])) == 0
 }
 
 inline fn Seams.can_cut(self, name: [u8], at: Size) -> Bool {
+  claim result == @allow_cut(name, at)
+
   at == 0 or at >= name.size or (@joins[name[at - 1]] & @bits[name[at]]) == 0
 }
 
@@ -50,4 +90,48 @@ pub inline fn Seams.back_up(self, a: [u8], b: [u8], shared: Size) -> Size {
   var at = shared
   while not (@can_cut(a, at) and @can_cut(b, at)) { at -= 1 }
   at
+}
+
+// A cut that the seams allow splits no spelling, number or character, and changes no weight.
+pub proof fn Seams.cut_splits_nothing(self, alphabet: Alphabet, name: [u8], at: Int, tier: Tier) {
+  require @cover(alphabet.spellings), 0 <= at <= name.size, @allow_cut(name, at)
+  decreases at
+
+  claim items(alphabet, name, tier)
+    == items(alphabet, name[..at], tier) + items(alphabet, name[at..], tier)
+
+  unfold items(alphabet, name[..at], tier)
+  if at > 0 {
+    unfold items(alphabet, name, tier)
+    @first_unit_is_whole(alphabet, name, at, tier)
+    size = unit_size(alphabet, name)
+    @cut_splits_nothing(alphabet, name[size..], at - size, tier)
+    prove name[size..][..at - size] == name[..at][size..]
+      and name[size..][at - size..] == name[at..]
+  }
+}
+
+// So two names that are the same up to such a cut are in the order of what follows it.
+pub proof fn Seams.backs_decide(self, alphabet: Alphabet, a: [u8], b: [u8], at: Int, level: Level) {
+  require @cover(alphabet.spellings), 0 <= at <= min(a.size, b.size), a[..at] == b[..at]
+  require @allow_cut(a, at), @allow_cut(b, at)
+
+  claim order(alphabet, a, b, level) == order(alphabet, a[at..], b[at..], level)
+
+  prove every tier: Tier {
+    filing.tier_order(alphabet, a, b, tier) == filing.tier_order(alphabet, a[at..], b[at..], tier)
+  } by {
+    @cut_splits_nothing(alphabet, a, at, tier)
+    @cut_splits_nothing(alphabet, b, at, tier)
+    equal_fronts_tie(
+      items(alphabet, a[..at], tier),
+      items(alphabet, a[at..], tier),
+      items(alphabet, b[at..], tier),
+    )
+  }
+
+  less_past(a, b, at)
+  prove a == a[..at] + a[at..] and b == b[..at] + b[at..]
+  unfold order(alphabet, a, b, level)
+  unfold order(alphabet, a[at..], b[at..], level)
 }
