@@ -1,5 +1,7 @@
 // The order that README.md describes, in terms of an alphabet alone. None of this is compiled. It's
 // what the comparison, the keys and the sort are proved to follow, so it calls none of their code.
+part proofs/filing
+
 import ./weights { Alphabet, Element, Level, Order, Spelling, Tier }
 
 // One thing that's weighed. Only a number or an unmentioned character has a detail.
@@ -106,7 +108,17 @@ pub spec fn begins(name: [u8], front: [u8]) -> Bool {
 
 // An expansion weighs what its parts do.
 pub spec fn weights_at(elements: [Element], tier: Tier) -> [Int] {
-  elements.map(element => Int(element.weight(tier))).filter(weight => weight != 0)
+  elements.map(element => weight_at(element, tier)).filter(weight => weight != 0)
+}
+
+pub spec fn weight_at(element: Element, tier: Tier) -> Int {
+  if tier == :letter {
+    element.letter
+  } else if tier == :accent {
+    element.accent
+  } else {
+    element.case
+  }
 }
 
 pub spec fn bare_items(weights: [Int]) -> [Item] { weights.map(weight => Item { weight }) }

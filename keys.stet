@@ -1,5 +1,6 @@
 // A name's sort key is its letter weights, then its accent weights, then its case weights, with a
 // zero byte after each tier, and last of all the name itself.
+import ./key_format { key_of, number_bytes, tier_key }
 import ./packed { Packed, first_long }
 import ./reader { Reader, read_packed }
 import ./tables { Tables }
@@ -118,31 +119,42 @@ fn plain_letter_key(tables: Tables, name: [u8]) -> List<u8> {
 
 // Reads a name once for each tier. This works for any name in any alphabet.
 fn append_plain_key(edit key: List<u8>, tables: Tables, name: [u8], level: Level) {
-  for tier in Tier.all[..level.tier_count] {
-    var reader = Reader(tables, name, tier)
-    loop {
-      decreases (reader.unread(), reader.waiting())
+  claim key == old key + key_of(tables.alphabet, name, level)
 
-      next = reader.next()
-      append_number(edit key, next.weight)
-      if next.weight == 0 { break }
-      if not next.detail.is_empty() {
-        append_number(edit key, next.detail.size)
-        key.extend(next.detail)
-      }
+  for tier in Tier.all[..level.tier_count] { append_tier(edit key, tables, name, tier) }
+  if level == :spelling { key.extend(name) }
+}
+
+inline fn append_tier(edit key: List<u8>, tables: Tables, name: [u8], tier: Tier) {
+  claim key == old key + tier_key(tables.alphabet, name, tier)
+
+  var reader = Reader(tables, name, tier)
+  loop {
+    invariant key + key_format.encoded(reader.to_come()) + [0]
+      == old key + tier_key(tables.alphabet, name, tier)
+    decreases (reader.unread(), reader.waiting())
+
+    next = reader.next()
+    append_number(edit key, next.weight)
+    if next.weight == 0 { break }
+    if not next.detail.is_empty() {
+      append_number(edit key, next.detail.size)
+      key.extend(next.detail)
     }
   }
-
-  if level == :spelling { key.extend(name) }
 }
 
 // A smaller number gets bytes that sort earlier, and no number's bytes are the start of another's.
 // The eight bytes from `first_long` up say how many more follow.
 inline fn append_number(edit key: List<u8>, number: Size) {
+  claim key == old key + number_bytes(number)
+
   if number < first_long {
     key.push(u8(number))
   } else {
     size = (u64(number).bit_width() + 7) / 8
+    prove size == key_format.byte_count(number)
+    prove u64(number).be_bytes()[8 - size..] == big_endian_bytes(number, size) by { cases size }
     key.push(u8(first_long - 1 + size))
     key.extend(u64(number).be_bytes()[8 - size..])
   }

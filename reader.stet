@@ -1,4 +1,5 @@
 // Turns a name into its weights at one tier, one at a time and only as they're asked for.
+import ./filing { Item, bare_items, items, longest, unit_items, unit_size }
 import ./packed { Packed }
 import ./tables { Tables }
 import ./weights { Tier, Weight }
@@ -12,10 +13,15 @@ const plain: Weight = 1
 // Everything else has an empty detail. The weight is 0 at the end of the name.
 pub data Weighed { weight: Weight, detail: [u8] }
 
+pub spec fn Weighed.item(self) -> Item { Item { weight: @weight, detail: @detail } }
+
 pub type Reader { tables: read Tables, name: [u8], tier: Tier, at: Size, pending: [Weight] }
   where at <= name.size
+  claim every weight in @pending { weight != 0 }
 
 pub fn Reader.new(tables: Tables, name: [u8], tier: Tier) -> Reader {
+  claim result.to_come() == items(tables.alphabet, name, tier)
+
   Reader { tables, name, tier, at: 0, pending: [] }
 }
 
@@ -25,7 +31,18 @@ pub inline fn Reader.next(edit self) -> Weighed {
     @unread() < (old self).unread() or @waiting() < (old self).waiting()
   }
 
+  claim (result.weight == 0) == (old self).to_come().is_empty()
+  claim if result.weight != 0 { (old self).to_come() == [result.item()] + @to_come() }
+
   while @pending.is_empty() {
+    invariant @to_come() == (old self).to_come()
+
+    proof filing.first_unit_leads(@tables.alphabet, @name, @at, @tier)
+    proof if @at < @name.size {
+      unfold unit_items(@tables.alphabet, @name[@at..], @tier)
+      unfold unit_size(@tables.alphabet, @name[@at..])
+    }
+
     if @at >= @name.size { return Weighed { weight: 0, detail: [] } }
     found = @tables.longest_match(@name, @at, @tier) else return @next_unmatched()
     @pending = found.weights
@@ -35,6 +52,11 @@ pub inline fn Reader.next(edit self) -> Weighed {
   weight = @pending[0]
   @pending = @pending[1..]
   Weighed { weight, detail: [] }
+}
+
+// The items that `next` has yet to return.
+pub spec fn Reader.to_come(self) -> [Item] {
+  bare_items(@pending) + items(@tables.alphabet, @name[@at..], @tier)
 }
 
 // How many bytes of the name haven't been looked at yet.
@@ -62,6 +84,17 @@ inline fn Reader.next_unmatched(edit self) -> Weighed {
 // that has none.
 pub inline fn first_letter(tables: Tables, name: [u8]) -> Weighed {
   require not name.is_empty()
+
+  claim if result.weight != 0 {
+    items(tables.alphabet, name, :letter).first() == result.item()
+  }
+
+  proof {
+    filing.no_spelling_starts_a_number(tables.alphabet, name)
+    filing.first_unit_leads(tables.alphabet, name, 0, :letter)
+    unfold unit_items(tables.alphabet, name, :letter)
+    unfold unit_size(tables.alphabet, name)
+  }
 
   if name[0].is_digit() {
     return Weighed { weight: tables.numbers, detail: significant(name[..digit_count(name)]) }
@@ -102,6 +135,7 @@ fn digit_count(text: [u8]) -> Size {
   require not text.is_empty()
 
   claim 1 <= result <= text.size
+  claim result == 1 + filing.leading_digits(text[1..])
 
   var count: Size = 1
   while count < text.size and text[count].is_digit() { count += 1 }
@@ -110,6 +144,8 @@ fn digit_count(text: [u8]) -> Size {
 
 // Drops leading zeros, but leaves one digit.
 fn significant(digits: [u8]) -> [u8] {
+  claim result == filing.without_zeros(digits)
+
   var zeros: Size = 0
   while zeros + 1 < digits.size and digits[zeros] == '0' { zeros += 1 }
   digits[zeros..]
@@ -119,6 +155,7 @@ fn char_size(text: [u8]) -> Size {
   require not text.is_empty()
 
   claim 1 <= result <= text.size
+  claim result == 1 + filing.rest_of_char(text[1..])
 
   var size: Size = 1
   while size < text.size and is_inside_char(text[size]) { size += 1 }
