@@ -136,6 +136,7 @@ pub spec fn without_zeros(digits: [u8]) -> [u8] {
   decreases digits.size
 
   claim min(digits.size, 1) <= result.size <= digits.size
+  claim result == digits[digits.size - result.size..]
 
   if digits.size > 1 and digits[0] == '0' { without_zeros(digits[1..]) } else { digits }
 }

@@ -2,9 +2,9 @@
 // into integers, those are copied or compared with no loop. What doesn't fit is left to a Reader.
 part proofs/packed
 
-import ./filing { Item, bare_items, weights_at }
+import ./filing { Item, bare_items, unit_items, weights_at }
 import ./key_format { encoded }
-import ./weights { Element, Tier }
+import ./weights { Alphabet, Element, Tier }
 
 // In a key, a number below this takes one byte.
 pub const first_long = 248
@@ -42,6 +42,16 @@ pub spec fn Packed.holds_spelling(self, elements: [Element]) -> Bool {
   @holds(bytes_at(elements, :letter), bytes_at(elements, :accent), bytes_at(elements, :case))
 }
 
+// It has the key bytes of the spelling, number or character at the front of a name.
+pub spec fn Packed.holds_unit(self, alphabet: Alphabet, name: [u8]) -> Bool {
+  name.size > 0
+    and @holds(
+      encoded(unit_items(alphabet, name, :letter)),
+      encoded(unit_items(alphabet, name, :accent)),
+      encoded(unit_items(alphabet, name, :case)),
+    )
+}
+
 pub spec fn bytes_at(elements: [Element], tier: Tier) -> [u8] {
   opaque
 
@@ -52,7 +62,9 @@ pub fn Packed.of_spelling(elements: [Element]) -> Packed? {
   spec is_valid = every element in elements { element.is_letter_or_mark() }
 
   claim if is_valid and result is some(packed) { packed.holds_spelling(elements) }
-  claim if result is some(packed) { packed.case_size == packed.letter_size }
+  claim if result is some(packed) {
+    packed.case_size == packed.letter_size and packed.letters % 256 < first_long
+  }
 
   if elements.size > 4 { return none }
   var packed = Packed {}

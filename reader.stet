@@ -112,15 +112,27 @@ pub inline fn read_packed(tables: Tables, name: [u8], start: Size) -> (Packed, S
   require start < name.size
 
   claim if result is some((_, end)) { start < end <= name.size }
+  claim if result is some((packed, end)) {
+    packed.holds_unit(tables.alphabet, name[start..])
+      and end == start + unit_size(tables.alphabet, name[start..])
+  }
 
+  proof tables.pairs.step_is_right(tables.alphabet, name[start..])
   step = tables.pairs.step_at(name, start)
   if step.size != 0 { return (step.packed(), start + step.size) }
 
+  proof unfold unit_size(tables.alphabet, name[start..])
   (index, end) = tables.walk(name, start)
   if tables.nodes[index].packed is some(packed) { return (packed, end) }
   if tables.nodes[index].is_spelling { return none }
 
   rest = name[start..]
+  proof {
+    unfold unit_items(tables.alphabet, rest, :letter)
+    unfold unit_items(tables.alphabet, rest, :accent)
+    unfold unit_items(tables.alphabet, rest, :case)
+  }
+
   if rest[0].is_digit() {
     size = digit_count(rest)
     (try Packed.of_unmatched(tables.numbers, significant(rest[..size])), start + size)

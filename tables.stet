@@ -33,7 +33,7 @@ pub type Tables {
 } where nodes.size >= 256 and every node in nodes { node.is_within(nodes.size, weights.size) }
   claim @alphabet.is_valid() and @numbers == @alphabet.numbers and @others == @alphabet.others
   claim is_trie(@nodes, @paths, @weights, @alphabet.spellings, [])
-  claim @seams.cover(@alphabet.spellings)
+  claim @seams.cover(@alphabet.spellings) and @pairs.follow(@alphabet)
 
 // This is checked once, when the tables are built, so that reading them needs no checks.
 fn Node.is_within(self, node_count: Size, weight_count: Size) -> Bool {

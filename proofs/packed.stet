@@ -47,3 +47,11 @@ proof fn header_is_prepended(weight: u8, size: u8, detail: [u8], word: u64) {
     == weight + 256 * size + 65_536 * word by bits
   prove ([weight, size] + detail)[1..] == [size] + detail and ([size] + detail)[1..] == detail
 }
+
+pub proof fn spelling_is_the_unit(packed: Packed, alphabet: Alphabet, name: [u8]) {
+  require name.size > 0
+
+  claim if filing.longest(alphabet.spellings, name) is some(spelling) {
+    packed.holds_unit(alphabet, name) == packed.holds_spelling(spelling.elements)
+  }
+}
