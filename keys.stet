@@ -1,10 +1,13 @@
 // A name's sort key is its letter weights, then its accent weights, then its case weights, with a
 // zero byte after each tier, and last of all the name itself.
-import ./key_format { key_of, number_bytes, tier_key }
+part proofs/keys
+
+import ./filing { unit_items, unit_size }
+import ./key_format { encoded, key_starts_with_unit, key_of, number_bytes, tier_key }
 import ./packed { Packed, first_long }
 import ./reader { Reader, read_packed }
 import ./tables { Tables }
-import ./weights { Level, Tier }
+import ./weights { Alphabet, Level, Tier }
 
 // A key is put together on the stack if each of its four parts is shorter than this.
 const short = 96
@@ -15,7 +18,8 @@ const cases_start = 2 * accents_start
 const draft_size = 4 * accents_start
 
 pub fn append_key(edit key: List<u8>, tables: Tables, name: [u8], level: Level) {
-  tested claim same as append_plain_key
+  claim same as append_plain_key
+  claim key == old key + key_of(tables.alphabet, name, level)
 
   var draft = [u8(0); draft_size]
   if draft_key(edit draft, tables, name, level) is some(size) {
@@ -33,15 +37,31 @@ inline fn draft_key(
   name: [u8],
   level: Level,
 ) -> Size? {
+  proved require every byte in draft { byte == 0 }
+
+  claim if result is some(size) {
+    size <= draft_size and draft[..size] == key_of(tables.alphabet, name, level)
+  }
+
   if name.size >= short { return none }
   var at: Size = 0, letters: Size = 0, accents: Size = 0, cases: Size = 0
   while at < name.size {
-    invariant letters < short and accents < short and cases < short
+    invariant letters < short and accents < short and cases < short and at <= name.size
+    invariant has_tier(draft, 0, letters, tables.alphabet, name, at, :letter)
+    invariant has_tier(draft, accents_start, accents, tables.alphabet, name, at, :accent)
+    invariant has_tier(draft, cases_start, cases, tables.alphabet, name, at, :case)
 
     (packed, end) = try read_next(tables, name, at)
+    spec earlier = draft
     draft.store_le64(letters, packed.letters)
     draft.store_le32(accents_start + accents, packed.accents)
     draft.store_le32(cases_start + cases, packed.cases)
+    proof {
+      tier_grows(earlier, draft, 0, letters, tables.alphabet, name, at, :letter, packed)
+      tier_grows(earlier, draft, accents_start, accents, tables.alphabet, name, at, :accent, packed)
+      tier_grows(earlier, draft, cases_start, cases, tables.alphabet, name, at, :case, packed)
+    }
+
     letters += packed.letter_size
     accents += packed.accent_size
     cases += packed.case_size
@@ -50,16 +70,33 @@ inline fn draft_key(
   }
 
   // Each tier is already followed by its zero.
+  proof {
+    tier_is_whole(draft, 0, letters, tables.alphabet, name, :letter)
+    tier_is_whole(draft, accents_start, accents, tables.alphabet, name, :accent)
+    tier_is_whole(draft, cases_start, cases, tables.alphabet, name, :case)
+    unfold key_of(tables.alphabet, name, level)
+  }
+
   var size = letters + 1
   if level == :letter { return size }
-  for done in 0..=accents by 32 { draft.copy32(accents_start + done, size + done) }
+  move_down(edit draft, accents_start, size, accents)
   size += accents + 1
   if level == :accent { return size }
-  for done in 0..=cases by 32 { draft.copy32(cases_start + done, size + done) }
+  move_down(edit draft, cases_start, size, cases)
   size += cases + 1
   if level == :case { return size }
   draft[size..size + name.size].copy_from(name)
   size + name.size
+}
+
+// Moves a tier of `size` bytes, and the zero after it, to the end of the key so far.
+inline fn move_down(edit draft: [u8; draft_size], start: Size, end: Size, size: Size) {
+  require size < short, end <= start <= cases_start
+
+  claim draft[..=end + size] == (old draft)[..end] + (old draft)[start..=start + size]
+  claim every at in start + short..draft_size { draft[at] == (old draft)[at] }
+
+  for done in 0..=size by 32 { draft.copy32(start + done, end + done) }
 }
 
 // Writes a name's key at the letter level into `buffer` from `start`, and returns where it ends.
@@ -72,7 +109,9 @@ pub inline fn write_letter_key(
 ) -> Size {
   require start <= buffer.size
 
-  tested claim buffer[..result] == old buffer[..start] + plain_letter_key(tables, name)
+  claim start < result <= buffer.size
+  claim buffer[..result] == old buffer[..start] + plain_letter_key(tables, name)
+  claim buffer[..result] == old buffer[..start] + tier_key(tables.alphabet, name, :letter)
 
   room = start + name.size + short
   if buffer.size < room { buffer.grow_to(room + draft_size, 0) }
@@ -84,15 +123,27 @@ pub inline fn write_letter_key(
 
 // As `draft_key`, for the letters alone. Returns none if they might not fit.
 fn draft_letters(edit draft: [u8], tables: Tables, name: [u8]) -> Size? {
+  spec whole = tier_key(tables.alphabet, name, :letter)
+
+  claim if result is some(end) { end <= draft.size and draft[..end] == whole }
+
   var at: Size = 0, size: Size = 0
   while size + 8 <= draft.size {
+    invariant at <= name.size and size <= draft.size
+    invariant draft[..size] + tier_key(tables.alphabet, name[at..], :letter) == whole
+
+    proof key_starts_with_unit(tables.alphabet, name[at..], :letter)
     if at >= name.size {
       draft[size] = 0
       return size + 1
     }
 
     (packed, end) = try read_next(tables, name, at)
+    spec front = draft[..size]
+    spec added = encoded(unit_items(tables.alphabet, name[at..], :letter))
     draft.store_le64(size, packed.letters)
+    proof word_is_stored(draft, size, 8, packed.letters, added)
+    prove draft[..size + added.size] == front + added
     size += packed.letter_size
     at = end
   }
@@ -106,7 +157,12 @@ inline fn read_next(tables: Tables, name: [u8], at: Size) -> (Packed, Size)? {
   require at < name.size
 
   claim if result is some((_, end)) { at < end <= name.size }
+  claim if result is some((packed, end)) {
+    packed.holds_unit(tables.alphabet, name[at..])
+      and end == at + unit_size(tables.alphabet, name[at..])
+  }
 
+  proof tables.pairs.step_is_right(tables.alphabet, name[at..])
   step = tables.pairs.step_at(name, at)
   if step.size == 1 { (step.packed(), at + 1) } else { read_packed(tables, name, at) }
 }
@@ -130,7 +186,7 @@ inline fn append_tier(edit key: List<u8>, tables: Tables, name: [u8], tier: Tier
 
   var reader = Reader(tables, name, tier)
   loop {
-    invariant key + key_format.encoded(reader.to_come()) + [0]
+    invariant key + encoded(reader.to_come()) + [0]
       == old key + tier_key(tables.alphabet, name, tier)
     decreases (reader.unread(), reader.waiting())
 

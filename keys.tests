@@ -1,12 +1,12 @@
 import ./rules/parser
 
-fn encoded(number: Size) -> List<u8> {
+fn written(number: Size) -> List<u8> {
   var bytes = List<u8>()
   append_number(edit bytes, number)
   bytes
 }
 
-test encoded {
+test written {
   0       => [0]
   247     => [247]
   248     => [248, 248]
@@ -15,12 +15,12 @@ test encoded {
 }
 
 test "a smaller number sorts first, whatever follows it" (a: Size, b: Size) {
-  if a != b { expect encoded(min(a, b)) + [255] < encoded(max(a, b)) }
+  if a != b { expect written(min(a, b)) + [255] < written(max(a, b)) }
 }
 
 test "so it does where the number of bytes changes" {
   edge = each(248, 1 << 8, 1 << 16, 1 << 24, 1 << 32, 1 << 40, 1 << 48, 1 << 56)
-  expect encoded(edge - 1) + [255] < encoded(edge)
+  expect written(edge - 1) + [255] < written(edge)
 }
 
 const rules = """
