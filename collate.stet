@@ -3,6 +3,8 @@
 
 pub module
 
+import ./filing
+import ./key_format
 import ./keys
 import ./lazy
 import ./rules/errors
@@ -36,15 +38,18 @@ pub inline fn Collator.compare(self, a: Str, b: Str, level: Level = :spelling) -
   claim never allocates
   claim never panics
   claim terminates
-  tested claim (result == :before) == (@key(a, level) < @key(b, level))
-  tested claim (result == :same) == (@key(a, level) == @key(b, level))
+  claim result == filing.order(@tables.alphabet, a, b, level)
+  claim (result == :before) == (@key(a, level) < @key(b, level))
+  claim (result == :same) == (@key(a, level) == @key(b, level))
 
+  proof key_format.keys_are_in_order(@tables.alphabet, a, b, level)
   lazy.compare(@tables, a, b, level)
 }
 
 // Whether `a` is filed before `b`, in the form that `sort_with` and `partition_point` take.
 pub inline fn Collator.is_before(self, a: Str, b: Str, level: Level = :spelling) -> Bool {
   claim never allocates
+  claim result == (@key(a, level) < @key(b, level))
 
   @compare(a, b, level) == :before
 }
@@ -72,6 +77,8 @@ pub fn Collator.sort_by<T: Any>(
 // Returns bytes whose plain order is the nation's order of names. A key can only be compared with
 // others that were made from the same rules, at the same level.
 pub fn Collator.key(self, name: Str, level: Level = :spelling) -> List<u8> {
+  claim result == key_format.key_of(@tables.alphabet, name, level)
+
   var key = List<u8>()
   @append_key(edit key, name, level)
   key
@@ -80,6 +87,7 @@ pub fn Collator.key(self, name: Str, level: Level = :spelling) -> List<u8> {
 // Adds a name's key to the end of a buffer, so that many keys can share one allocation.
 pub fn Collator.append_key(self, edit buffer: List<u8>, name: Str, level: Level = :spelling) {
   claim terminates
+  claim buffer == old buffer + key_format.key_of(@tables.alphabet, name, level)
 
   keys.append_key(edit buffer, @tables, name, level)
 }

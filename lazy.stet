@@ -1,14 +1,20 @@
 // Compares two names without building their keys.
-part proofs/shared_size
+part proofs/lazy, proofs/shared_size
 
+import ./filing { byte_order, items, list_order, tier_order }
+import ./key_format { first_difference, is_sound, tier_key }
+import ./packed { spells }
 import ./reader { Reader, first_letter, read_packed }
 import ./tables { Tables }
-import ./weights { Level, Order, Tier }
+import ./weights { Alphabet, Level, Order, Tier }
 
 // Most comparisons are decided by the letters at the first byte that differs. That much is inlined
 // into the caller's sort or search, and the rest is a call.
 pub inline fn compare(tables: Tables, a: [u8], b: [u8], level: Level) -> Order {
+  claim result == filing.order(tables.alphabet, a, b, level)
+
   shared = shared_size(a, b)
+  prove a[..shared] == b[..shared]
   if shared + 2 <= min(a.size, b.size) {
     left = tables.pairs.step_at(a, shared).first_letter()
     right = tables.pairs.step_at(b, shared).first_letter()
@@ -16,6 +22,11 @@ pub inline fn compare(tables: Tables, a: [u8], b: [u8], level: Level) -> Order {
     // A cut at the very start is always safe, so any byte will do there, and saves a branch.
     can_cut = tables.seams.can_cut_both(a[max(shared - 1, 0)], a[shared], b[shared])
     if can_cut and left != right and min(left, right) != 0 {
+      proof {
+        tables.seams.backs_decide(tables.alphabet, a, b, shared, level)
+        steps_decide(tables, a[shared..], b[shared..], level)
+      }
+
       return Order.all[2 * Int(left > right)]  // An `if` would be mispredicted half the time.
     }
   } else if shared == a.size and shared == b.size {
@@ -58,8 +69,16 @@ inline fn shared_size(a: [u8], b: [u8]) -> Size {
 
 fn compare_after(tables: Tables, a: [u8], b: [u8], shared: Size, level: Level) -> Order {
   require shared <= a.size, shared <= b.size
+  proved require a[..shared] == b[..shared]
+
+  claim result == filing.order(tables.alphabet, a, b, level)
 
   start = tables.seams.back_up(a, b, shared)
+  proof {
+    tables.seams.backs_decide(tables.alphabet, a, b, start, level)
+    unfold filing.order(tables.alphabet, a[start..], b[start..], level)
+  }
+
   if both_need_trie(tables, a, b, start) {
     by_first = compare_first_letters(tables, a[start..], b[start..])
     if by_first != :same { return by_first }
@@ -81,6 +100,8 @@ inline fn both_need_trie(tables: Tables, a: [u8], b: [u8], at: Size) -> Bool {
 fn compare_first_letters(tables: Tables, a: [u8], b: [u8]) -> Order {
   require not a.is_empty(), not b.is_empty()
 
+  claim result == :same or result == tier_order(tables.alphabet, a, b, :letter)
+
   left = first_letter(tables, a)
   right = first_letter(tables, b)
   if left.weight == 0 or right.weight == 0 { return :same }
@@ -90,6 +111,10 @@ fn compare_first_letters(tables: Tables, a: [u8], b: [u8]) -> Order {
 
 // The letters nearly always decide, so the names are only read again if they tie.
 fn break_tie(tables: Tables, a: [u8], b: [u8], level: Level) -> Order {
+  proved require tier_order(tables.alphabet, a, b, :letter) == :same
+
+  claim result == filing.order(tables.alphabet, a, b, level)
+
   if level == :letter { return :same }
   by_accents = compare_tier(tables, a, b, 0, :accent)
   if by_accents != :same or level == :accent { return by_accents }
@@ -102,12 +127,19 @@ fn break_tie(tables: Tables, a: [u8], b: [u8], level: Level) -> Order {
 inline fn compare_tier(tables: Tables, a: [u8], b: [u8], start: Size, tier: Tier) -> Order {
   require start <= a.size, start <= b.size
 
+  claim result == tier_order(tables.alphabet, a[start..], b[start..], tier)
+
+  proof key_format.tier_keys_are_in_order(tables.alphabet, a[start..], b[start..], tier)
   var a_at = start, b_at = start, left: u64 = 0, right: u64 = 0
   loop {
+    invariant a_at <= a.size and b_at <= b.size and is_gapless(left) and is_gapless(right)
+    invariant tier_order(tables.alphabet, a[start..], b[start..], tier)
+      == rest_order(left, right, tables.alphabet, a[a_at..], b[b_at..], tier)
     decreases (a.size - a_at, left)
 
     if left == 0 { (left, a_at) = next_bytes(tables, a, a_at, tier) else break }
     if right == 0 { (right, b_at) = next_bytes(tables, b, b_at, tier) else break }
+    proof low_bytes_decide(left, right, tables.alphabet, a[a_at..], b[b_at..], tier)
     if left % 256 < right % 256 { return :before }
     if left % 256 > right % 256 { return :after }
     if left == 0 { return :same }
@@ -126,9 +158,28 @@ inline fn next_bytes(tables: Tables, name: [u8], start: Size, tier: Tier) -> (u6
     start <= end <= name.size and (bytes == 0 or start < end)
   }
 
+  claim if result is some((bytes, end)) {
+    rest_of_key(bytes, tables.alphabet, name[end..], tier)
+        == tier_key(tables.alphabet, name[start..], tier)
+      and is_gapless(bytes)
+      and (bytes != 0 or end == name.size)
+  }
+
   var at = start
   while at < name.size {
+    invariant start <= at <= name.size
+    invariant tier_key(tables.alphabet, name[at..], tier)
+      == tier_key(tables.alphabet, name[start..], tier)
+
     (packed, end) = try read_packed(tables, name, at)
+    proof {
+      key_format.key_starts_with_unit(tables.alphabet, name[at..], tier)
+      word_unpacks(
+        packed.bytes(tier),
+        key_format.encoded(filing.unit_items(tables.alphabet, name[at..], tier)),
+      )
+    }
+
     at = end
     if packed.bytes(tier) != 0 { return (packed.bytes(tier), at) }
   }
@@ -138,8 +189,19 @@ inline fn next_bytes(tables: Tables, name: [u8], start: Size, tier: Tier) -> (u6
 
 // Compares one tier a weight at a time. This works for any names in any alphabet.
 fn compare_plainly(tables: Tables, first: [u8], second: [u8], tier: Tier) -> Order {
+  claim result == tier_order(tables.alphabet, first, second, tier)
+
+  proof {
+    key_format.items_are_sound(tables.alphabet, first, tier)
+    key_format.items_are_sound(tables.alphabet, second, tier)
+  }
+
   var a = Reader(tables, first, tier), b = Reader(tables, second, tier)
   loop {
+    invariant list_order(a.to_come(), b.to_come())
+      == tier_order(tables.alphabet, first, second, tier)
+    invariant every item in a.to_come() { is_sound(tables.alphabet, item, tier) }
+    invariant every item in b.to_come() { is_sound(tables.alphabet, item, tier) }
     decreases (a.unread(), a.waiting())
 
     left = a.next()
@@ -158,6 +220,8 @@ fn compare_details(a: [u8], b: [u8]) -> Order {
 }
 
 fn compare_bytes(a: [u8], b: [u8]) -> Order {
+  claim result == byte_order(a, b)
+
   for at in 0..min(a.size, b.size) {
     if a[at] != b[at] { return compare_sizes(a[at], b[at]) }
   }

@@ -103,7 +103,7 @@ proof fn numbers_are_in_order(a: Int, b: Int) {
 }
 
 // An item's weight says whether it has a detail.
-spec fn is_sound(alphabet: Alphabet, item: Item, tier: Tier) -> Bool {
+pub spec fn is_sound(alphabet: Alphabet, item: Item, tier: Tier) -> Bool {
   is_group = item.weight == alphabet.numbers or item.weight == alphabet.others
   0 < item.weight <= largest
     and item.detail.size <= largest
@@ -124,7 +124,7 @@ proof fn unit_is_sound(alphabet: Alphabet, name: [u8], tier: Tier) {
   }
 }
 
-proof fn items_are_sound(alphabet: Alphabet, name: [u8], tier: Tier) {
+pub proof fn items_are_sound(alphabet: Alphabet, name: [u8], tier: Tier) {
   require alphabet.is_valid(), name.size <= largest
   decreases name.size
 
