@@ -91,3 +91,43 @@ pub fn Collator.append_key(self, edit buffer: List<u8>, name: Str, level: Level 
 
   keys.append_key(edit buffer, @tables, name, level)
 }
+
+// Three names never form a cycle, even with ties among them.
+pub proof fn Collator.has_no_cycle(self, a: Str, b: Str, c: Str, level: Level) {
+  claim (@compare(a, b, level) == :before) == (@compare(b, a, level) == :after)
+  claim if @compare(a, b, level) != :after and @compare(b, c, level) != :after {
+    @compare(a, c, level) != :after
+  }
+
+  key_format.keys_are_in_order(@tables.alphabet, a, b, level)
+  key_format.keys_are_in_order(@tables.alphabet, b, a, level)
+  key_format.keys_are_in_order(@tables.alphabet, b, c, level)
+  key_format.keys_are_in_order(@tables.alphabet, a, c, level)
+}
+
+// At the default level, two different names never count as one.
+pub proof fn Collator.tells_names_apart(self, a: Str, b: Str) {
+  claim (@compare(a, b) == :same) == (a == b)
+
+  key_format.keys_are_in_order(@tables.alphabet, a, b, :spelling)
+}
+
+// Gate 9 comes before Gate 10. If two names are alike up to where each has a number, the smaller
+// number is first, however many digits they have and whatever follows them.
+pub proof fn Collator.files_numbers_by_value(
+  self,
+  a: Str,
+  b: Str,
+  start: Size,
+  a_end: Size,
+  b_end: Size,
+  level: Level,
+) {
+  require filing.is_number(a, start, a_end), filing.is_number(b, start, b_end)
+  require a.bytes[..start] == b.bytes[..start]
+  require value_of_digits(a.bytes[start..a_end], 10) < value_of_digits(b.bytes[start..b_end], 10)
+
+  claim @compare(a, b, level) == :before
+
+  filing.smaller_number_is_first(@tables.alphabet, a, b, start, a_end, b_end, level)
+}

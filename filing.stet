@@ -1,6 +1,6 @@
 // The order that README.md describes, in terms of an alphabet alone. None of this is compiled. It's
 // what the comparison, the keys and the sort are proved to follow, so it calls none of their code.
-part proofs/filing
+part proofs/filing, proofs/numbers
 
 import ./weights { Alphabet, Element, Level, Order, Spelling, Tier }
 
@@ -139,4 +139,12 @@ pub spec fn without_zeros(digits: [u8]) -> [u8] {
   claim result == digits[digits.size - result.size..]
 
   if digits.size > 1 and digits[0] == '0' { without_zeros(digits[1..]) } else { digits }
+}
+
+// These bytes of a name are a whole run of digits.
+pub spec fn is_number(name: [u8], start: Int, end: Int) -> Bool {
+  0 <= start < end <= name.size
+    and (every at in start..end { name[at].is_digit() })
+    and (start == 0 or not name[start - 1].is_digit())
+    and (end == name.size or not name[end].is_digit())
 }

@@ -23,7 +23,9 @@ pub inline fn compare(tables: Tables, a: [u8], b: [u8], level: Level) -> Order {
     can_cut = tables.seams.can_cut_both(a[max(shared - 1, 0)], a[shared], b[shared])
     if can_cut and left != right and min(left, right) != 0 {
       proof {
-        tables.seams.backs_decide(tables.alphabet, a, b, shared, level)
+        tables.seams.cut_is_safe(tables.alphabet, a, shared)
+        tables.seams.cut_is_safe(tables.alphabet, b, shared)
+        filing.backs_decide(tables.alphabet, a, b, shared, level)
         steps_decide(tables, a[shared..], b[shared..], level)
       }
 
@@ -75,7 +77,9 @@ fn compare_after(tables: Tables, a: [u8], b: [u8], shared: Size, level: Level) -
 
   start = tables.seams.back_up(a, b, shared)
   proof {
-    tables.seams.backs_decide(tables.alphabet, a, b, start, level)
+    tables.seams.cut_is_safe(tables.alphabet, a, start)
+    tables.seams.cut_is_safe(tables.alphabet, b, start)
+    filing.backs_decide(tables.alphabet, a, b, start, level)
     unfold filing.order(tables.alphabet, a[start..], b[start..], level)
   }
 

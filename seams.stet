@@ -3,10 +3,8 @@
 // A name can be cut between two bytes if those never stand side by side within one character,
 // number or spelling. Nothing that's read as a unit can cross such a cut, so the name's weights are
 // those of its front followed by those of its back. Equal fronts then can't affect the order.
-part proofs/seams
-
-import ./filing { items, list_order, longest, order, unit_items, unit_size }
-import ./weights { Alphabet, Level, Spelling, Tier }
+import ./filing { is_seam, items }
+import ./weights { Alphabet, Spelling, Tier }
 
 const inside_char: u32 = 1
 const digit: u32 = 2
@@ -93,45 +91,14 @@ pub inline fn Seams.back_up(self, a: [u8], b: [u8], shared: Size) -> Size {
 }
 
 // A cut that the seams allow splits no spelling, number or character, and changes no weight.
-pub proof fn Seams.cut_splits_nothing(self, alphabet: Alphabet, name: [u8], at: Int, tier: Tier) {
+pub proof fn Seams.cut_is_safe(self, alphabet: Alphabet, name: [u8], at: Int) {
   require @cover(alphabet.spellings), 0 <= at <= name.size, @allow_cut(name, at)
-  decreases at
 
-  claim items(alphabet, name, tier)
-    == items(alphabet, name[..at], tier) + items(alphabet, name[at..], tier)
-
-  unfold items(alphabet, name[..at], tier)
-  if at > 0 {
-    unfold items(alphabet, name, tier)
-    @first_unit_is_whole(alphabet, name, at, tier)
-    size = unit_size(alphabet, name)
-    @cut_splits_nothing(alphabet, name[size..], at - size, tier)
-    prove name[size..][..at - size] == name[..at][size..]
-      and name[size..][at - size..] == name[at..]
-  }
-}
-
-// So two names that are the same up to such a cut are in the order of what follows it.
-pub proof fn Seams.backs_decide(self, alphabet: Alphabet, a: [u8], b: [u8], at: Int, level: Level) {
-  require @cover(alphabet.spellings), 0 <= at <= min(a.size, b.size), a[..at] == b[..at]
-  require @allow_cut(a, at), @allow_cut(b, at)
-
-  claim order(alphabet, a, b, level) == order(alphabet, a[at..], b[at..], level)
-
-  prove every tier: Tier {
-    filing.tier_order(alphabet, a, b, tier) == filing.tier_order(alphabet, a[at..], b[at..], tier)
+  claim is_seam(alphabet, name, at)
+  claim every tier: Tier {
+    items(alphabet, name, tier)
+      == items(alphabet, name[..at], tier) + items(alphabet, name[at..], tier)
   } by {
-    @cut_splits_nothing(alphabet, a, at, tier)
-    @cut_splits_nothing(alphabet, b, at, tier)
-    equal_fronts_tie(
-      items(alphabet, a[..at], tier),
-      items(alphabet, a[at..], tier),
-      items(alphabet, b[at..], tier),
-    )
+    filing.cut_splits_nothing(alphabet, name, at, tier)
   }
-
-  less_past(a, b, at)
-  prove a == a[..at] + a[at..] and b == b[..at] + b[at..]
-  unfold order(alphabet, a, b, level)
-  unfold order(alphabet, a[at..], b[at..], level)
 }

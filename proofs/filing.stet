@@ -20,3 +20,110 @@ pub proof fn no_spelling_starts_a_number(alphabet: Alphabet, name: [u8]) {
 
   unfold alphabet.is_valid()
 }
+
+// These two bytes can stand side by side within one character, number or spelling.
+pub spec fn can_adjoin(alphabet: Alphabet, first: u8, second: u8) -> Bool {
+  0x80 <= second < 0xc0
+    or (first.is_digit() and second.is_digit())
+    or any spelling in alphabet.spellings {
+      any at in 1..spelling.text.size {
+        spelling.text[at - 1] == first and spelling.text[at] == second
+      }
+    }
+}
+
+pub spec fn is_seam(alphabet: Alphabet, name: [u8], at: Int) -> Bool {
+  at <= 0 or at >= name.size or not can_adjoin(alphabet, name[at - 1], name[at])
+}
+
+proof fn longest_is_kept(spellings: [Spelling], a: [u8], b: [u8]) {
+  require every spelling in spellings { begins(a, spelling.text) == begins(b, spelling.text) }
+
+  decreases spellings.size
+
+  claim longest(spellings, a) == longest(spellings, b)
+
+  unfold longest(spellings, a)
+  unfold longest(spellings, b)
+  if spellings.size > 0 { longest_is_kept(spellings[..spellings.size - 1], a, b) }
+}
+
+proof fn first_unit_is_whole(alphabet: Alphabet, name: [u8], at: Int, tier: Tier) {
+  require 0 < at <= name.size, is_seam(alphabet, name, at)
+
+  claim unit_size(alphabet, name[..at]) == unit_size(alphabet, name)
+  claim unit_items(alphabet, name[..at], tier) == unit_items(alphabet, name, tier)
+
+  prove every spelling in alphabet.spellings {
+    if begins(name, spelling.text) { spelling.text.size <= at }
+  } by {
+    if at < spelling.text.size {
+      prove can_adjoin(alphabet, spelling.text[at - 1], spelling.text[at])
+    }
+  }
+
+  longest_is_kept(alphabet.spellings, name, name[..at])
+  prove if name[0].is_digit() { leading_digits(name[1..]) == leading_digits(name[..at][1..]) }
+
+  prove rest_of_char(name[1..]) == rest_of_char(name[..at][1..])
+  unfold unit_size(alphabet, name)
+  unfold unit_size(alphabet, name[..at])
+  prove name[..at][..unit_size(alphabet, name)] == name[..unit_size(alphabet, name)]
+  unfold unit_items(alphabet, name, tier)
+  unfold unit_items(alphabet, name[..at], tier)
+}
+
+proof fn equal_fronts_tie(front: [Item], a: [Item], b: [Item]) {
+  decreases front.size
+
+  claim list_order(front + a, front + b) == list_order(a, b)
+
+  if front.size > 0 {
+    equal_fronts_tie(front[1..], a, b)
+    prove (front + a)[1..] == front[1..] + a and (front + b)[1..] == front[1..] + b
+  }
+}
+
+// A cut at a seam splits no spelling, number or character, and changes no weight.
+pub proof fn cut_splits_nothing(alphabet: Alphabet, name: [u8], at: Int, tier: Tier) {
+  require 0 <= at <= name.size, is_seam(alphabet, name, at)
+  decreases at
+
+  claim items(alphabet, name, tier)
+    == items(alphabet, name[..at], tier) + items(alphabet, name[at..], tier)
+
+  unfold items(alphabet, name[..at], tier)
+  if at > 0 {
+    unfold items(alphabet, name, tier)
+    first_unit_is_whole(alphabet, name, at, tier)
+    size = unit_size(alphabet, name)
+    cut_splits_nothing(alphabet, name[size..], at - size, tier)
+    prove name[size..][..at - size] == name[..at][size..]
+      and name[size..][at - size..] == name[at..]
+  }
+}
+
+// So two names that are the same up to such a cut are in the order of what follows it.
+pub proof fn backs_decide(alphabet: Alphabet, a: [u8], b: [u8], at: Int, level: Level) {
+  require 0 <= at <= min(a.size, b.size), a[..at] == b[..at]
+  require is_seam(alphabet, a, at), is_seam(alphabet, b, at)
+
+  claim order(alphabet, a, b, level) == order(alphabet, a[at..], b[at..], level)
+
+  prove every tier: Tier {
+    tier_order(alphabet, a, b, tier) == tier_order(alphabet, a[at..], b[at..], tier)
+  } by {
+    cut_splits_nothing(alphabet, a, at, tier)
+    cut_splits_nothing(alphabet, b, at, tier)
+    equal_fronts_tie(
+      items(alphabet, a[..at], tier),
+      items(alphabet, a[at..], tier),
+      items(alphabet, b[at..], tier),
+    )
+  }
+
+  less_past(a, b, at)
+  prove a == a[..at] + a[at..] and b == b[..at] + b[at..]
+  unfold order(alphabet, a, b, level)
+  unfold order(alphabet, a[at..], b[at..], level)
+}
