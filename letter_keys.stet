@@ -1,6 +1,10 @@
 // The letter keys of a list of names, and a sort of them that goes a few bytes at a time.
+part proofs/entries
+
 import parallel
 import sorted/numbers { sort_u64s }
+import ./filing { begins }
+import ./key_format { tier_key }
 import ./keys
 import ./tables { Tables }
 
@@ -19,16 +23,47 @@ pub data Run { start: Size, end: Size, depth: Size }
 type Batch { bytes: List<u8>, bounds: List<Size> }
 
 // `width` is how many bytes of a key fit in an Entry, and `index_mask` covers the rest of it.
-pub type LetterKeys { batches: List<Batch>, width: Int where 1 <= it <= 7, index_mask: u64 }
+pub type LetterKeys {
+  batches: List<Batch>,
+  width: Int where 1 <= it <= 7,
+  index_mask: u64,
+  pub readonly all: ProofOnly<List<List<u8>>>,  // The keys that the batches hold.
+}
+  claim @index_mask == u64.max_value() >> (8 * @width) and @all.size - 1 <= @index_mask
+  claim @batches.size == @all.size.ceil_div(batch_size)
+  claim every number, batch in @batches { batch.holds(@all, number * batch_size) }
+  claim none_starts_another(@all)
 
-pub fn LetterKeys.new(tables: Tables, count: Size, name_at: pure fn(Size) -> Str) -> LetterKeys {
+// A list of names, for proofs to read in place of a function that gives each.
+pub type Names = ProofOnly<List<List<u8>>>
+
+pub fn LetterKeys.new(
+  tables: Tables,
+  count: Size,
+  name_at: pure fn(Size) -> Str,
+  names: Names,
+) -> LetterKeys {
   require count >= 2
+  proved require names.size == count
+    and every index in 0..count { name_at(index).bytes == names[index] }
+  proved require every name in names { name.size <= key_format.largest }
 
+  claim result.all == names.map(name => tier_key(tables.alphabet, name, :letter))
+
+  spec all = names.map(name => tier_key(tables.alphabet, name, :letter))
+  proof letter_keys_start_no_other(tables, names)
   batches = parallel.filled_by(count.ceil_div(batch_size), number => {
     first = number * batch_size
     size = min(batch_size, count - first)
     var bytes = List<u8>(), bounds = List<Size>.filled(size + 1, 0)
     for at in 0..size {
+      invariant bounds.size == size + 1 and bounds[at] <= bytes.size
+      invariant every done in 0..at {
+        bounds[done] <= bounds[done + 1] <= bounds[at]
+          and appears_at(bytes, all[first + done], bounds[done])
+          and bounds[done + 1] == bounds[done] + all[first + done].size
+      }
+
       bounds[at + 1] = keys.write_letter_key(edit bytes, bounds[at], tables, name_at(first + at))
     }
 
@@ -39,13 +74,18 @@ pub fn LetterKeys.new(tables: Tables, count: Size, name_at: pure fn(Size) -> Str
   })
 
   width = (64 - u64(count - 1).bit_width()) / 8
-  LetterKeys { batches, width, index_mask: u64.max_value() >> (8 * width) }
+  LetterKeys { batches, width, index_mask: u64.max_value() >> (8 * width), all: proof_only(all) }
 }
 
 // Makes an entry of a key's bytes from `depth` on, with zeros for those past its end.
 pub inline fn LetterKeys.entry(self, index: Size, depth: Size) -> Entry {
+  proved require index < @all.size and depth <= @all[index].size
+
+  claim (result & @index_mask) == index and @is_entry(result, depth)
+
   (bytes, start, end) = @locate(index)
   size = min(end - start - depth, @width)
+  proof @entry_has_bytes(bytes, start, index, depth, size)
   (bytes.load_be64(start + depth) & ~(u64.max_value() >> (8 * size))) | u64(index)
 }
 
@@ -53,12 +93,24 @@ pub inline fn LetterKeys.index(self, entry: Entry) -> Size { Size(entry & @index
 
 // Returns the bytes of a key's batch, and where the key starts and ends in them.
 inline fn LetterKeys.locate(self, index: Size) -> ([u8], Size, Size) {
+  proved require index < @all.size
+
+  claim result.2 == result.1 + @all[index].size and result.2 + 8 <= result.0.size
+  claim appears_at(result.0, @all[index], result.1)
+
   batch = @batches[index / batch_size]
+  proof unfold batch.holds(@all, index / batch_size * batch_size)
   (batch.bytes[..], batch.bounds[index % batch_size], batch.bounds[index % batch_size + 1])
 }
 
 // Finds the first of some sorted entries, after `start`, that has other bytes than that one.
 pub inline fn LetterKeys.end_of_run(self, entries: [Entry], start: Size) -> Size {
+  require start < entries.size
+
+  claim start < result <= entries.size
+  claim every at in start..result { @are_level(entries[start], entries[at]) }
+  claim result == entries.size or not @are_level(entries[start], entries[result])
+
   highest = entries[start] | @index_mask
   var end: Size = start + 1
   while end < entries.size and entries[end] <= highest { end += 1 }

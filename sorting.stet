@@ -6,7 +6,7 @@ part proofs/sorting
 import parallel
 import sorted/numbers { sort_u64s }
 import ./lazy
-import ./letter_keys { LetterKeys, batch_size }
+import ./letter_keys { LetterKeys, Names, batch_size }
 import ./tables { Tables }
 import ./weights { Level }
 
@@ -18,7 +18,13 @@ const swaps_at_once = 256
 
 pub fn sort(tables: Tables, edit names: [Text], level: Level) {
   if names.size <= few { return sort_by(tables, edit names, name => name, level) }
-  sources = sorted_indexes(tables, names.size, index => names[index], level)
+  sources = sorted_indexes(
+    tables,
+    names.size,
+    index => names[index],
+    proof_only(names.map(name => name.bytes)),
+    level,
+  )
   gather(edit names, sources)
 }
 
@@ -30,7 +36,13 @@ pub fn sort_by<T: Any>(tables: Tables, edit items: [T], name_of: fn(T) -> Str, l
   sources = {
     // `name_of` may have effects, so other cores can't call it.
     names: List<Str> = items.map(item => name_of(item))
-    sorted_indexes(tables, names.size, index => names[index], level)
+    sorted_indexes(
+      tables,
+      names.size,
+      index => names[index],
+      proof_only(names.map(name => name.bytes)),
+      level,
+    )
   }
 
   gather(edit items, sources)
@@ -41,9 +53,10 @@ fn sorted_indexes(
   tables: Tables,
   count: Size,
   name_at: pure fn(Size) -> Str,
+  names: Names,
   level: Level,
 ) -> List<u64> {
-  keys = LetterKeys(tables, count, name_at)
+  keys = LetterKeys(tables, count, name_at, names)
   var entries = parallel.filled_by(count, index => keys.entry(index, 0))
   sort_u64s(edit entries)
 
