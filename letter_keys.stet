@@ -1,5 +1,5 @@
 // The letter keys of a list of names, and a sort of them that goes a few bytes at a time.
-part proofs/entries
+part proofs/entries, proofs/runs
 
 import parallel
 import sorted/numbers { sort_u64s }
@@ -32,7 +32,7 @@ pub type LetterKeys {
   claim @index_mask == u64.max_value() >> (8 * @width) and @all.size - 1 <= @index_mask
   claim @batches.size == @all.size.ceil_div(batch_size)
   claim every number, batch in @batches { batch.holds(@all, number * batch_size) }
-  claim none_starts_another(@all)
+  claim none_starts_another(@all) and every key in @all { key.size > 0 }
 
 // A list of names, for proofs to read in place of a function that gives each.
 pub type Names = ProofOnly<List<List<u8>>>
@@ -120,6 +120,11 @@ pub inline fn LetterKeys.end_of_run(self, entries: [Entry], start: Size) -> Size
 // Takes entries that are sorted by their keys' first bytes, and sorts them by the rest. Returns the
 // runs whose whole keys are the same.
 pub fn LetterKeys.finish_sort(self, edit entries: [Entry]) -> List<Run> {
+  proved require entries.size > 0 and @has_keys(@indexes(entries)) and @is_ranked(entries, 0)
+
+  claim is_permutation(@indexes(entries), @indexes(old entries))
+  claim @is_divided(@indexes(entries), [], result, 0, 0)
+
   // The keys are scattered, so all are asked for before any is waited for.
   for entry in entries {
     (bytes, start, _) = @locate(@index(entry))
@@ -127,15 +132,44 @@ pub fn LetterKeys.finish_sort(self, edit entries: [Entry]) -> List<Run> {
   }
 
   var ties = List<Run>(), waiting: List<Run> = [Run { start: 0, end: entries.size, depth: 0 }]
+  proof @all_are_one_run(@indexes(entries), waiting[0])
   while waiting.pop() is some(run) {
+    invariant is_permutation(@indexes(entries), @indexes(old entries))
+      and @has_keys(@indexes(entries))
+    invariant @is_divided(@indexes(entries), waiting, ties, 0, 0)
+    invariant every each in waiting {
+      each.depth > 0 or (waiting.size == 1 and @is_ranked(entries, 0))
+    }
+
+    decreases (waiting.last()?.end else 0, key_format.largest - (waiting.last()?.depth else 0))
+
+    proof @run_is_begun(@indexes(entries), waiting, ties, run)
     if run.depth > 0 {
-      for edit entry in entries[run.start..run.end] { entry = @entry(@index(entry), run.depth) }
-      sort_u64s(edit entries[run.start..run.end])
+      spec earlier = entries
+      @rank(edit entries[run.start..run.end], run.depth)
+      proof {
+        @indexes_are_shuffled(earlier, entries, run.start, run.end)
+        @run_is_shuffled(@indexes(earlier), @indexes(entries), waiting, ties, run)
+      }
     }
 
     var start = run.start
+    prove @is_ranked(entries[run.start..run.end], run.depth)
     while start < run.end {
+      invariant run.start <= start <= run.end
+      invariant @is_divided(@indexes(entries), waiting, ties, start, run.end)
+      invariant every each in waiting {
+        each.depth > 0
+          and (each.end <= run.start
+            or (each.end <= run.end and run.depth < each.depth <= key_format.largest))
+      }
+
       inner = Run { start, end: @end_of_run(entries[..run.end], start), depth: run.depth + @width }
+      proof {
+        @inner_run_is_found(entries, run, inner)
+        @inner_run_is_set_aside(@indexes(entries), waiting, ties, inner, run.end)
+      }
+
       start = inner.end
       if inner.end - inner.start == 1 { continue }
 
@@ -143,7 +177,29 @@ pub fn LetterKeys.finish_sort(self, edit entries: [Entry]) -> List<Run> {
       (_, key_start, key_end) = @locate(@index(entries[inner.start]))
       if key_end - key_start > inner.depth { waiting.push(inner) } else { ties.push(inner) }
     }
+
+    proof @run_is_finished(@indexes(entries), waiting, ties, run.end)
   }
 
   ties
+}
+
+// Sorts entries by their keys' next few bytes, from `depth` on.
+inline fn LetterKeys.rank(self, edit entries: [Entry], depth: Size) {
+  proved require every entry in entries { @key(@index_of(entry)).size > depth }
+
+  claim is_permutation(@indexes(entries), @indexes(old entries)) and @is_ranked(entries, depth)
+
+  for done, edit entry in entries {
+    invariant every at in 0..done { @is_entry(entries[at], depth) }
+    invariant every at in 0..entries.size { @index_of(entries[at]) == @index_of((old entries)[at]) }
+
+    entry = @entry(@index(entry), depth)
+  }
+
+  spec unsorted = entries
+  prove @indexes(unsorted) == @indexes(old entries)
+  sort_u64s(edit entries)
+  proof permutation_all(entries, unsorted, entry => @is_entry(entry, depth))
+  proof permutation_map(entries, unsorted, entry => @index_of(entry))
 }
