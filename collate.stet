@@ -50,14 +50,17 @@ pub inline fn Collator.compare(self, a: Str, b: Str, level: Level = :spelling) -
 pub inline fn Collator.is_before(self, a: Str, b: Str, level: Level = :spelling) -> Bool {
   claim never allocates
   claim result == (@key(a, level) < @key(b, level))
+  claim result == (@compare(a, b, level) == :before)
 
-  @compare(a, b, level) == :before
+  lazy.is_before(@tables, a, b, level)
 }
 
 // Sorts names in place. It needs room for about the name's size and 16 bytes more, for each name.
 // A long list is shared among the cores, with the same result on any number of them.
 pub fn Collator.sort(self, edit names: [Text], level: Level = :spelling) {
   claim is_permutation(names, old names)
+  claim names.sorted((a, b) => lazy.is_before(@tables, a, b, level))
+  claim keeps_ties(names, old names, (a, b) => lazy.is_before(@tables, a, b, level))
 
   sorting.sort(@tables, edit names, level)
 }
@@ -70,6 +73,12 @@ pub fn Collator.sort_by<T: Any>(
   level: Level = :spelling,
 ) {
   claim is_permutation(items, old items)
+  claim items.sorted((a, b) => lazy.is_before(@tables, name_of(a), name_of(b), level))
+  claim keeps_ties(
+    items,
+    old items,
+    (a, b) => lazy.is_before(@tables, name_of(a), name_of(b), level),
+  )
 
   sorting.sort_by(@tables, edit items, name_of, level)
 }

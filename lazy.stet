@@ -2,7 +2,7 @@
 part proofs/lazy, proofs/shared_size
 
 import ./filing { byte_order, items, list_order, tier_order }
-import ./key_format { first_difference, is_sound, tier_key }
+import ./key_format { first_difference, is_sound, key_of, tier_key }
 import ./packed { spells }
 import ./reader { Reader, first_letter, read_packed }
 import ./tables { Tables }
@@ -36,6 +36,15 @@ pub inline fn compare(tables: Tables, a: [u8], b: [u8], level: Level) -> Order {
   }
 
   compare_after(tables, a, b, shared, level)
+}
+
+pub inline fn is_before(tables: Tables, a: [u8], b: [u8], level: Level) -> Bool {
+  claim result == key_of(tables.alphabet, a, level).less(key_of(tables.alphabet, b, level))
+  claim never panics
+  claim terminates
+
+  proof key_format.keys_are_in_order(tables.alphabet, a, b, level)
+  compare(tables, a, b, level) == :before
 }
 
 // How many bytes two names share at the front. Its loads overlap, so that names of the usual sizes

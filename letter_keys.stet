@@ -124,6 +124,7 @@ pub fn LetterKeys.finish_sort(self, edit entries: [Entry]) -> List<Run> {
 
   claim is_permutation(@indexes(entries), @indexes(old entries))
   claim @is_divided(@indexes(entries), [], result, 0, 0)
+  claim terminates
 
   // The keys are scattered, so all are asked for before any is waited for.
   for entry in entries {

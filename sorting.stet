@@ -1,12 +1,13 @@
 // Sorts many names. Comparing them pairwise would weigh each name's letters some twenty times, so
 // they're weighed once, into keys. Only the names whose letters tie go on to the lazy comparison. A
 // long list is shared among the cores.
-part proofs/sorting
+part proofs/rearranging, proofs/sorting
 
 import parallel
 import sorted/numbers { sort_u64s }
-import ./lazy
-import ./letter_keys { LetterKeys, Names, batch_size }
+import ./key_format { key_of, tier_key }
+import ./lazy { is_before }
+import ./letter_keys { Entry, LetterKeys, Names, Run, batch_size, is_shuffled, origin }
 import ./tables { Tables }
 import ./weights { Level }
 
@@ -17,35 +18,66 @@ const few = 32
 const swaps_at_once = 256
 
 pub fn sort(tables: Tables, edit names: [Text], level: Level) {
-  if names.size <= few { return sort_by(tables, edit names, name => name, level) }
-  sources = sorted_indexes(
-    tables,
-    names.size,
-    index => names[index],
-    proof_only(names.map(name => name.bytes)),
-    level,
-  )
+  claim is_permutation(names, old names)
+  claim names.sorted((a, b) => is_before(tables, a, b, level))
+  claim keeps_ties(names, old names, (a, b) => is_before(tables, a, b, level))
+
+  if names.size <= few { return sort_few(tables, edit names, name => name, level) }
+  spec all = names.map(name => name.bytes)
+  sources = sorted_indexes(tables, names.size, index => names[index], proof_only(all), level)
   gather(edit names, sources)
+  proof gathering_sorts(
+    names,
+    old names,
+    sources,
+    full_keys(tables, all, level),
+    (a, b) => is_before(tables, a, b, level),
+  )
 }
 
 pub fn sort_by<T: Any>(tables: Tables, edit items: [T], name_of: fn(T) -> Str, level: Level) {
-  if items.size <= few {
-    return items.sort_with((a, b) => lazy.compare(tables, name_of(a), name_of(b), level) == :before)
-  }
+  claim is_permutation(items, old items)
+  claim items.sorted((a, b) => is_before(tables, name_of(a), name_of(b), level))
+  claim keeps_ties(items, old items, (a, b) => is_before(tables, name_of(a), name_of(b), level))
 
+  if items.size <= few { return sort_few(tables, edit items, name_of, level) }
+
+  spec var all = List<List<u8>>()
   sources = {
     // `name_of` may have effects, so other cores can't call it.
     names: List<Str> = items.map(item => name_of(item))
-    sorted_indexes(
-      tables,
-      names.size,
-      index => names[index],
-      proof_only(names.map(name => name.bytes)),
-      level,
-    )
+    spec all = names.map(name => name.bytes)
+    sorted_indexes(tables, names.size, index => names[index], proof_only(all), level)
   }
 
   gather(edit items, sources)
+  proof gathering_sorts(
+    items,
+    old items,
+    sources,
+    full_keys(tables, all, level),
+    (a, b) => is_before(tables, name_of(a), name_of(b), level),
+  )
+}
+
+fn sort_few<T: Any>(tables: Tables, edit items: [T], name_of: fn(T) -> Str, level: Level) {
+  claim is_permutation(items, old items)
+  claim items.sorted((a, b) => is_before(tables, name_of(a), name_of(b), level))
+  claim keeps_ties(items, old items, (a, b) => is_before(tables, name_of(a), name_of(b), level))
+
+  prove every a in items {
+    every b in items { is_before(tables, name_of(a), name_of(b), level) returns _ }
+  }
+
+  prove every a in items {
+    every b in items {
+      is_before(tables, name_of(a), name_of(b), level)
+        == precedes(tables, name_of(a), name_of(b), level)
+    }
+  }
+
+  prove is_strict_weak_order(items, (a, b) => is_before(tables, name_of(a), name_of(b), level))
+  items.sort_with((a, b) => is_before(tables, name_of(a), name_of(b), level))
 }
 
 // Returns the names' indexes in filing order.
@@ -56,35 +88,151 @@ fn sorted_indexes(
   names: Names,
   level: Level,
 ) -> List<u64> {
+  require count >= 2
+  proved require names.size == count and gives(name_at, names)
+  proved require every name in names { name.size <= key_format.largest }
+
+  claim result.size == count and is_arrangement(result)
+  claim is_filed(result, full_keys(tables, names, level))
+
   keys = LetterKeys(tables, count, name_at, names)
-  var entries = parallel.filled_by(count, index => keys.entry(index, 0))
-  sort_u64s(edit entries)
-
-  // A part ends where a run does, so that each can be finished by itself.
-  var bounds: List<Int> = [0], end: Size = 0
-  while end < count {
-    end = keys.end_of_run(entries, min(end + batch_size, count - 1))
-    bounds.push(end)
-  }
-
-  parallel.parts(edit entries, bounds, (_, edit part) => {
-    ties = keys.finish_sort(edit part)
-    for edit entry in part { entry = u64(keys.index(entry)) }
-
-    // The names are scattered, so all are asked for before any is waited for.
-    for tie in ties {
-      for index in part[tie.start..tie.end] { name_at(Size(index)).bytes.prefetch(0) }
+  var entries = first_entries(keys, count)
+  bounds = part_bounds(keys, entries)
+  spec ranked = entries
+  spec full = full_keys(tables, names, level)
+  proof letters_come_first(tables, keys, names, level)
+  parallel.parts(edit entries, bounds, (_number, edit part) => {
+    invariant every at in bounds[_number]..count { entries[at] == ranked[at] }
+    invariant every done in 0.._number {
+      is_finished(
+        entries[bounds[done]..bounds[done + 1]],
+        keys.indexes(ranked[bounds[done]..bounds[done + 1]]),
+        full,
+      )
     }
 
-    for tie in ties {
-      part[tie.start..tie.end].sort_with((a, b) => {
-        lazy.compare(tables, name_at(Size(a)), name_at(Size(b)), level) == :before
-      })
-    }
+    prove part == ranked[bounds[_number]..bounds[_number + 1]]
+    proof part_is_ranked(keys, ranked, bounds[_number], bounds[_number + 1])
+    finish_part(tables, keys, edit part, name_at, names, level)
   })
+
+  proof {
+    parts_join(keys, ranked, entries, bounds, bounds.size - 1, full)
+    finished_is_an_arrangement(entries, keys.indexes(ranked), full)
+  }
 
   entries
 }
+
+// Returns an entry for each key, sorted by their first bytes.
+fn first_entries(keys: LetterKeys, count: Size) -> List<Entry> {
+  proved require count == keys.all.size
+
+  claim result.size == count and is_arrangement(keys.indexes(result)) and keys.is_ranked(result, 0)
+
+  var entries = parallel.filled_by(count, index => keys.entry(index, 0))
+  spec unsorted = entries
+  sort_u64s(edit entries)
+  proof {
+    permutation_all(
+      entries,
+      unsorted,
+      entry => keys.is_entry(entry, 0) and keys.index_of(entry) < count,
+    )
+    permutation_distinct(entries, unsorted, entry => keys.index_of(entry))
+  }
+
+  entries
+}
+
+// A part ends where a run does, so that each can be finished by itself.
+fn part_bounds(keys: LetterKeys, entries: [Entry]) -> List<Int> {
+  proved require keys.is_ranked(entries, 0)
+
+  claim are_splits(keys, entries, result, entries.size)
+
+  var bounds: List<Int> = [0], end: Size = 0
+  while end < entries.size {
+    invariant end <= entries.size and are_splits(keys, entries, bounds, end)
+
+    last = min(end + batch_size, entries.size - 1)
+    end = keys.end_of_run(entries, last)
+    proof keys.run_ends_at_a_split(entries, last, end)
+    bounds.push(end)
+  }
+
+  bounds
+}
+
+// Turns a part's entries into its names' indexes, in filing order.
+fn finish_part(
+  tables: Tables,
+  keys: LetterKeys,
+  edit part: [Entry],
+  name_at: pure fn(Size) -> Str,
+  names: Names,
+  level: Level,
+) {
+  spec full = full_keys(tables, names, level)
+
+  proved require names.size == keys.all.size and gives(name_at, names)
+  proved require part.size > 0 and keys.has_keys(keys.indexes(part)) and keys.is_ranked(part, 0)
+  proved require refines(full, keys)
+
+  claim is_finished(part, keys.indexes(old part), full)
+
+  ties = keys.finish_sort(edit part)
+  spec by_letters = keys.indexes(part)
+  for edit entry in part { entry = u64(keys.index(entry)) }
+  prove part == by_letters
+  proof only_ties_are_left(keys, by_letters, ties, full)
+
+  // The names are scattered, so all are asked for before any is waited for.
+  for tie in ties {
+    for index in part[tie.start..tie.end] { look_up(name_at, index).bytes.prefetch(0) }
+  }
+
+  for done, tie in ties {
+    invariant is_permutation(widened(part), by_letters) and awaits_ties(part, ties[done..], full)
+
+    spec earlier = part
+    prove keys.has_keys(part)
+    proof unfold awaits_ties(part, ties[done..], full)
+    sort_tie(tables, edit part[tie.start..tie.end], name_at, names, level)
+    proof tie_is_broken(earlier, part, ties[done..], full)
+  }
+}
+
+inline fn sort_tie(
+  tables: Tables,
+  edit tie: [u64],
+  name_at: pure fn(Size) -> Str,
+  names: Names,
+  level: Level,
+) {
+  proved require gives(name_at, names)
+  proved require is_rising(tie, 0, tie.size) and every index in tie { index < names.size }
+
+  claim is_finished(tie, old tie, full_keys(tables, names, level))
+
+  spec full = full_keys(tables, names, level)
+  prove every a in tie { look_up(name_at, a).bytes == names[Int(a)] }
+  prove every a in tie {
+    every b in tie {
+      is_before(tables, look_up(name_at, a), look_up(name_at, b), level)
+        == full[Int(a)].less(full[Int(b)])
+    }
+  }
+
+  prove is_strict_weak_order(tie, (a, b) => full[Int(a)].less(full[Int(b)]))
+  prove is_strict_weak_order(
+    tie,
+    (a, b) => is_before(tables, look_up(name_at, a), look_up(name_at, b), level),
+  )
+  tie.sort_with((a, b) => is_before(tables, look_up(name_at, a), look_up(name_at, b), level))
+}
+
+inline fn look_up(name_at: pure fn(Size) -> Str, index: u64) -> Str { name_at(Size(index)) }
 
 // Puts the item from sources[i] at i, for every i.
 fn gather<T: Any>(edit items: [T], sources: [u64]) {

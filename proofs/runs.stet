@@ -337,3 +337,32 @@ proof fn LetterKeys.inner_run_is_set_aside(
   @inner_run_is_open_or_a_tie(indexes, inner, end)
   unfold @is_divided(indexes, waiting, ties, inner.start, end)
 }
+
+// Ranked entries can be finished apart on each side of the end of a run.
+pub proof fn LetterKeys.run_ends_at_a_split(self, entries: [Entry], start: Int, end: Int) {
+  require @is_ranked(entries, 0), 0 <= start < end <= entries.size
+  require @are_level(entries[start], entries[end - 1])
+  require end == entries.size or not @are_level(entries[start], entries[end])
+
+  claim @is_split(@indexes(entries), end)
+
+  prove every i in 0..end {
+    every j in end..entries.size { @is_less(@index_of(entries[i]), @index_of(entries[j])) }
+  } by {
+    prove entries[i] <= entries[end - 1] <= entries[end] <= entries[j]
+    @level_entries_end_together(entries[start], entries[end - 1], entries[j])
+    if @are_level(entries[i], entries[j]) {
+      @level_entries_end_together(entries[i], entries[end - 1], entries[j])
+    }
+
+    @entries_order_keys(entries[i], entries[j], 0)
+  }
+}
+
+pub spec fn LetterKeys.is_split(self, indexes: [Int], at: Int) -> Bool {
+  opaque
+
+  0 <= at <= indexes.size and every i in 0..at {
+    every j in at..indexes.size { @is_less(indexes[i], indexes[j]) }
+  }
+}

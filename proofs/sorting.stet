@@ -1,65 +1,253 @@
+// Why sorting by letter keys, a part at a time, and then breaking ties gives the order of full
+// keys.
 part of sorting
 
-// It has each of its own positions once.
-spec fn is_arrangement(indexes: [Int]) -> Bool {
-  (every index in indexes { 0 <= index < indexes.size }) and indexes.all_distinct(index => index)
+spec fn full_keys(tables: Tables, names: [List<u8>], level: Level) -> [List<u8>] {
+  names.map(name => key_of(tables.alphabet, name, level))
 }
 
-proof fn arrangement_has_every_index(indexes: [Int]) {
-  require is_arrangement(indexes)
-
-  claim every index in 0..indexes.size { indexes.has(index) }
-
-  pigeonhole_in_range(indexes, index => index, 0, indexes.size)
+// The function returns each of these names for its index.
+spec fn gives(name_at: pure fn(Size) -> Str, names: [List<u8>]) -> Bool {
+  names.size <= key_format.largest and every index in 0..names.size {
+    look_up(name_at, u64(index)) returns _ and name_at(index).bytes == names[index]
+  }
 }
 
-// Each item still has the target that it began with.
-spec fn is_under_way<T: Exact>(items: [T], targets: [Int], original: [T], goal: [Int]) -> Bool {
-  items.size == targets.size
-    and original.size == goal.size
-    and is_arrangement(targets)
-    and every at in 0..items.size {
-      every source in 0..goal.size {
-        targets[at] != goal[source] or identical(items[at], original[source])
+spec fn widened(indexes: [Int]) -> [Int] { indexes }
+
+// The first has the lesser key, or the same key and no later an index.
+spec fn is_filed_pair(first: Int, second: Int, full: [List<u8>]) -> Bool {
+  full.get(first) is some(a)
+    and full.get(second) is some(b)
+    and (a.less(b) or (a == b and first <= second))
+}
+
+spec fn is_filed(indexes: [Int], full: [List<u8>]) -> Bool {
+  every j in 0..indexes.size {
+    every i in 0..j { is_filed_pair(indexes[i], indexes[j], full) }
+  }
+}
+
+spec fn is_finished(indexes: [Int], original: [Int], full: [List<u8>]) -> Bool {
+  opaque
+
+  is_permutation(indexes, original) and is_filed(indexes, full)
+}
+
+// Where letter keys differ, the full keys are in their order.
+spec fn refines(full: [List<u8>], keys: LetterKeys) -> Bool {
+  opaque
+
+  full.size == keys.all.size and every i in 0..full.size {
+    every j in 0..full.size {
+      if keys.is_less(i, j) { full[i].less(full[j]) }
+    }
+  }
+}
+
+proof fn letters_come_first(tables: Tables, keys: LetterKeys, names: [List<u8>], level: Level) {
+  require keys.all == names.map(name => tier_key(tables.alphabet, name, :letter))
+  require every name in names { name.size <= key_format.largest }
+
+  claim refines(full_keys(tables, names, level), keys)
+
+  prove every i in 0..names.size {
+    every j in 0..names.size {
+      if keys.is_less(i, j) { precedes(tables, names[i], names[j], level) }
+    }
+  } by {
+    unfold keys.is_less(i, j)
+    key_format.tier_keys_are_in_order(tables.alphabet, names[i], names[j], :letter)
+    key_format.keys_are_in_order(tables.alphabet, names[i], names[j], level)
+  }
+}
+
+spec fn is_rising(indexes: [Int], start: Int, end: Int) -> Bool {
+  0 <= start <= end <= indexes.size and every j in start..end {
+    every i in start..j { indexes[i] <= indexes[j] }
+  }
+}
+
+// All is in order but these ties, which still have the order that their names came in.
+spec fn awaits_ties(indexes: [Int], ties: [Run], full: [List<u8>]) -> Bool {
+  opaque
+
+  (every tie in ties { is_rising(indexes, tie.start, tie.end) })
+    and (every j in 0..ties.size {
+      every i in 0..j { ties[i].avoids(ties[j].start, ties[j].end) }
+    })
+    and every j in 0..indexes.size {
+      every i in 0..j {
+        is_filed_pair(indexes[i], indexes[j], full) or share_a_tie(ties, i, j)
       }
     }
 }
 
-proof fn swap_keeps_goal<T: Exact>(
-  items: [T],
-  targets: [Int],
-  original: [T],
-  goal: [Int],
-  at: Int,
-) {
-  require is_under_way(items, targets, original, goal), 0 <= at < items.size
-
-  claim is_under_way(
-    items.swapped(at, targets[at]),
-    targets.swapped(at, targets[at]),
-    original,
-    goal,
-  )
+spec fn share_a_tie(ties: [Run], i: Int, j: Int) -> Bool {
+  any tie in ties { tie.start <= i and j < tie.end }
 }
 
-spec fn misplaced(targets: [Int]) -> Int {
-  opaque
+proof fn only_ties_are_left(keys: LetterKeys, indexes: [Int], ties: [Run], full: [List<u8>]) {
+  require keys.is_divided(indexes, [], ties, 0, 0), keys.has_keys(indexes), refines(full, keys)
 
-  claim result >= 0
+  claim awaits_ties(indexes, ties, full)
+    and every tie in ties { tie.start <= tie.end <= indexes.size }
 
-  range_list(0, targets.size).count(at => targets.get(at) != at)
-}
-
-proof fn swap_places_one(targets: [Int], after: [Int], at: Int) {
-  require is_arrangement(targets), 0 <= at < targets.size, after == targets.swapped(at, targets[at])
-
-  claim misplaced(after) + Int(targets[at] != at) <= misplaced(targets)
-
-  prove every end in 0..targets.size + 1 {
-    range_list(0, end).count(i => after.get(i) != i) + Int(targets[at] != at and targets[at] < end)
-      <= range_list(0, end).count(i => targets.get(i) != i)
+  unfold keys.is_divided(indexes, [], ties, 0, 0)
+  unfold refines(full, keys)
+  prove every tie in ties { is_rising(indexes, tie.start, tie.end) } by {
+    unfold keys.is_tie(indexes, tie)
   }
 
-  unfold misplaced(after)
-  unfold misplaced(targets)
+  unfold awaits_ties(indexes, ties, full)
+}
+
+proof fn tie_is_broken(before: [Int], after: [Int], ties: [Run], full: [List<u8>]) {
+  spec start = ties[0].start
+  spec end = ties[0].end
+
+  require ties.size > 0, start <= end <= before.size, after.size == before.size
+  require awaits_ties(before, ties, full), is_finished(after[start..end], before[start..end], full)
+  require every at in 0..after.size { start <= at < end or after[at] == before[at] }
+
+  claim is_permutation(after, before) and awaits_ties(after, ties[1..], full)
+
+  unfold is_finished(after[start..end], before[start..end], full)
+  unfold awaits_ties(before, ties, full)
+  prove is_shuffled(before, after, start, end)
+  letter_keys.shuffle_is_a_permutation(before, after, start, end)
+  prove every tie in ties[1..] {
+    tie.avoids(start, end) and is_rising(after, tie.start, tie.end)
+  }
+
+  prove every j in 0..after.size {
+    every i in 0..j {
+      is_filed_pair(after[i], after[j], full) or share_a_tie(ties[1..], i, j)
+    }
+  } by {
+    if start <= i and j < end {
+      prove is_filed_pair(after[start..end][i - start], after[start..end][j - start], full)
+    } else {
+      (first, second) = (origin(before, after, start, end, i), origin(before, after, start, end, j))
+      prove is_filed_pair(before[first], before[second], full) or share_a_tie(ties, first, second)
+    }
+  }
+
+  unfold awaits_ties(after, ties[1..], full)
+}
+
+// They rise from 0 to `end`, and every key before one is less than every key after it.
+spec fn are_splits(keys: LetterKeys, entries: [Entry], bounds: [Int], end: Int) -> Bool {
+  bounds.first() == 0
+    and bounds.last() == end
+    and (every j in 0..bounds.size {
+      every i in 0..j { bounds[i] < bounds[j] }
+    })
+    and every bound in bounds {
+      0 <= bound <= end and keys.is_split(keys.indexes(entries), bound)
+    }
+}
+
+proof fn part_is_ranked(keys: LetterKeys, ranked: [Entry], start: Int, end: Int) {
+  require 0 <= start <= end <= ranked.size,
+    keys.is_ranked(ranked, 0),
+    keys.has_keys(keys.indexes(ranked))
+
+  claim keys.is_ranked(ranked[start..end], 0) and keys.has_keys(keys.indexes(ranked[start..end]))
+}
+
+proof fn two_parts_join(a: [Int], a_was: [Int], b: [Int], b_was: [Int], full: [List<u8>]) {
+  require is_finished(a, a_was, full), is_finished(b, b_was, full)
+  require every first in a_was {
+    every second in b_was { is_filed_pair(first, second, full) }
+  }
+
+  claim is_finished(a + b, a_was + b_was, full)
+
+  unfold is_finished(a, a_was, full)
+  unfold is_finished(b, b_was, full)
+  permutation_has_same_items(a, a_was)
+  permutation_has_same_items(b, b_was)
+  prove every first in a {
+    every second in b { is_filed_pair(first, second, full) }
+  }
+
+  unfold is_finished(a + b, a_was + b_was, full)
+}
+
+proof fn parts_join(
+  keys: LetterKeys,
+  ranked: [Entry],
+  sorted: [Int],
+  bounds: [Int],
+  count: Int,
+  full: [List<u8>],
+) {
+  spec original = keys.indexes(ranked)
+
+  require are_splits(keys, ranked, bounds, ranked.size), 0 <= count < bounds.size
+  require sorted.size == ranked.size, keys.has_keys(original), refines(full, keys)
+  require every at in 0..count {
+    is_finished(
+      sorted[bounds[at]..bounds[at + 1]],
+      keys.indexes(ranked[bounds[at]..bounds[at + 1]]),
+      full,
+    )
+  }
+
+  decreases count
+
+  claim is_finished(sorted[..bounds[count]], original[..bounds[count]], full)
+
+  if count > 0 {
+    (start, end) = (bounds[count - 1], bounds[count])
+    parts_join(keys, ranked, sorted, bounds, count - 1, full)
+    prove keys.indexes(ranked[start..end]) == original[start..end]
+    unfold keys.is_split(original, start)
+    unfold refines(full, keys)
+    two_parts_join(
+      sorted[..start],
+      original[..start],
+      sorted[start..end],
+      original[start..end],
+      full,
+    )
+    prove sorted[..end] == sorted[..start] + sorted[start..end]
+    prove original[..end] == original[..start] + original[start..end]
+  }
+}
+
+proof fn finished_is_an_arrangement(indexes: [Int], original: [Int], full: [List<u8>]) {
+  require is_finished(indexes, original, full), is_arrangement(original)
+
+  claim is_arrangement(indexes) and is_filed(indexes, full)
+
+  unfold is_finished(indexes, original, full)
+  permutation_distinct(indexes, original, index => index)
+}
+
+proof fn gathering_sorts<T: Exact>(
+  items: [T],
+  original: [T],
+  sources: [Int],
+  full: [List<u8>],
+  before: fn(T, T) -> Bool,
+) {
+  require items.size == sources.size, original.size == sources.size, full.size == sources.size
+  require is_arrangement(sources), is_filed(sources, full)
+  require every at in 0..items.size { identical(items[at], original[sources[at]]) }
+  require every i in 0..full.size {
+    every j in 0..full.size { before(original[i], original[j]) == full[i].less(full[j]) }
+  }
+
+  claim items.sorted(before) and keeps_ties(items, original, before)
+
+  arrangement_has_every_index(sources)
+  prove every source in 0..items.size { sources.count_of(source) == 1 }
+  keeps_ties_by_indexes(items, original, sources, before)
+}
+
+// The first name's key is less than the second's.
+spec fn precedes(tables: Tables, a: [u8], b: [u8], level: Level) -> Bool {
+  key_of(tables.alphabet, a, level).less(key_of(tables.alphabet, b, level))
 }
