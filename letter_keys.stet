@@ -37,7 +37,7 @@ pub type LetterKeys {
 // A list of names, for proofs to read in place of a function that gives each.
 pub type Names = ProofOnly<List<List<u8>>>
 
-pub fn LetterKeys.new(
+internal fn LetterKeys.new(
   tables: Tables,
   count: Size,
   name_at: pure fn(Size) -> Str,
@@ -78,7 +78,7 @@ pub fn LetterKeys.new(
 }
 
 // Makes an entry of a key's bytes from `depth` on, with zeros for those past its end.
-pub inline fn LetterKeys.entry(self, index: Size, depth: Size) -> Entry {
+internal inline fn LetterKeys.entry(self, index: Size, depth: Size) -> Entry {
   proved require index < @all.size and depth <= @all[index].size
 
   claim (result & @index_mask) == index and @is_entry(result, depth)
@@ -119,7 +119,7 @@ pub inline fn LetterKeys.end_of_run(self, entries: [Entry], start: Size) -> Size
 
 // Takes entries that are sorted by their keys' first bytes, and sorts them by the rest. Returns the
 // runs whose whole keys are the same.
-pub fn LetterKeys.finish_sort(self, edit entries: [Entry]) -> List<Run> {
+internal fn LetterKeys.finish_sort(self, edit entries: [Entry]) -> List<Run> {
   proved require entries.size > 0 and @has_keys(@indexes(entries)) and @is_ranked(entries, 0)
 
   claim is_permutation(@indexes(entries), @indexes(old entries))

@@ -22,7 +22,7 @@ pub type Pairs { row_starts: [u16; 256], steps: List<Step> }
     }
     and every step in steps { step.size <= 2 }
 
-pub fn Pairs.new(alphabet: Alphabet) -> Pairs {
+internal fn Pairs.new(alphabet: Alphabet) -> Pairs {
   proved require alphabet.is_valid()
 
   claim result.follow(alphabet)

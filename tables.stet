@@ -47,7 +47,7 @@ pub data Match { weights: [Weight], end: Size }
 // A node that's still to be filled in. Its path is the first `depth` bytes of all these spellings.
 data Branch { node: Size, depth: Size, spellings: [Spelling] }
 
-pub fn Tables.new(take alphabet: Alphabet) -> Tables {
+internal fn Tables.new(take alphabet: Alphabet) -> Tables {
   proved require alphabet.is_valid()
 
   claim result.alphabet == alphabet
