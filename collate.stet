@@ -61,6 +61,8 @@ pub fn Collator.sort(self, edit names: [Text], level: Level = :spelling) {
   claim is_permutation(names, old names)
   claim names.sorted((a, b) => lazy.is_before(@tables, a, b, level))
   claim keeps_ties(names, old names, (a, b) => lazy.is_before(@tables, a, b, level))
+  claim never panics
+  claim terminates
 
   sorting.sort(@tables, edit names, level)
 }
@@ -79,6 +81,8 @@ pub fn Collator.sort_by<T: Any>(
     old items,
     (a, b) => lazy.is_before(@tables, name_of(a), name_of(b), level),
   )
+  claim never panics
+  claim terminates
 
   sorting.sort_by(@tables, edit items, name_of, level)
 }
@@ -87,6 +91,8 @@ pub fn Collator.sort_by<T: Any>(
 // others that were made from the same rules, at the same level.
 pub fn Collator.key(self, name: Str, level: Level = :spelling) -> List<u8> {
   claim result == key_format.key_of(@tables.alphabet, name, level)
+  claim never panics
+  claim terminates
 
   var key = List<u8>()
   @append_key(edit key, name, level)
@@ -95,6 +101,7 @@ pub fn Collator.key(self, name: Str, level: Level = :spelling) -> List<u8> {
 
 // Adds a name's key to the end of a buffer, so that many keys can share one allocation.
 pub fn Collator.append_key(self, edit buffer: List<u8>, name: Str, level: Level = :spelling) {
+  claim never panics
   claim terminates
   claim buffer == old buffer + key_format.key_of(@tables.alphabet, name, level)
 

@@ -19,6 +19,8 @@ const draft_size = 4 * accents_start
 
 pub fn append_key(edit key: List<u8>, tables: Tables, name: [u8], level: Level) {
   claim same as append_plain_key
+  claim never panics
+  claim terminates
   claim key == old key + key_of(tables.alphabet, name, level)
 
   var draft = [u8(0); draft_size]
@@ -109,6 +111,8 @@ pub inline fn write_letter_key(
 ) -> Size {
   require start <= buffer.size
 
+  claim never panics
+  claim terminates
   claim start < result <= buffer.size
   claim buffer[..result] == old buffer[..start] + plain_letter_key(tables, name)
   claim buffer[..result] == old buffer[..start] + tier_key(tables.alphabet, name, :letter)

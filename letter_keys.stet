@@ -37,6 +37,15 @@ pub type LetterKeys {
 // A list of names, for proofs to read in place of a function that gives each.
 pub type Names = ProofOnly<List<List<u8>>>
 
+// The function returns each of these names for its index.
+pub spec fn gives(name_at: pure fn(Size) -> Str, names: [List<u8>]) -> Bool {
+  names.size <= key_format.largest and every index in 0..names.size {
+    look_up(name_at, u64(index)) returns _ and name_at(index).bytes == names[index]
+  }
+}
+
+pub inline fn look_up(name_at: pure fn(Size) -> Str, index: u64) -> Str { name_at(Size(index)) }
+
 internal fn LetterKeys.new(
   tables: Tables,
   count: Size,
@@ -44,11 +53,12 @@ internal fn LetterKeys.new(
   names: Names,
 ) -> LetterKeys {
   require count >= 2
-  proved require names.size == count
-    and every index in 0..count { name_at(index).bytes == names[index] }
+  proved require names.size == count and gives(name_at, names)
   proved require every name in names { name.size <= key_format.largest }
 
   claim result.all == names.map(name => tier_key(tables.alphabet, name, :letter))
+  claim never panics
+  claim terminates
 
   spec all = names.map(name => tier_key(tables.alphabet, name, :letter))
   proof letter_keys_start_no_other(tables, names)
@@ -64,7 +74,8 @@ internal fn LetterKeys.new(
           and bounds[done + 1] == bounds[done] + all[first + done].size
       }
 
-      bounds[at + 1] = keys.write_letter_key(edit bytes, bounds[at], tables, name_at(first + at))
+      name = look_up(name_at, u64(first + at))
+      bounds[at + 1] = keys.write_letter_key(edit bytes, bounds[at], tables, name)
     }
 
     bytes.truncate(bounds[size])
@@ -124,6 +135,7 @@ internal fn LetterKeys.finish_sort(self, edit entries: [Entry]) -> List<Run> {
 
   claim is_permutation(@indexes(entries), @indexes(old entries))
   claim @is_divided(@indexes(entries), [], result, 0, 0)
+  claim never panics
   claim terminates
 
   // The keys are scattered, so all are asked for before any is waited for.

@@ -7,7 +7,9 @@ import parallel
 import sorted/numbers { sort_u64s }
 import ./key_format { key_of, tier_key }
 import ./lazy { is_before }
-import ./letter_keys { Entry, LetterKeys, Names, Run, batch_size, is_shuffled, origin }
+import ./letter_keys {
+  Entry, LetterKeys, Names, Run, batch_size, gives, is_shuffled, look_up, origin,
+}
 import ./tables { Tables }
 import ./weights { Level }
 
@@ -94,6 +96,8 @@ fn sorted_indexes(
 
   claim result.size == count and is_arrangement(result)
   claim is_filed(result, full_keys(tables, names, level))
+  claim never panics
+  claim terminates
 
   keys = LetterKeys(tables, count, name_at, names)
   var entries = first_entries(keys, count)
@@ -180,6 +184,8 @@ fn finish_part(
   proved require refines(full, keys)
 
   claim is_finished(part, keys.indexes(old part), full)
+  claim never panics
+  claim terminates
 
   ties = keys.finish_sort(edit part)
   spec by_letters = keys.indexes(part)
@@ -231,8 +237,6 @@ inline fn sort_tie(
   )
   tie.sort_with((a, b) => is_before(tables, look_up(name_at, a), look_up(name_at, b), level))
 }
-
-inline fn look_up(name_at: pure fn(Size) -> Str, index: u64) -> Str { name_at(Size(index)) }
 
 // Puts the item from sources[i] at i, for every i.
 fn gather<T: Any>(edit items: [T], sources: [u64]) {

@@ -170,3 +170,11 @@ proof fn LetterKeys.keys_end_together(self, first: Int, second: Int, depth: Int)
     prove begins(a, b) or begins(b, a)
   }
 }
+
+proof fn LetterKeys.key_fits_in_memory(self, index: Int) {
+  claim @key(index).size + 8 <= key_format.largest
+
+  if 0 <= index < @all.size {
+    unfold @batches[index / batch_size].holds(@all, index / batch_size * batch_size)
+  }
+}

@@ -163,6 +163,7 @@ proof fn LetterKeys.run_is_begun(self, indexes: [Int], waiting: [Run], ties: [Ru
   claim @is_open(indexes, run) and @is_divided(indexes, waiting, ties, run.start, run.end)
   claim every each in waiting { each.end <= run.start }
   claim every at in run.start..min(run.end, indexes.size) { @key(indexes[at]).size > run.depth }
+  claim run.depth + @width <= key_format.largest by { @key_fits_in_memory(indexes[run.start]) }
 
   unfold @is_divided(indexes, waiting + [run], ties, 0, 0)
   prove (waiting + [run])[waiting.size] == run

@@ -6,13 +6,6 @@ spec fn full_keys(tables: Tables, names: [List<u8>], level: Level) -> [List<u8>]
   names.map(name => key_of(tables.alphabet, name, level))
 }
 
-// The function returns each of these names for its index.
-spec fn gives(name_at: pure fn(Size) -> Str, names: [List<u8>]) -> Bool {
-  names.size <= key_format.largest and every index in 0..names.size {
-    look_up(name_at, u64(index)) returns _ and name_at(index).bytes == names[index]
-  }
-}
-
 spec fn widened(indexes: [Int]) -> [Int] { indexes }
 
 // The first has the lesser key, or the same key and no later an index.
