@@ -29,6 +29,11 @@ pub type Problem = errors.Problem
 pub type Collator { tables: Tables }
 
 pub fn Collator.new(rules: Str) -> Collator fails RuleError {
+  claim succeeds == (parser.parse(rules) succeeds)
+  claim if succeeds { result.tables.alphabet == parser.parse(rules) }
+  claim never panics
+  claim terminates
+
   Collator { tables: Tables(parser.parse(rules)) }
 }
 

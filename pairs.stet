@@ -26,6 +26,8 @@ internal fn Pairs.new(alphabet: Alphabet) -> Pairs {
   proved require alphabet.is_valid()
 
   claim result.follow(alphabet)
+  claim never panics
+  claim terminates
 
   proof unfold alphabet.is_valid()
   first_row = steps_of_one_byte(alphabet)

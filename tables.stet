@@ -51,6 +51,8 @@ internal fn Tables.new(take alphabet: Alphabet) -> Tables {
   proved require alphabet.is_valid()
 
   claim result.alphabet == alphabet
+  claim never panics
+  claim terminates
 
   pairs = Pairs(alphabet)
   source: ProofOnly<Alphabet> = proof_only(alphabet)
@@ -64,12 +66,15 @@ internal fn Tables.new(take alphabet: Alphabet) -> Tables {
   proof trie_is_begun(nodes, all, waiting)
   while waiting.pop() is some(branch) {
     invariant is_trie(nodes, paths, weights, all, waiting)
+    invariant every node in nodes { node.is_within(nodes.size, weights.size) }
+    decreases work_left(waiting)
 
     spec before = (nodes, weights, waiting)
     proof last_is_a_branch(nodes, paths, weights, all, waiting, branch)
     path: ProofOnly<List<u8>> = proof_only(paths[branch.node])
     node = Node.of_branch(edit weights, branch, nodes.size, path, source)
     longer = branch.spellings[Int(node.is_spelling)..]
+    proof work_shrinks(waiting, branch, Int(node.is_spelling), path, all)
     add_branches(edit waiting, longer, branch.depth, node.first_child, node.low_byte, path, all)
     nodes.grow_by(node.child_count, Node {})
     nodes[branch.node] = node
@@ -103,9 +108,16 @@ fn Node.of_branch(
   proved require alphabet.is_valid() and branch.is_at(path, alphabet.spellings)
 
   claim (old weights).is_prefix_of(weights) and result.first_child == first_child
+  claim every spelling in branch.spellings[Int(result.is_spelling)..] {
+    result.low_byte <= byte_at(spelling, branch.depth)
+  }
+
   claim result.weighs(path, weights, alphabet.spellings)
+  claim result.bounds[0] <= result.bounds[1] <= result.bounds[2] <= result.bounds[3] <= weights.size
   claim result.spans(path, alphabet.spellings)
   claim are_below(branch.spellings[Int(result.is_spelling)..], path, 1, alphabet.spellings)
+  claim never panics
+  claim terminates
 
   var node = Node { first_child }, longer = branch.spellings
   proof shortest_is_first(alphabet, longer, path)
@@ -119,7 +131,8 @@ fn Node.of_branch(
   proof next_bytes_rise(longer, path, alphabet.spellings)
   if longer.last() is some(last) {
     node.low_byte = longer[0].text[branch.depth]
-    node.child_count = last.text[branch.depth] - node.low_byte + 1  // UTF-8 has no byte 255.
+    proof text_has_no_byte_255(last.text, branch.depth)
+    node.child_count = last.text[branch.depth] - node.low_byte + 1
   }
 
   node
@@ -137,13 +150,27 @@ fn add_branches(
 ) {
   from longer
   proved require depth == path.size and are_below(longer, path, 1, all)
+  proved require first_child <= 1 << 48
+    and every spelling in longer { low_byte <= byte_at(spelling, depth) }
 
   claim (old waiting).is_prefix_of(waiting)
   claim are_children(waiting[old waiting.size..], path, first_child, low_byte, all)
+  claim work_left(waiting) == work_left(old waiting) + bytes_past(longer, depth)
+  claim never panics
+  claim terminates
+
+  proof {
+    next_bytes_rise(longer, path, all)
+    unfold are_below(longer, path, 1, all)
+    chunks_are_groups(longer, depth)
+  }
 
   groups = longer.chunks_by(spelling => spelling.text[depth])
+  prove groups == longer.chunks_by(spelling => byte_at(spelling, depth))
   for done, group in groups {
     invariant waiting.size == old waiting.size + done and (old waiting).is_prefix_of(waiting)
+    invariant work_left(waiting)
+      == work_left(old waiting) + groups[..done].sum(each => bytes_past(each, depth))
     invariant every at in 0..done {
       waiting[old waiting.size + at].is_of(groups[at], depth, first_child, low_byte)
     }
@@ -158,6 +185,7 @@ fn add_branches(
 // Adds one spelling's weights a tier at a time, without the zeros, and returns its node's bounds.
 fn add_weights(edit weights: List<Weight>, elements: [Element]) -> [Size; 4] {
   claim (old weights).is_prefix_of(weights)
+  claim result[0] <= result[1] <= result[2] <= result[3] <= weights.size
   claim every tier: Tier { has_weights(weights, result, elements, tier) }
 
   var bounds: [Size; 4] = [weights.size; 4]

@@ -136,6 +136,43 @@ spec fn are_children(
     }
 }
 
+// Filling in a node takes a byte from each of its spellings, so the work runs out.
+spec fn work_left(waiting: [Branch]) -> Int {
+  claim result >= 0
+
+  waiting.sum(branch => bytes_past(branch.spellings, branch.depth - 1))
+}
+
+spec fn bytes_past(group: [Spelling], depth: Int) -> Int {
+  claim result >= 0
+
+  group.sum(spelling => max(spelling.text.size - depth, 0))
+}
+
+proof fn work_shrinks(
+  waiting: [Branch],
+  branch: Branch,
+  skipped: Int,
+  path: [u8],
+  all: [Spelling],
+) {
+  require branch.is_at(path, all), 0 <= skipped <= 1
+
+  claim work_left(waiting) + bytes_past(branch.spellings[skipped..], branch.depth)
+    < work_left(waiting + [branch])
+
+  group = branch.spellings
+  unfold are_below(group, path, 0, all)
+  prove bytes_past(group, branch.depth - 1) == bytes_past(group, branch.depth) + group.size
+  prove bytes_past(group[skipped..], branch.depth) <= bytes_past(group, branch.depth)
+}
+
+proof fn text_has_no_byte_255(text: Str, at: Int) {
+  require 0 <= at < text.size, is_utf8(text)
+
+  claim text[at] != 255
+}
+
 proof fn root_has_all(alphabet: Alphabet, in_order: [Spelling]) {
   require alphabet.is_valid(), is_permutation(in_order, alphabet.spellings)
   require every j in 0..in_order.size {
@@ -235,6 +272,7 @@ proof fn chunks_are_groups(longer: [Spelling], depth: Int) {
   decreases longer.size
 
   claim every group in groups { is_group(group, longer, depth) }
+  claim groups.sum(group => bytes_past(group, depth)) == bytes_past(longer, depth)
   claim every spelling in longer {
     any group in groups { byte_at(group[0], depth) == byte_at(spelling, depth) }
   }

@@ -23,7 +23,11 @@ type Draft {
   numbers: Placement? = none,
   others: Placement? = none,
 }
-  claim @last_letter >= lightest and @heaviest_accent >= 1
+  claim @last_letter >= lightest and 1 <= @heaviest_accent <= @definitions.size + 1
+  claim @mark_count <= @definitions.size
+  claim every _, definition in @definitions {
+    if definition.meaning is :simple(:mark(rank)) { rank <= @definitions.size }
+  }
   claim if @numbers is some(placed) { lightest < placed.weight <= @last_letter }
   claim if @others is some(placed) {
     lightest < placed.weight <= @last_letter and placed.weight != @numbers?.weight
@@ -47,11 +51,14 @@ spec fn fits(meaning: Meaning, last_letter: Int, numbers: Placement?, others: Pl
 type Line { rest: [Token], after: Place }
 
 pub fn parse(rules: Str) -> Alphabet {
+  claim never panics
   claim terminates
   claim if succeeds { result.is_valid() }
 
   var draft = Draft {}
   for index, text in rules.lines() {
+    invariant draft.last_letter <= lightest + index
+
     parts = tokenize(text, index + 1)
     keyword = parts.first() else continue
     var line = Line { rest: parts[1..], after: keyword.after }
@@ -63,12 +70,14 @@ pub fn parse(rules: Str) -> Alphabet {
 }
 
 fn Draft.read_rule(edit self, keyword: Token, edit line: Line) {
+  claim @last_letter <= old @last_letter + 1
+
   match keyword.text {
     "letter" => @read_letter(edit line)
     "expand" => @read_expansion(edit line)
     "marks" => for word in line.words() {
+      @define(word, :simple(:mark(@mark_count + 1)))
       @mark_count += 1
-      @define(word, :simple(:mark(@mark_count)))
     }
     "ignore" => for word in line.words() { @define(word, :simple(:ignored)) }
     "numbers" => @numbers = @place_group(keyword, @numbers)
@@ -82,9 +91,12 @@ fn Draft.read_letter(edit self, edit line: Line) {
   @last_letter += 1
   var accent: Weight = 1
   loop {
+    invariant accent <= @definitions.size + 1
     decreases line.rest.size
 
     for index, word in line.words() {
+      invariant accent + index <= @definitions.size + 1
+
       @define(word, :simple(:letter(Element { letter: @last_letter, accent, case: index + 1 })))
     }
 
@@ -110,6 +122,9 @@ fn Draft.place_group(edit self, keyword: Token, earlier: Placement?) -> Placemen
 
 fn Draft.define(edit self, word: Token, take meaning: Meaning) {
   proved require fits(meaning, @last_letter, @numbers, @others)
+  proved require if meaning is :simple(:mark(rank)) { rank <= @definitions.size + 1 }
+
+  claim if succeeds { @definitions.size == old @definitions.size + 1 }
 
   // A spelling that took a digit out of its run would change the number's value.
   if word.text.bytes.any(byte => byte.is_digit()) {
