@@ -1,0 +1,76 @@
+// Plants a fault among a made-up nation's rules, and expects it to be found just where it was put.
+import collate { Collator, Place, Problem, RuleError }
+import random
+import ./model
+
+// No made-up nation uses ж or щ, so these lines are wrong in the same way in all of them.
+const faults: List<(Text, Int, Problem)> = [
+  ("Letter ж", 1, :unknown_rule("Letter")),
+  ("letter ж |", 11, :missing_spelling),
+  ("letter ж | = щ", 12, :missing_spelling),
+  (`marks \u{436} | щ`, 15, :unexpected("|")),
+  ("ignore ж щ7щ", 10, :digit_in_spelling("щ7щ")),
+  (`letter ж\sщ\t`, 12, :bad_escape),
+  ("letter жщ\u{2003}", 10, :invisible_character),
+  ("expand ж щ", 10, :missing_equals),
+  ("expand ж = щ", 12, :undefined_part("щ")),
+  ("expand ж = ж", 12, :nested_expansion("ж")),
+]
+
+fn refusal(lines: [Text], line_end: Str = "\n") -> RuleError? {
+  _ = Collator(lines.join(line_end)) catch e { return e }
+  none
+}
+
+fn lines_of(nation: model.Nation) -> List<Text> { nation.written().lines().map(line => "{line}") }
+
+test "a malformed line is refused at its fault, wherever it stands" (seed: u64, is_crlf: Bool) {
+  var rng = random.new(seed)
+  valid = lines_of(model.any_nation(edit rng))
+  line_end = if is_crlf { "\r\n" } else { "\n" }
+  expect refusal(valid, line_end) is none
+  for (text, column, problem) in faults {
+    at = rng.between(0, valid.size)
+    indent = " \t".repeat(rng.below(3))
+    var lines = copy valid
+    lines.insert(at, indent + text)
+    place = Place { line: at + 1, column: indent.size + column }
+    expect refusal(lines, line_end) == RuleError { place, problem }
+  }
+}
+
+test "a spelling that any two kinds of rule define is refused, with both places" (seed: u64) {
+  var rng = random.new(seed)
+  valid = lines_of(model.any_nation(edit rng))
+  kinds = [("letter ж", 8), (`marks \u{436}`, 7), ("ignore ж", 8), ("expand  ж = щ", 9)]
+  for (first_rule, first_column) in kinds {
+    for (second_rule, second_column) in kinds {
+      var lines = copy valid
+      first = rng.between(0, lines.size)
+      lines.insert(first, first_rule)
+      second = rng.between(first + 1, lines.size)
+      lines.insert(second, second_rule)
+      lines.push("letter щ")
+      expect refusal(lines) == RuleError {
+        place: Place { line: second + 1, column: second_column },
+        problem: :defined_twice("ж", Place { line: first + 1, column: first_column }),
+      }
+    }
+  }
+}
+
+test "the first line with a fault is reported, but an expansion's parts are looked up last" {
+  for (first, _, first_problem) in faults {
+    for (second, _, second_problem) in faults {
+      is_put_off = is_about_parts(first_problem) and not is_about_parts(second_problem)
+      found = refusal([copy first, second.replace("ж", "ю").replace("436", "44e")])
+      expect found?.place.line == if is_put_off { 2 } else { 1 }
+    }
+  }
+}
+
+fn is_about_parts(problem: Problem) -> Bool { problem is :undefined_part(_) | :nested_expansion(_) }
+
+test "a character that can't be seen is accepted in a comment, or if it's escaped" {
+  expect refusal(["letter a  # \u{a0}\u{0}\u{202e} \\q", `letter \u{a0} \u{0}`]) is none
+}
