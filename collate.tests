@@ -66,6 +66,21 @@ test "Gate 9 comes before Gate 10" {
   expect_order(Collator(rules), ["1-2", "1-10", "2", "12", "a"])
 }
 
+test "text isn't normalized, and no case is implied" {
+  expect not is_tied("á", "a\u{301}", :letter) and not is_tied("ll", "Ll", :letter)
+}
+
+test "an ignored character ends a number and breaks a contraction" {
+  expect is_tied("1-000", "1-0", :case) and not is_tied("1-000", "1000", :letter)
+  expect not is_tied("c-h", "ch", :letter)
+}
+
+test "an expansion's parts contract neither with each other nor with their neighbors" {
+  collator = Collator("{rules}\nexpand x = c h\nexpand y = c")
+  name = each("x", "yh")
+  expect collator.compare(name, "c-h", :case) == :same and collator.is_before(name, "ch", :letter)
+}
+
 test "numbers go by value however long they are" {
   set_max_claim_steps(100_000_000)
   digits = each(19, 20, 247, 255, 65_535)
@@ -102,6 +117,20 @@ test "records are sorted by their names, and ties keep their order" {
   ]
   Collator(rules).sort_by(edit towns, town => town.name, :accent)
   expect towns.map(town => town.page) == [2, 1, 3]
+}
+
+// The proofs of a sort's order only cover a function that has no effects.
+test "records are sorted by a function that has effects" {
+  count = each(10, 100)
+  var towns = List.filled_by(count, page => Town { name: "Gate {(count - 1 - page) / 2}", page })
+  var asked = Set<Int>()
+  Collator(rules).sort_by(edit towns, town => {
+    asked.add(town.page)
+    town.name
+  })
+
+  expect asked.size == count
+  expect towns.map(town => town.page) == List.filled_by(count, at => count - 2 - at + 2 * (at % 2))
 }
 
 test "a key is added after what's already in a buffer" {
