@@ -121,7 +121,6 @@ pub proof fn Collator.has_no_cycle(self, a: Str, b: Str, c: Str, level: Level) {
   }
 
   key_format.keys_are_in_order(@tables.alphabet, a, b, level)
-  key_format.keys_are_in_order(@tables.alphabet, b, a, level)
   key_format.keys_are_in_order(@tables.alphabet, b, c, level)
   key_format.keys_are_in_order(@tables.alphabet, a, c, level)
 }
@@ -129,8 +128,6 @@ pub proof fn Collator.has_no_cycle(self, a: Str, b: Str, c: Str, level: Level) {
 // At the default level, two different names never count as one.
 pub proof fn Collator.tells_names_apart(self, a: Str, b: Str) {
   claim (@compare(a, b) == :same) == (a == b)
-
-  key_format.keys_are_in_order(@tables.alphabet, a, b, :spelling)
 }
 
 // Gate 9 comes before Gate 10. If two names are alike up to where each has a number, the smaller

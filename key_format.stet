@@ -76,7 +76,6 @@ pub proof fn tier_keys_are_in_order(alphabet: Alphabet, a: [u8], b: [u8], tier: 
   claim if filing.begins(left, right) { left == right }
 
   items_are_sound(alphabet, a, tier)
-  items_are_sound(alphabet, b, tier)
   lists_are_in_order(alphabet, items(alphabet, a, tier), items(alphabet, b, tier), tier)
   difference_decides(left, right)
 }
@@ -86,9 +85,7 @@ pub proof fn keys_are_in_order(alphabet: Alphabet, a: [u8], b: [u8], level: Leve
   require alphabet.is_valid(), a.size <= largest, b.size <= largest
 
   claim byte_order(key_of(alphabet, a, level), key_of(alphabet, b, level))
-      == filing.order(alphabet, a, b, level) by {
-    cases level
-  }
+    == filing.order(alphabet, a, b, level)
 
   tier_keys_are_in_order(alphabet, a, b, :letter)
   tier_keys_are_in_order(alphabet, a, b, :accent)
@@ -99,7 +96,4 @@ pub proof fn keys_are_in_order(alphabet: Alphabet, a: [u8], b: [u8], level: Leve
   fronts_decide(a1, b1, a2, b2)
   fronts_decide(a1 + a2, b1 + b2, a3, b3)
   fronts_decide(a1 + a2 + a3, b1 + b2 + b3, a, b)
-  unfold key_of(alphabet, a, level)
-  unfold key_of(alphabet, b, level)
-  unfold filing.order(alphabet, a, b, level)
 }

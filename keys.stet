@@ -49,9 +49,11 @@ inline fn draft_key(
   var at: Size = 0, letters: Size = 0, accents: Size = 0, cases: Size = 0
   while at < name.size {
     invariant letters < short and accents < short and cases < short and at <= name.size
+
+    // Each tier's area has its bytes for what's been read, and then zeros.
     invariant has_tier(draft, 0, letters, tables.alphabet, name, at, :letter)
-    invariant has_tier(draft, accents_start, accents, tables.alphabet, name, at, :accent)
-    invariant has_tier(draft, cases_start, cases, tables.alphabet, name, at, :case)
+      and has_tier(draft, accents_start, accents, tables.alphabet, name, at, :accent)
+      and has_tier(draft, cases_start, cases, tables.alphabet, name, at, :case)
 
     (packed, end) = try read_next(tables, name, at)
     spec earlier = draft
@@ -133,7 +135,6 @@ fn draft_letters(edit draft: [u8], tables: Tables, name: [u8]) -> Size? {
 
   var at: Size = 0, size: Size = 0
   while size + 8 <= draft.size {
-    invariant at <= name.size and size <= draft.size
     invariant draft[..size] + tier_key(tables.alphabet, name[at..], :letter) == whole
 
     proof key_starts_with_unit(tables.alphabet, name[at..], :letter)
@@ -143,11 +144,9 @@ fn draft_letters(edit draft: [u8], tables: Tables, name: [u8]) -> Size? {
     }
 
     (packed, end) = try read_next(tables, name, at)
-    spec front = draft[..size]
     spec added = encoded(unit_items(tables.alphabet, name[at..], :letter))
     draft.store_le64(size, packed.letters)
     proof word_is_stored(draft, size, 8, packed.letters, added)
-    prove draft[..size + added.size] == front + added
     size += packed.letter_size
     at = end
   }

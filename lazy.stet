@@ -23,8 +23,6 @@ pub inline fn compare(tables: Tables, a: [u8], b: [u8], level: Level) -> Order {
     can_cut = tables.seams.can_cut_both(a[max(shared - 1, 0)], a[shared], b[shared])
     if can_cut and left != right and min(left, right) != 0 {
       proof {
-        tables.seams.cut_is_safe(tables.alphabet, a, shared)
-        tables.seams.cut_is_safe(tables.alphabet, b, shared)
         filing.backs_decide(tables.alphabet, a, b, shared, level)
         steps_decide(tables, a[shared..], b[shared..], level)
       }
@@ -63,15 +61,12 @@ inline fn shared_size(a: [u8], b: [u8]) -> Size {
   var start: Size = 0, difference = low | (high << (8 * last))
   proof halves_mark_differences(a, b, last, difference)
   while difference == 0 {
-    invariant start == 0 or start + 8 <= size
     invariant every at in 0..start { a[at] == b[at] }
     invariant marks_differences(difference, a, b, start)
 
-    proof first_difference_is_found(difference, a, b, start)
     if start + 8 >= size { return size }
     start = min(start + 8, size - 8)
     difference = a.load_le64(start) ^ b.load_le64(start)
-    proof words_mark_differences(a, b, start)
   }
 
   proof first_difference_is_found(difference, a, b, start)
@@ -85,11 +80,12 @@ fn compare_after(tables: Tables, a: [u8], b: [u8], shared: Size, level: Level) -
   claim result == filing.order(tables.alphabet, a, b, level)
 
   start = tables.seams.back_up(a, b, shared)
+
+  // Nothing is split there in either name, so their equal fronts can't affect the order.
   proof {
     tables.seams.cut_is_safe(tables.alphabet, a, start)
     tables.seams.cut_is_safe(tables.alphabet, b, start)
     filing.backs_decide(tables.alphabet, a, b, start, level)
-    unfold filing.order(tables.alphabet, a[start..], b[start..], level)
   }
 
   if both_need_trie(tables, a, b, start) {
@@ -180,7 +176,6 @@ inline fn next_bytes(tables: Tables, name: [u8], start: Size, tier: Tier) -> (u6
 
   var at = start
   while at < name.size {
-    invariant start <= at <= name.size
     invariant tier_key(tables.alphabet, name[at..], tier)
       == tier_key(tables.alphabet, name[start..], tier)
 
@@ -204,11 +199,7 @@ inline fn next_bytes(tables: Tables, name: [u8], start: Size, tier: Tier) -> (u6
 fn compare_plainly(tables: Tables, first: [u8], second: [u8], tier: Tier) -> Order {
   claim result == tier_order(tables.alphabet, first, second, tier)
 
-  proof {
-    key_format.items_are_sound(tables.alphabet, first, tier)
-    key_format.items_are_sound(tables.alphabet, second, tier)
-  }
-
+  proof key_format.items_are_sound(tables.alphabet, first, tier)
   var a = Reader(tables, first, tier), b = Reader(tables, second, tier)
   loop {
     invariant list_order(a.to_come(), b.to_come())

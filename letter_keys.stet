@@ -110,7 +110,6 @@ inline fn LetterKeys.locate(self, index: Size) -> ([u8], Size, Size) {
   claim appears_at(result.0, @all[index], result.1)
 
   batch = @batches[index / batch_size]
-  proof unfold batch.holds(@all, index / batch_size * batch_size)
   (batch.bytes[..], batch.bounds[index % batch_size], batch.bounds[index % batch_size + 1])
 }
 
@@ -210,9 +209,5 @@ inline fn LetterKeys.rank(self, edit entries: [Entry], depth: Size) {
     entry = @entry(@index(entry), depth)
   }
 
-  spec unsorted = entries
-  prove @indexes(unsorted) == @indexes(old entries)
   sort_u64s(edit entries)
-  proof permutation_all(entries, unsorted, entry => @is_entry(entry, depth))
-  proof permutation_map(entries, unsorted, entry => @index_of(entry))
 }

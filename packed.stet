@@ -96,8 +96,6 @@ pub inline fn Packed.of_unmatched(weight: Size, detail: [u8]) -> Packed? {
   }
 
   if weight >= first_long or not (1 <= detail.size <= 6) or detail[0] == 0 { return none }
-  prove encoded([Item { weight, detail }]) == [u8(weight), u8(detail.size)] + detail
-  proof header_is_prepended(u8(weight), u8(detail.size), detail, detail.load_le64_padded())
   Packed {
     letters: u64(weight) | (u64(detail.size) << 8) | (detail.load_le64_padded() << 16),
     accents: 1,

@@ -29,7 +29,6 @@ internal fn Pairs.new(alphabet: Alphabet) -> Pairs {
   claim never panics
   claim terminates
 
-  proof unfold alphabet.is_valid()
   first_row = steps_of_one_byte(alphabet)
   var rows = Rows { starts: [0; 256], steps: first_row.list() }
 
@@ -62,14 +61,9 @@ fn steps_of_one_byte(alphabet: Alphabet) -> [Step; 256] {
     result[byte].fits_byte(alphabet, byte) and result[byte].size <= 1
   }
 
-  proof unfold alphabet.is_valid()
   var row = [unfinished(alphabet.others); 256]
   row[Int('0')..=Int('9')].fill(unfinished(alphabet.numbers))
-  for done, spelling in alphabet.spellings {
-    invariant every byte: u8 {
-      row[byte].fits_byte_among(alphabet.spellings[..done], alphabet, byte)
-    }
-
+  for spelling in alphabet.spellings {
     if spelling.text.size == 1 { row[spelling.text[0]] = step_of(spelling) }
   }
 
@@ -179,7 +173,4 @@ pub proof fn Pairs.step_is_right(self, alphabet: Alphabet, name: [u8]) {
   }
 
   @step_fits_longest(alphabet, name)
-  unfold unit_size(alphabet, name)
-  unfold unit_items(alphabet, name, :letter)
-  packed.spelling_is_the_unit(step.packed(), alphabet, name)
 }

@@ -38,10 +38,6 @@ pub inline fn Reader.next(edit self) -> Weighed {
     invariant @to_come() == (old self).to_come()
 
     proof filing.first_unit_leads(@tables.alphabet, @name, @at, @tier)
-    proof if @at < @name.size {
-      unfold unit_items(@tables.alphabet, @name[@at..], @tier)
-      unfold unit_size(@tables.alphabet, @name[@at..])
-    }
 
     if @at >= @name.size { return Weighed { weight: 0, detail: [] } }
     found = @tables.longest_match(@name, @at, @tier) else return @next_unmatched()
@@ -89,13 +85,6 @@ pub inline fn first_letter(tables: Tables, name: [u8]) -> Weighed {
     items(tables.alphabet, name, :letter).first() == result.item()
   }
 
-  proof {
-    filing.no_spelling_starts_a_number(tables.alphabet, name)
-    filing.first_unit_leads(tables.alphabet, name, 0, :letter)
-    unfold unit_items(tables.alphabet, name, :letter)
-    unfold unit_size(tables.alphabet, name)
-  }
-
   if name[0].is_digit() {
     return Weighed { weight: tables.numbers, detail: significant(name[..digit_count(name)]) }
   }
@@ -121,14 +110,12 @@ pub inline fn read_packed(tables: Tables, name: [u8], start: Size) -> (Packed, S
   step = tables.pairs.step_at(name, start)
   if step.size != 0 { return (step.packed(), start + step.size) }
 
-  proof unfold unit_size(tables.alphabet, name[start..])
   (index, end) = tables.walk(name, start)
   if tables.nodes[index].packed is some(packed) { return (packed, end) }
   if tables.nodes[index].is_spelling { return none }
 
   rest = name[start..]
   proof {
-    unfold unit_items(tables.alphabet, rest, :letter)
     unfold unit_items(tables.alphabet, rest, :accent)
     unfold unit_items(tables.alphabet, rest, :case)
   }

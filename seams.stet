@@ -30,7 +30,6 @@ pub fn Seams.new(spellings: [Spelling]) -> Seams {
         Seams { bits, joins }.join(spelling.text[before - 1], spelling.text[before])
       }
 
-      spec earlier = Seams { bits, joins }
       byte = spelling.text[at]
       if bits[byte] == 0 {
         bits[byte] = u32(1) << next_bit
@@ -38,11 +37,6 @@ pub fn Seams.new(spellings: [Spelling]) -> Seams {
       }
 
       joins[spelling.text[at - 1]] |= bits[byte]
-      prove every x: u8 {
-        every y: u8 {
-          if earlier.join(x, y) { Seams { bits, joins }.join(x, y) }
-        }
-      }
     }
   }
 

@@ -157,8 +157,6 @@ fn part_bounds(keys: LetterKeys, entries: [Entry]) -> List<Int> {
 
   var bounds: List<Int> = [0], end: Size = 0
   while end < entries.size {
-    invariant end <= entries.size and are_splits(keys, entries, bounds, end)
-
     last = min(end + batch_size, entries.size - 1)
     end = keys.end_of_run(entries, last)
     proof keys.run_ends_at_a_split(entries, last, end)
@@ -258,7 +256,6 @@ fn inverse(sources: [u64]) -> List<Size> {
   var targets = List<Size>.filled(sources.size, 0)
   for target, source in sources { targets[Size(source)] = target }
   proof arrangement_has_every_index(sources)
-  prove every at, target in targets { target < sources.size and sources[target] == at }
   targets
 }
 

@@ -238,9 +238,12 @@ pub inline fn Tables.walk(self, name: [u8], start: Size) -> (Size, Size) {
   var index: Size = name[start], at: Size = start + 1, best = index, best_end = at
   while at < name.size {
     invariant start < best_end <= at <= name.size and index < @nodes.size and best < @nodes.size
-    invariant @has_path(index, name[start..at]) and @has_path(best, name[start..best_end])
-    invariant @nodes[best].is_spelling or best_end == start + 1
-    invariant none_between(@alphabet.spellings, name[start..], best_end - start, at - start)
+
+    // `best` is the longest spelling within the bytes that have been read, if there's one.
+    invariant @has_path(index, name[start..at])
+      and @has_path(best, name[start..best_end])
+      and (@nodes[best].is_spelling or best_end == start + 1)
+      and none_between(@alphabet.spellings, name[start..], best_end - start, at - start)
 
     proof @walk_goes_on(name, start, at, index)
     node = @nodes[index]

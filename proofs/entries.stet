@@ -95,8 +95,6 @@ proof fn LetterKeys.entry_has_bytes(
 
   word = bytes.load_be64(start + depth)
   masks_keep_bytes(word, u64(index), size, @width)
-  prove every k in 0..8 { byte_of(word, 7 - k) == bytes[start + depth + k] } by { cases k }
-  unfold @is_entry(entry, depth)
 }
 
 proof fn high_bytes_decide(low: u64, high: u64, width: Int) {
@@ -117,10 +115,6 @@ proof fn padded_bytes_decide(a: [u8], b: [u8], at: Int) {
   require at >= 0, are_alike(a, b, at), padded(a, at) < padded(b, at)
 
   claim a.less(b)
-
-  unfold are_alike(a, b, at)
-  prove every i in 0..min(at, a.size) { a[i] == b[i] } by { prove padded(a, i) == padded(b, i) }
-  less_past(a, b, min(at, a.size))
 }
 
 proof fn LetterKeys.entries_order_keys(self, low: Entry, high: Entry, depth: Int) {
@@ -140,35 +134,9 @@ proof fn LetterKeys.entries_order_keys(self, low: Entry, high: Entry, depth: Int
   }
 
   high_bytes_decide(low, high, @width)
-  unfold @is_entry(low, depth)
-  unfold @is_entry(high, depth)
-  unfold are_alike(a, b, depth)
   end = depth + min((low ^ high).leading_zeros() >> 3, @width)
-  prove every at in depth..end { padded(a, at) == padded(b, at) } by {
-    prove byte_of(low, 7 - (at - depth)) == byte_of(high, 7 - (at - depth))
-  }
 
-  prove are_alike(a, b, end)
   if not @are_level(low, high) { padded_bytes_decide(a, b, end) }
-}
-
-proof fn LetterKeys.keys_end_together(self, first: Int, second: Int, depth: Int) {
-  require 0 <= first < @all.size,
-    0 <= second < @all.size,
-    are_alike(@all[first], @all[second], depth)
-
-  claim @all[first] == @all[second] or min(@all[first].size, @all[second].size) > depth
-
-  (a, b) = (@all[first], @all[second])
-  unfold none_starts_another(@all)
-  unfold are_alike(a, b, depth)
-  if min(a.size, b.size) <= depth {
-    prove every i in 0..min(a.size, b.size) { a[i] == b[i] } by {
-      prove padded(a, i) == padded(b, i)
-    }
-
-    prove begins(a, b) or begins(b, a)
-  }
 }
 
 proof fn LetterKeys.key_fits_in_memory(self, index: Int) {

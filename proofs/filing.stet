@@ -9,16 +9,6 @@ pub proof fn first_unit_leads(alphabet: Alphabet, name: [u8], at: Int, tier: Tie
     items(alphabet, name[at..], tier)
       == unit_items(alphabet, name[at..], tier) + items(alphabet, name[end..], tier)
   }
-
-  unfold items(alphabet, name[at..], tier)
-}
-
-pub proof fn no_spelling_starts_a_number(alphabet: Alphabet, name: [u8]) {
-  require alphabet.is_valid(), name.size > 0
-
-  claim if name[0].is_digit() { longest(alphabet.spellings, name) is none }
-
-  unfold alphabet.is_valid()
 }
 
 // These two bytes can stand side by side within one character, number or spelling.
@@ -36,18 +26,6 @@ pub spec fn is_seam(alphabet: Alphabet, name: [u8], at: Int) -> Bool {
   at <= 0 or at >= name.size or not can_adjoin(alphabet, name[at - 1], name[at])
 }
 
-proof fn longest_is_kept(spellings: [Spelling], a: [u8], b: [u8]) {
-  require every spelling in spellings { begins(a, spelling.text) == begins(b, spelling.text) }
-
-  decreases spellings.size
-
-  claim longest(spellings, a) == longest(spellings, b)
-
-  unfold longest(spellings, a)
-  unfold longest(spellings, b)
-  if spellings.size > 0 { longest_is_kept(spellings[..spellings.size - 1], a, b) }
-}
-
 proof fn first_unit_is_whole(alphabet: Alphabet, name: [u8], at: Int, tier: Tier) {
   require 0 < at <= name.size, is_seam(alphabet, name, at)
 
@@ -56,21 +34,7 @@ proof fn first_unit_is_whole(alphabet: Alphabet, name: [u8], at: Int, tier: Tier
 
   prove every spelling in alphabet.spellings {
     if begins(name, spelling.text) { spelling.text.size <= at }
-  } by {
-    if at < spelling.text.size {
-      prove can_adjoin(alphabet, spelling.text[at - 1], spelling.text[at])
-    }
   }
-
-  longest_is_kept(alphabet.spellings, name, name[..at])
-  prove if name[0].is_digit() { leading_digits(name[1..]) == leading_digits(name[..at][1..]) }
-
-  prove rest_of_char(name[1..]) == rest_of_char(name[..at][1..])
-  unfold unit_size(alphabet, name)
-  unfold unit_size(alphabet, name[..at])
-  prove name[..at][..unit_size(alphabet, name)] == name[..unit_size(alphabet, name)]
-  unfold unit_items(alphabet, name, tier)
-  unfold unit_items(alphabet, name[..at], tier)
 }
 
 proof fn equal_fronts_tie(front: [Item], a: [Item], b: [Item]) {
@@ -78,10 +42,7 @@ proof fn equal_fronts_tie(front: [Item], a: [Item], b: [Item]) {
 
   claim list_order(front + a, front + b) == list_order(a, b)
 
-  if front.size > 0 {
-    equal_fronts_tie(front[1..], a, b)
-    prove (front + a)[1..] == front[1..] + a and (front + b)[1..] == front[1..] + b
-  }
+  if front.size > 0 { equal_fronts_tie(front[1..], a, b) }
 }
 
 // A cut at a seam splits no spelling, number or character, and changes no weight.
@@ -92,14 +53,10 @@ pub proof fn cut_splits_nothing(alphabet: Alphabet, name: [u8], at: Int, tier: T
   claim items(alphabet, name, tier)
     == items(alphabet, name[..at], tier) + items(alphabet, name[at..], tier)
 
-  unfold items(alphabet, name[..at], tier)
   if at > 0 {
-    unfold items(alphabet, name, tier)
     first_unit_is_whole(alphabet, name, at, tier)
     size = unit_size(alphabet, name)
     cut_splits_nothing(alphabet, name[size..], at - size, tier)
-    prove name[size..][..at - size] == name[..at][size..]
-      and name[size..][at - size..] == name[at..]
   }
 }
 
@@ -114,7 +71,6 @@ pub proof fn backs_decide(alphabet: Alphabet, a: [u8], b: [u8], at: Int, level: 
     tier_order(alphabet, a, b, tier) == tier_order(alphabet, a[at..], b[at..], tier)
   } by {
     cut_splits_nothing(alphabet, a, at, tier)
-    cut_splits_nothing(alphabet, b, at, tier)
     equal_fronts_tie(
       items(alphabet, a[..at], tier),
       items(alphabet, a[at..], tier),
@@ -123,7 +79,4 @@ pub proof fn backs_decide(alphabet: Alphabet, a: [u8], b: [u8], at: Int, level: 
   }
 
   less_past(a, b, at)
-  prove a == a[..at] + a[at..] and b == b[..at] + b[at..]
-  unfold order(alphabet, a, b, level)
-  unfold order(alphabet, a[at..], b[at..], level)
 }

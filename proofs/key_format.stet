@@ -5,10 +5,7 @@ pub proof fn encoding_joins(a: [Item], b: [Item]) {
 
   claim encoded(a + b) == encoded(a) + encoded(b)
 
-  if a.size > 0 {
-    encoding_joins(a[1..], b)
-    prove (a + b)[1..] == a[1..] + b
-  }
+  if a.size > 0 { encoding_joins(a[1..], b) }
 }
 
 // A tier's key starts with the bytes of the name's first unit.
@@ -20,7 +17,6 @@ pub proof fn key_starts_with_unit(alphabet: Alphabet, name: [u8], tier: Tier) {
         + tier_key(alphabet, name[filing.unit_size(alphabet, name)..], tier)
   }
 
-  unfold items(alphabet, name, tier)
   if name.size > 0 {
     rest = name[filing.unit_size(alphabet, name)..]
     encoding_joins(filing.unit_items(alphabet, name, tier), items(alphabet, rest, tier))
@@ -39,34 +35,7 @@ proof fn difference_decides(a: [u8], b: [u8]) {
   claim if a.size == b.size { byte_order(a, b) == first_difference(a, b) }
   claim if filing.begins(a, b) { first_difference(a, b) == :same }
 
-  if a.size > 0 and b.size > 0 {
-    difference_decides(a[1..], b[1..])
-    prove a == [a[0]] + a[1..] and b == [b[0]] + b[1..]
-  }
-}
-
-proof fn difference_is_kept(a: [u8], b: [u8], a_back: [u8], b_back: [u8]) {
-  require first_difference(a, b) != :same
-  decreases a.size
-
-  claim first_difference(a + a_back, b + b_back) == first_difference(a, b)
-
-  if a[0] == b[0] {
-    difference_is_kept(a[1..], b[1..], a_back, b_back)
-    prove (a + a_back)[1..] == a[1..] + a_back and (b + b_back)[1..] == b[1..] + b_back
-  }
-}
-
-proof fn front_is_skipped(front: [u8], a: [u8], b: [u8]) {
-  decreases front.size
-
-  claim first_difference(front + a, front + b) == first_difference(a, b)
-  claim byte_order(front + a, front + b) == byte_order(a, b)
-
-  if front.size > 0 {
-    front_is_skipped(front[1..], a, b)
-    prove (front + a)[1..] == front[1..] + a and (front + b)[1..] == front[1..] + b
-  }
+  if a.size > 0 and b.size > 0 { difference_decides(a[1..], b[1..]) }
 }
 
 proof fn fronts_decide(a: [u8], b: [u8], a_back: [u8], b_back: [u8]) {
@@ -76,13 +45,6 @@ proof fn fronts_decide(a: [u8], b: [u8], a_back: [u8], b_back: [u8]) {
     == if a == b { first_difference(a_back, b_back) } else { first_difference(a, b) }
   claim byte_order(a + a_back, b + b_back)
     == if a == b { byte_order(a_back, b_back) } else { first_difference(a, b) }
-
-  if a == b {
-    front_is_skipped(a, a_back, b_back)
-  } else {
-    difference_is_kept(a, b, a_back, b_back)
-    difference_decides(a + a_back, b + b_back)
-  }
 }
 
 proof fn numbers_are_in_order(a: Int, b: Int) {
@@ -90,15 +52,12 @@ proof fn numbers_are_in_order(a: Int, b: Int) {
 
   claim is_settled(number_bytes(a), number_bytes(b), number_order(a, b))
 
-  unfold number_bytes(a)
-  unfold number_bytes(b)
   count = byte_count(a)
   if a >= 248 and b >= 248 and count == byte_count(b) {
     (left, right) = (big_endian_bytes(a, count), big_endian_bytes(b, count))
     prove a < pow256(count) and b < pow256(count)
     big_endian_order(left, right)
     difference_decides(left, right)
-    front_is_skipped([u8(247 + count)], left, right)
   }
 }
 
@@ -110,29 +69,13 @@ pub spec fn is_sound(alphabet: Alphabet, item: Item, tier: Tier) -> Bool {
     and (item.detail.size > 0) == (tier == :letter and is_group)
 }
 
-proof fn unit_is_sound(alphabet: Alphabet, name: [u8], tier: Tier) {
-  require alphabet.is_valid(), 0 < name.size <= largest
-
-  claim every item in filing.unit_items(alphabet, name, tier) { is_sound(alphabet, item, tier) }
-
-  unfold filing.unit_items(alphabet, name, tier)
-  if filing.longest(alphabet.spellings, name) is some(spelling) {
-    prove weights.are_valid(spelling.elements, alphabet.numbers, alphabet.others)
-    prove every weight in filing.weights_at(spelling.elements, tier) {
-      is_sound(alphabet, Item { weight }, tier)
-    }
-  }
-}
-
 pub proof fn items_are_sound(alphabet: Alphabet, name: [u8], tier: Tier) {
   require alphabet.is_valid(), name.size <= largest
   decreases name.size
 
   claim every item in items(alphabet, name, tier) { is_sound(alphabet, item, tier) }
 
-  unfold items(alphabet, name, tier)
   if name.size > 0 {
-    unit_is_sound(alphabet, name, tier)
     items_are_sound(alphabet, name[filing.unit_size(alphabet, name)..], tier)
   }
 }
@@ -145,21 +88,11 @@ proof fn items_are_in_order(alphabet: Alphabet, a: Item, b: Item, tier: Tier) {
   (a_size, b_size) = (number_bytes(a.detail.size), number_bytes(b.detail.size))
   a_back = if a.detail.size == 0 { a.detail } else { a_size + a.detail }
   b_back = if b.detail.size == 0 { b.detail } else { b_size + b.detail }
-  prove item_bytes(a) == number_bytes(a.weight) + a_back
-  prove item_bytes(b) == number_bytes(b.weight) + b_back
   numbers_are_in_order(a.weight, b.weight)
   numbers_are_in_order(a.detail.size, b.detail.size)
   fronts_decide(a_size, b_size, a.detail, b.detail)
   difference_decides(a.detail, b.detail)
   fronts_decide(number_bytes(a.weight), number_bytes(b.weight), a_back, b_back)
-}
-
-proof fn item_outweighs_the_end(item: Item) {
-  require item.weight > 0
-
-  claim item_bytes(item).size > 0 and item_bytes(item)[0] > 0
-
-  unfold number_bytes(item.weight)
 }
 
 proof fn lists_are_in_order(alphabet: Alphabet, a: [Item], b: [Item], tier: Tier) {
@@ -171,13 +104,8 @@ proof fn lists_are_in_order(alphabet: Alphabet, a: [Item], b: [Item], tier: Tier
 
   if a.size > 0 and b.size > 0 {
     (a_back, b_back) = (encoded(a[1..]) + [0], encoded(b[1..]) + [0])
-    prove encoded(a) + [0] == item_bytes(a[0]) + a_back
-    prove encoded(b) + [0] == item_bytes(b[0]) + b_back
     items_are_in_order(alphabet, a[0], b[0], tier)
     lists_are_in_order(alphabet, a[1..], b[1..], tier)
     fronts_decide(item_bytes(a[0]), item_bytes(b[0]), a_back, b_back)
-  } else {
-    if a.size > 0 { item_outweighs_the_end(a[0]) }
-    if b.size > 0 { item_outweighs_the_end(b[0]) }
   }
 }

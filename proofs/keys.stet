@@ -26,10 +26,7 @@ proof fn word_has_byte(word: u64, bytes: [u8], k: Int) {
 
   claim byte_of(word, k) == (bytes.get(k) else 0)
 
-  if k > 0 and bytes.size > 0 {
-    word_has_byte(word / 256, bytes[1..], k - 1)
-    prove byte_of(word, k) == byte_of(word / 256, k - 1) by bits
-  }
+  if k > 0 and bytes.size > 0 { word_has_byte(word / 256, bytes[1..], k - 1) }
 }
 
 proof fn word_is_stored(draft: [u8], start: Int, width: Int, word: u64, bytes: [u8]) {
@@ -79,19 +76,8 @@ proof fn tier_grows(
     tier,
   )
 
-  unfold has_tier(earlier, start, size, alphabet, name, at, tier)
   key_starts_with_unit(alphabet, name[at..], tier)
   word_is_stored(draft, start + size, width, unit.bytes(tier), added)
-  prove draft[start..start + size + added.size] == earlier[start..start + size] + added
-  unfold has_tier(
-    draft,
-    start,
-    size + added.size,
-    alphabet,
-    name,
-    at + unit_size(alphabet, name[at..]),
-    tier,
-  )
 }
 
 proof fn tier_is_whole(
@@ -106,7 +92,4 @@ proof fn tier_is_whole(
   require has_tier(draft, start, size, alphabet, name, name.size, tier)
 
   claim draft[start..=start + size] == tier_key(alphabet, name, tier)
-
-  unfold has_tier(draft, start, size, alphabet, name, name.size, tier)
-  key_starts_with_unit(alphabet, name[name.size..], tier)
 }

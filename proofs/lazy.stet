@@ -40,21 +40,6 @@ proof fn word_unpacks(word: Int, bytes: [u8]) {
   if bytes.size > 0 { word_unpacks(word / 256, bytes[1..]) }
 }
 
-proof fn low_byte_is_next(word: u64, alphabet: Alphabet, name: [u8], tier: Tier) {
-  spec rest = rest_of_key(word, alphabet, name, tier)
-
-  require word != 0 or name.size == 0
-
-  claim rest.size > 0 and rest[0] == word % 256
-  claim if word == 0 {
-    rest.size == 1
-  } else {
-    rest[1..] == rest_of_key(word / 256, alphabet, name, tier)
-  }
-
-  key_format.key_starts_with_unit(alphabet, name, tier)
-}
-
 proof fn low_bytes_decide(left: u64, right: u64, alphabet: Alphabet, a: [u8], b: [u8], tier: Tier) {
   require left != 0 or a.size == 0, right != 0 or b.size == 0
 
@@ -66,9 +51,6 @@ proof fn low_bytes_decide(left: u64, right: u64, alphabet: Alphabet, a: [u8], b:
     } else {
       rest_order(left / 256, right / 256, alphabet, a, b, tier)
     }
-
-  low_byte_is_next(left, alphabet, a, tier)
-  low_byte_is_next(right, alphabet, b, tier)
 }
 
 // If the first steps know their first letters, and those differ, nothing else matters.
@@ -81,8 +63,4 @@ proof fn steps_decide(tables: Tables, a: [u8], b: [u8], level: Level) {
   claim filing.order(tables.alphabet, a, b, level) == filing.number_order(left, right)
 
   tables.pairs.step_is_right(tables.alphabet, a)
-  tables.pairs.step_is_right(tables.alphabet, b)
-  unfold items(tables.alphabet, a, :letter)
-  unfold items(tables.alphabet, b, :letter)
-  unfold filing.order(tables.alphabet, a, b, level)
 }

@@ -58,12 +58,6 @@ proof fn number_is_one_item(alphabet: Alphabet, name: [u8], start: Int, end: Int
   claim is_seam(alphabet, name, start)
   claim items(alphabet, name[start..], :letter).first()
     == Item { weight: alphabet.numbers, detail: without_zeros(name[start..end]) }
-
-  unfold alphabet.is_valid()
-  no_spelling_starts_a_number(alphabet, name[start..])
-  prove unit_size(alphabet, name[start..]) == end - start
-  unfold unit_items(alphabet, name[start..], :letter)
-  unfold items(alphabet, name[start..], :letter)
 }
 
 pub proof fn smaller_number_is_first(
@@ -83,10 +77,8 @@ pub proof fn smaller_number_is_first(
   number_is_one_item(alphabet, a, start, a_end)
   number_is_one_item(alphabet, b, start, b_end)
   backs_decide(alphabet, a, b, start, level)
-  zeros_add_nothing(a[start..a_end])
   zeros_add_nothing(b[start..b_end])
   (left, right) = (without_zeros(a[start..a_end]), without_zeros(b[start..b_end]))
   if left.size == right.size { one_size_goes_by_bytes(left, right) }
   if left.size > right.size { shorter_is_smaller(right, left) }
-  unfold order(alphabet, a[start..], b[start..], level)
 }

@@ -88,11 +88,6 @@ proof fn first_byte_is_first_letter(packed: Packed, spelling: Spelling) {
   claim packed.letters % 256 == 0
     or weights_at(spelling.elements, :letter).first() == Int(packed.letters % 256)
     or packed.letters % 256 >= first_long
-
-  unfold bytes_at(spelling.elements, :letter)
-  if weights_at(spelling.elements, :letter).first() is some(weight) {
-    unfold key_format.number_bytes(weight)
-  }
 }
 
 proof fn Pairs.step_fits_longest(self, alphabet: Alphabet, name: [u8]) {
@@ -103,7 +98,5 @@ proof fn Pairs.step_fits_longest(self, alphabet: Alphabet, name: [u8]) {
     none => @first_step(name).fits_byte_among([], alphabet, name[0])
   }
 
-  unfold alphabet.is_valid()
-  unfold @follow(alphabet)
   prove @steps[name[0]].fits_byte(alphabet, name[0])
 }

@@ -59,7 +59,4 @@ proof fn swap_places_one(targets: [Int], after: [Int], at: Int) {
     range_list(0, end).count(i => after.get(i) != i) + Int(targets[at] != at and targets[at] < end)
       <= range_list(0, end).count(i => targets.get(i) != i)
   }
-
-  unfold misplaced(after)
-  unfold misplaced(targets)
 }

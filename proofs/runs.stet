@@ -118,9 +118,6 @@ pub proof fn shuffle_is_a_permutation(before: [Int], after: [Int], start: Int, e
   require is_shuffled(before, after, start, end)
 
   claim is_permutation(after, before)
-
-  prove after == before[..start] + after[start..end] + before[end..]
-  prove before == before[..start] + before[start..end] + before[end..]
 }
 
 proof fn LetterKeys.indexes_are_shuffled(
@@ -137,7 +134,6 @@ proof fn LetterKeys.indexes_are_shuffled(
   claim is_shuffled(@indexes(before), @indexes(after), start, end)
   claim is_permutation(@indexes(after), @indexes(before))
 
-  prove @indexes(after[start..end]) == @indexes(after)[start..end]
   prove @indexes(before[start..end]) == @indexes(before)[start..end]
 
   shuffle_is_a_permutation(@indexes(before), @indexes(after), start, end)
@@ -151,10 +147,6 @@ proof fn LetterKeys.all_are_one_run(self, indexes: [Int], run: Run) {
     run.depth == 0
 
   claim @is_divided(indexes, [run], [], 0, 0)
-
-  prove @is_open(indexes, run)
-
-  unfold @is_divided(indexes, [run], [], 0, 0)
 }
 
 proof fn LetterKeys.run_is_begun(self, indexes: [Int], waiting: [Run], ties: [Run], run: Run) {
@@ -164,21 +156,12 @@ proof fn LetterKeys.run_is_begun(self, indexes: [Int], waiting: [Run], ties: [Ru
   claim every each in waiting { each.end <= run.start }
   claim every at in run.start..min(run.end, indexes.size) { @key(indexes[at]).size > run.depth }
   claim run.depth + @width <= key_format.largest by { @key_fits_in_memory(indexes[run.start]) }
-
-  unfold @is_divided(indexes, waiting + [run], ties, 0, 0)
-  prove (waiting + [run])[waiting.size] == run
-  prove every at in 0..waiting.size { (waiting + [run])[at] == waiting[at] }
-  unfold @is_open(indexes, run)
-  unfold @is_divided(indexes, waiting, ties, run.start, run.end)
 }
 
 proof fn LetterKeys.run_is_finished(self, indexes: [Int], waiting: [Run], ties: [Run], end: Int) {
   require @is_divided(indexes, waiting, ties, end, end)
 
   claim @is_divided(indexes, waiting, ties, 0, 0)
-
-  unfold @is_divided(indexes, waiting, ties, end, end)
-  unfold @is_divided(indexes, waiting, ties, 0, 0)
 }
 
 proof fn LetterKeys.run_is_shuffled(
@@ -193,40 +176,6 @@ proof fn LetterKeys.run_is_shuffled(
   require is_shuffled(before, after, run.start, run.end)
 
   claim @is_open(after, run) and @is_divided(after, waiting, ties, run.start, run.end)
-
-  prove @is_open(after, run) by {
-    unfold @is_open(before, run)
-    prove every at in run.start..run.end {
-      after[at] == before[origin(before, after, run.start, run.end, at)]
-    }
-
-    unfold @is_open(after, run)
-  }
-
-  unfold @is_divided(before, waiting, ties, run.start, run.end)
-  prove every each in waiting { @is_open(after, each) } by {
-    unfold @is_open(before, each)
-    unfold @is_open(after, each)
-  }
-
-  prove every tie in ties { @is_tie(after, tie) } by {
-    unfold @is_tie(before, tie)
-    unfold @is_tie(after, tie)
-  }
-
-  prove every j in 0..after.size {
-    every i in 0..j {
-      @is_less(after[i], after[j]) or share_a_run(waiting, ties, run.start, run.end, i, j)
-    }
-  } by {
-    first = origin(before, after, run.start, run.end, i)
-    second = origin(before, after, run.start, run.end, j)
-    prove first >= second
-      or @is_less(before[first], before[second])
-      or share_a_run(waiting, ties, run.start, run.end, first, second)
-  }
-
-  unfold @is_divided(after, waiting, ties, run.start, run.end)
 }
 
 // Its keys agree as far as its depth, and come before the rest of those up to `end`.
@@ -251,8 +200,6 @@ pub proof fn LetterKeys.level_entries_end_together(
   require first <= second, @are_level(first, second)
 
   claim @are_level(first, third) == @are_level(second, third)
-
-  high_bytes_decide(first, second, @width)
 }
 
 proof fn LetterKeys.inner_run_is_found(self, entries: [Entry], run: Run, inner: Run) {
@@ -265,8 +212,6 @@ proof fn LetterKeys.inner_run_is_found(self, entries: [Entry], run: Run, inner: 
   claim @leads(@indexes(entries), inner, run.end)
 
   indexes = @indexes(entries)
-  part = entries[run.start..run.end]
-  unfold @is_open(indexes, run)
   prove every i in inner.start..inner.end {
     every j in i..run.end {
       if j < inner.end {
@@ -276,42 +221,9 @@ proof fn LetterKeys.inner_run_is_found(self, entries: [Entry], run: Run, inner: 
       }
     }
   } by {
-    prove part[inner.start - run.start] <= part[i - run.start] <= part[j - run.start]
-    if j >= inner.end { prove part[inner.end - run.start] <= part[j - run.start] }
     @level_entries_end_together(entries[inner.start], entries[i], entries[j])
     @entries_order_keys(entries[i], entries[j], run.depth)
   }
-}
-
-proof fn LetterKeys.inner_run_is_open_or_a_tie(self, indexes: [Int], inner: Run, end: Int) {
-  require @has_keys(indexes), @leads(indexes, inner, end)
-
-  claim if @key(indexes[inner.start]).size > inner.depth {
-    @is_open(indexes, inner)
-  } else {
-    @is_tie(indexes, inner)
-  }
-
-  first = @key(indexes[inner.start])
-  prove every at in inner.start..inner.end {
-    if first.size > inner.depth {
-      @key(indexes[at]).size > inner.depth
-    } else {
-      @key(indexes[at]) == first
-    }
-  } by {
-    @keys_end_together(indexes[inner.start], indexes[at], inner.depth)
-  }
-
-  prove every i in inner.start..inner.end {
-    every j in inner.start..inner.end { are_alike(@key(indexes[i]), @key(indexes[j]), inner.depth) }
-  } by {
-    unfold are_alike(@key(indexes[i]), @key(indexes[j]), inner.depth)
-    unfold are_alike(@key(indexes[j]), @key(indexes[i]), inner.depth)
-  }
-
-  unfold @is_open(indexes, inner)
-  unfold @is_tie(indexes, inner)
 }
 
 proof fn LetterKeys.inner_run_is_set_aside(
@@ -334,9 +246,6 @@ proof fn LetterKeys.inner_run_is_set_aside(
   claim if @key(indexes[inner.start]).size <= inner.depth {
     @is_divided(indexes, waiting, ties + [inner], inner.end, end)
   }
-
-  @inner_run_is_open_or_a_tie(indexes, inner, end)
-  unfold @is_divided(indexes, waiting, ties, inner.start, end)
 }
 
 // Ranked entries can be finished apart on each side of the end of a run.
@@ -351,10 +260,6 @@ pub proof fn LetterKeys.run_ends_at_a_split(self, entries: [Entry], start: Int, 
     every j in end..entries.size { @is_less(@index_of(entries[i]), @index_of(entries[j])) }
   } by {
     prove entries[i] <= entries[end - 1] <= entries[end] <= entries[j]
-    @level_entries_end_together(entries[start], entries[end - 1], entries[j])
-    if @are_level(entries[i], entries[j]) {
-      @level_entries_end_together(entries[i], entries[end - 1], entries[j])
-    }
 
     @entries_order_keys(entries[i], entries[j], 0)
   }

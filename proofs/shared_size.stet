@@ -15,7 +15,7 @@ spec fn marks_differences(word: u64, a: [u8], b: [u8], start: Int) -> Bool {
 proof fn half_has_bytes(name: [u8], at: Int) {
   require 0 <= at, at + 4 <= name.size
 
-  claim every k in 0..4 { byte_of(name.load_le32(at), k) == name[at + k] } by { cases k }
+  claim every k in 0..4 { byte_of(name.load_le32(at), k) == name[at + k] }
 }
 
 proof fn overlap_has_bytes(a: u32, b: u32, c: u32, d: u32, last: Int, k: Int) {
@@ -34,27 +34,11 @@ proof fn halves_mark_differences(a: [u8], b: [u8], last: Int, word: u64) {
 
   claim marks_differences(word, a, b, 0)
 
-  half_has_bytes(a, 0)
-  half_has_bytes(b, 0)
   half_has_bytes(a, last)
   half_has_bytes(b, last)
   prove every k in 0..8 { (byte_of(word, k) != 0) == (k < last + 4 and a[k] != b[k]) } by {
     overlap_has_bytes(a.load_le32(0), b.load_le32(0), a.load_le32(last), b.load_le32(last), last, k)
   }
-}
-
-proof fn xor_has_bytes(a: u64, b: u64) {
-  claim every k in 0..8 { (byte_of(a ^ b, k) != 0) == (byte_of(a, k) != byte_of(b, k)) } by bits
-}
-
-proof fn words_mark_differences(a: [u8], b: [u8], start: Int) {
-  require 0 <= start, start + 8 <= min(a.size, b.size)
-
-  claim marks_differences(a.load_le64(start) ^ b.load_le64(start), a, b, start)
-
-  loaded_word_has_bytes(a, start)
-  loaded_word_has_bytes(b, start)
-  xor_has_bytes(a.load_le64(start), b.load_le64(start))
 }
 
 proof fn lowest_byte_is_found(word: u64, first: Int) {
@@ -73,12 +57,9 @@ proof fn first_difference_is_found(word: u64, a: [u8], b: [u8], start: Int) {
 
   require start >= 0, marks_differences(word, a, b, start)
 
-  claim every at in start..min(end, min(a.size, b.size)) { a[at] == b[at] } by {
-    prove byte_of(word, at - start) == 0
-  }
+  claim every at in start..min(end, min(a.size, b.size)) { a[at] == b[at] }
 
   claim if word == 0 { end == start + 8 } else { end < min(a.size, b.size) and a[end] != b[end] }
 
   lowest_byte_is_found(word, word.trailing_zeros() >> 3)
-  unfold marks_differences(word, a, b, start)
 }

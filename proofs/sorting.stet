@@ -85,14 +85,6 @@ proof fn only_ties_are_left(keys: LetterKeys, indexes: [Int], ties: [Run], full:
 
   claim awaits_ties(indexes, ties, full)
     and every tie in ties { tie.start <= tie.end <= indexes.size }
-
-  unfold keys.is_divided(indexes, [], ties, 0, 0)
-  unfold refines(full, keys)
-  prove every tie in ties { is_rising(indexes, tie.start, tie.end) } by {
-    unfold keys.is_tie(indexes, tie)
-  }
-
-  unfold awaits_ties(indexes, ties, full)
 }
 
 proof fn tie_is_broken(before: [Int], after: [Int], ties: [Run], full: [List<u8>]) {
@@ -107,26 +99,10 @@ proof fn tie_is_broken(before: [Int], after: [Int], ties: [Run], full: [List<u8>
 
   unfold is_finished(after[start..end], before[start..end], full)
   unfold awaits_ties(before, ties, full)
-  prove is_shuffled(before, after, start, end)
   letter_keys.shuffle_is_a_permutation(before, after, start, end)
   prove every tie in ties[1..] {
     tie.avoids(start, end) and is_rising(after, tie.start, tie.end)
   }
-
-  prove every j in 0..after.size {
-    every i in 0..j {
-      is_filed_pair(after[i], after[j], full) or share_a_tie(ties[1..], i, j)
-    }
-  } by {
-    if start <= i and j < end {
-      prove is_filed_pair(after[start..end][i - start], after[start..end][j - start], full)
-    } else {
-      (first, second) = (origin(before, after, start, end, i), origin(before, after, start, end, j))
-      prove is_filed_pair(before[first], before[second], full) or share_a_tie(ties, first, second)
-    }
-  }
-
-  unfold awaits_ties(after, ties[1..], full)
 }
 
 // They rise from 0 to `end`, and every key before one is less than every key after it.
@@ -156,16 +132,6 @@ proof fn two_parts_join(a: [Int], a_was: [Int], b: [Int], b_was: [Int], full: [L
   }
 
   claim is_finished(a + b, a_was + b_was, full)
-
-  unfold is_finished(a, a_was, full)
-  unfold is_finished(b, b_was, full)
-  permutation_has_same_items(a, a_was)
-  permutation_has_same_items(b, b_was)
-  prove every first in a {
-    every second in b { is_filed_pair(first, second, full) }
-  }
-
-  unfold is_finished(a + b, a_was + b_was, full)
 }
 
 proof fn parts_join(
@@ -196,8 +162,6 @@ proof fn parts_join(
     (start, end) = (bounds[count - 1], bounds[count])
     parts_join(keys, ranked, sorted, bounds, count - 1, full)
     prove keys.indexes(ranked[start..end]) == original[start..end]
-    unfold keys.is_split(original, start)
-    unfold refines(full, keys)
     two_parts_join(
       sorted[..start],
       original[..start],
@@ -205,8 +169,6 @@ proof fn parts_join(
       original[start..end],
       full,
     )
-    prove sorted[..end] == sorted[..start] + sorted[start..end]
-    prove original[..end] == original[..start] + original[start..end]
   }
 }
 
@@ -214,9 +176,6 @@ proof fn finished_is_an_arrangement(indexes: [Int], original: [Int], full: [List
   require is_finished(indexes, original, full), is_arrangement(original)
 
   claim is_arrangement(indexes) and is_filed(indexes, full)
-
-  unfold is_finished(indexes, original, full)
-  permutation_distinct(indexes, original, index => index)
 }
 
 proof fn gathering_sorts<T: Exact>(

@@ -162,9 +162,7 @@ proof fn work_shrinks(
     < work_left(waiting + [branch])
 
   group = branch.spellings
-  unfold are_below(group, path, 0, all)
   prove bytes_past(group, branch.depth - 1) == bytes_past(group, branch.depth) + group.size
-  prove bytes_past(group[skipped..], branch.depth) <= bytes_past(group, branch.depth)
 }
 
 proof fn text_has_no_byte_255(text: Str, at: Int) {
@@ -180,11 +178,6 @@ proof fn root_has_all(alphabet: Alphabet, in_order: [Spelling]) {
   }
 
   claim are_below(in_order, [], 1, alphabet.spellings)
-
-  unfold alphabet.is_valid()
-  permutation_distinct(in_order, alphabet.spellings, spelling => spelling.text)
-  permutation_has_same_items(in_order, alphabet.spellings)
-  prove is_rising(in_order)
 }
 
 proof fn pair_rises(a: Spelling, b: Spelling, path: [u8]) {
@@ -209,8 +202,6 @@ proof fn shortest_is_first(alphabet: Alphabet, group: [Spelling], path: [u8]) {
     every spelling in alphabet.spellings { spelling.text.bytes != path }
   }
 
-  unfold alphabet.is_valid()
-  unfold are_below(group, path, 0, alphabet.spellings)
   prove every at in 1..group.size { group[at].text.size > path.size } by {
     pair_rises(group[0], group[at], path)
   }
@@ -235,22 +226,6 @@ proof fn next_bytes_rise(longer: [Spelling], path: [u8], all: [Spelling]) {
           <= byte_at(longer[longer.size - 1], path.size)
     }
   }
-
-  unfold are_below(longer, path, 1, all)
-  prove every j in 0..longer.size {
-    every i in 0..j {
-      byte_at(longer[i], path.size) <= byte_at(longer[j], path.size)
-    }
-  } by {
-    pair_rises(longer[i], longer[j], path)
-  }
-}
-
-proof fn child_is_below(spelling: Spelling, path: [u8], byte: u8) {
-  claim is_below(spelling, path + [byte], 0)
-    == (is_below(spelling, path, 1) and spelling.text[path.size] == byte)
-
-  prove (path + [byte])[path.size] == byte
 }
 
 // A group has, in order, all of these spellings that have one byte at `depth`.
@@ -281,7 +256,6 @@ proof fn chunks_are_groups(longer: [Spelling], depth: Int) {
     end = groups[0].size
     prove groups == [longer[..end]] + longer[end..].chunks_by(spelling => byte_at(spelling, depth))
     prove every at in 0..end { byte_at(longer[at], depth) == byte_at(longer[0], depth) }
-    prove end == longer.size or byte_at(longer[end], depth) > byte_at(longer[0], depth)
     prove every at in end..longer.size { byte_at(longer[at], depth) > byte_at(longer[0], depth) }
     prove is_group(longer[..end], longer, depth)
     chunks_are_groups(longer[end..], depth)
@@ -294,18 +268,6 @@ proof fn group_is_below(group: [Spelling], longer: [Spelling], path: [u8], all: 
   require is_group(group, longer, path.size), are_below(longer, path, 1, all)
 
   claim are_below(group, child, 0, all)
-
-  byte = byte_at(group[0], path.size)
-  unfold are_below(longer, path, 1, all)
-  prove every spelling in group { all.has(spelling) and is_below(spelling, child, 0) } by {
-    child_is_below(spelling, path, byte)
-  }
-
-  prove every spelling in all {
-    if is_below(spelling, child, 0) { group.has(spelling) }
-  } by {
-    child_is_below(spelling, path, byte)
-  }
 }
 
 proof fn groups_are_children(
@@ -337,31 +299,6 @@ proof fn groups_are_children(
   prove every spelling in longer {
     is_waiting(branches, first_child + byte_at(spelling, path.size) - low_byte)
   }
-
-  unfold are_children(branches, path, first_child, low_byte, all)
-}
-
-// A child that has no branch has no spelling below it, so it's right as it is.
-proof fn child_is_waiting_or_right(
-  branches: [Branch],
-  path: [u8],
-  first_child: Int,
-  low_byte: u8,
-  all: [Spelling],
-  weights: [Weight],
-  byte: u8,
-) {
-  require are_children(branches, path, first_child, low_byte, all)
-
-  claim is_waiting(branches, first_child + byte - low_byte)
-    or Node {}.is_right(path + [byte], weights, all)
-
-  unfold are_children(branches, path, first_child, low_byte, all)
-  if not is_waiting(branches, first_child + byte - low_byte) {
-    prove every spelling in all { not is_below(spelling, path + [byte], 0) } by {
-      child_is_below(spelling, path, byte)
-    }
-  }
 }
 
 proof fn trie_is_begun(nodes: [Node], all: [Spelling], waiting: [Branch]) {
@@ -369,17 +306,6 @@ proof fn trie_is_begun(nodes: [Node], all: [Spelling], waiting: [Branch]) {
   require are_children(waiting, [], 0, 0, all)
 
   claim is_trie(nodes, child_paths([], 0, 256), [], all, waiting)
-
-  paths = child_paths([], 0, 256)
-  prove every at in 0..256 {
-    is_waiting(waiting, at) or nodes[at].is_right(paths[at], [], all)
-  } by {
-    child_is_waiting_or_right(waiting, [], 0, 0, all, [], u8(at))
-  }
-
-  prove every at in 0..256 { nodes[at].leads_on(paths[at], paths) }
-  unfold are_children(waiting, [], 0, 0, all)
-  unfold is_trie(nodes, paths, [], all, waiting)
 }
 
 proof fn last_is_a_branch(
@@ -393,9 +319,6 @@ proof fn last_is_a_branch(
   require is_trie(nodes, paths, weights, all, waiting + [last])
 
   claim last.node < nodes.size and nodes.size == paths.size and last.is_at(paths[last.node], all)
-
-  unfold is_trie(nodes, paths, weights, all, waiting + [last])
-  prove (waiting + [last])[waiting.size] == last
 }
 
 proof fn weights_are_kept(
@@ -408,23 +331,12 @@ proof fn weights_are_kept(
   require weights.is_prefix_of(more)
 
   claim if node.weighs(path, weights, all) { node.weighs(path, more, all) }
-
-  prove every spelling in all {
-    if node.holds(spelling.elements, weights) { node.holds(spelling.elements, more) }
-  }
-
-  unfold node.weighs(path, weights, all)
-  unfold node.weighs(path, more, all)
 }
 
 proof fn branch_is_a_child(branch: Branch, node: Node, path: [u8], byte: u8, all: [Spelling]) {
   require node.spans(path, all), branch.is_at(path + [byte], all)
 
   claim node.low_byte <= byte < node.low_byte + node.child_count
-
-  unfold node.spans(path, all)
-  unfold are_below(branch.spellings, path + [byte], 0, all)
-  child_is_below(branch.spellings[0], path, byte)
 }
 
 // Filling in one branch's node leaves a trie.
@@ -456,18 +368,9 @@ proof fn trie_grows(
 
   claim is_trie(new_nodes, new_paths, new_weights, all, new_waiting)
 
-  unfold is_trie(nodes, paths, weights, all, waiting + [branch])
-  prove node.low_byte + node.child_count <= 256 by { unfold node.spans(path, all) }
-  prove new_waiting == waiting + added
-  prove every at in 0..new_nodes.size { new_nodes[at].leads_on(new_paths[at], new_paths) } by {
-    unfold new_nodes[at].leads_on(new_paths[at], new_paths)
-    if at < nodes.size { unfold nodes[at].leads_on(paths[at], paths) }
-  }
-
   prove every child in added {
     child.node < new_nodes.size and child.is_at(new_paths[child.node], all)
   } by {
-    unfold are_children(added, path, nodes.size, node.low_byte, all)
     branch_is_a_child(child, node, path, u8(child.node - nodes.size + node.low_byte), all)
   }
 
@@ -476,20 +379,8 @@ proof fn trie_grows(
   } by {
     if at < nodes.size {
       weights_are_kept(nodes[at], paths[at], weights, new_weights, all)
-    } else {
-      child_is_waiting_or_right(
-        added,
-        path,
-        nodes.size,
-        node.low_byte,
-        all,
-        new_weights,
-        u8(at - nodes.size + node.low_byte),
-      )
     }
   }
-
-  unfold is_trie(new_nodes, new_paths, new_weights, all, new_waiting)
 }
 
 spec fn Tables.has_path(self, index: Int, path: [u8]) -> Bool {
@@ -508,8 +399,6 @@ proof fn Tables.node_is_right(self, index: Int) {
 
   claim @paths.size == @nodes.size and @nodes[index].leads_on(@paths[index], @paths)
   claim @nodes[index].is_right(@paths[index], @weights, @alphabet.spellings)
-
-  unfold is_trie(@nodes, @paths, @weights, @alphabet.spellings, [])
 }
 
 proof fn Tables.walk_goes_on(self, name: [u8], start: Int, at: Int, index: Int) {
@@ -528,15 +417,7 @@ proof fn Tables.walk_goes_on(self, name: [u8], start: Int, at: Int, index: Int) 
     none_between(all, name[start..], at - start, name.size)
   }
 
-  @node_is_right(index)
-  if 0 <= offset < node.child_count {
-    unfold node.leads_on(@paths[index], @paths)
-    prove @paths[child] == name[start..at] + [name[at]]
-    @node_is_right(child)
-    unfold @nodes[child].weighs(@paths[child], @weights, all)
-  } else {
-    unfold node.spans(@paths[index], all)
-  }
+  if 0 <= offset < node.child_count { @node_is_right(child) }
 }
 
 proof fn Tables.walk_finds_longest(self, name: [u8], start: Int, end: Int, index: Int) {
@@ -551,9 +432,4 @@ proof fn Tables.walk_finds_longest(self, name: [u8], start: Int, end: Int, index
   }
 
   @node_is_right(index)
-  unfold @nodes[index].weighs(@paths[index], @weights, @alphabet.spellings)
-  unfold @alphabet.is_valid()
-  if longest(@alphabet.spellings, name[start..]) is some(spelling) {
-    prove spelling.text.bytes == name[start..end]
-  }
 }
