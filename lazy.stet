@@ -1,7 +1,7 @@
 // Compares two names without building their keys.
 part proofs/lazy, proofs/shared_size
 
-import ./filing { byte_order, items, list_order, tier_order }
+import ./filing { byte_order, list_order, tier_order }
 import ./key_format { first_difference, is_sound, key_of, tier_key }
 import ./packed { spells }
 import ./reader { Reader, first_letter, read_packed }

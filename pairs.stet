@@ -3,8 +3,7 @@
 part proofs/pairs
 
 import ./filing { longest, unit_items, unit_size, weights_at }
-import ./key_format
-import ./packed { Packed, bytes_at, first_long }
+import ./packed { Packed, first_long }
 import ./weights { Alphabet, Spelling, Weight }
 
 // A spelling's bytes at each tier, as in a Packed. Each tier has `count` of them.

@@ -1,5 +1,5 @@
 // Turns a name into its weights at one tier, one at a time and only as they're asked for.
-import ./filing { Item, bare_items, items, longest, unit_items, unit_size }
+import ./filing { Item, bare_items, items, unit_items, unit_size }
 import ./packed { Packed }
 import ./tables { Tables }
 import ./weights { Tier, Weight }

@@ -7,9 +7,7 @@ import parallel
 import sorted/numbers { sort_u64s }
 import ./key_format { key_of, tier_key }
 import ./lazy { is_before }
-import ./letter_keys {
-  Entry, LetterKeys, Names, Run, batch_size, gives, is_shuffled, look_up, origin,
-}
+import ./letter_keys { Entry, LetterKeys, Names, Run, batch_size, gives, look_up }
 import ./tables { Tables }
 import ./weights { Level }
 

@@ -1,3 +1,4 @@
+// Where a name can be cut without changing its items.
 part of filing
 
 pub proof fn first_unit_leads(alphabet: Alphabet, name: [u8], at: Int, tier: Tier) {

@@ -1,3 +1,4 @@
+// Why the bytes of two lists of items are in the order of the lists.
 part of key_format
 
 pub proof fn encoding_joins(a: [Item], b: [Item]) {

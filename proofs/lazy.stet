@@ -1,3 +1,4 @@
+// Why a comparison can go by packed bytes, or by first letters alone.
 part of lazy
 
 // What's still to be compared of a key: the bytes left in a word, and then those of an unread name.

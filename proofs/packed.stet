@@ -1,3 +1,4 @@
+// Why a spelling can be packed an element at a time, from its last.
 part of packed
 
 proof fn first_weight_leads(elements: [Element], tier: Tier) {

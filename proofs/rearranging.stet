@@ -1,3 +1,4 @@
+// Why swapping each item to its target gets them all there, and ends.
 part of sorting
 
 // It has each of its own positions once.

@@ -6,6 +6,7 @@ spec fn full_keys(tables: Tables, names: [List<u8>], level: Level) -> [List<u8>]
   names.map(name => key_of(tables.alphabet, name, level))
 }
 
+// The same numbers as Ints, for a generic function whose two lists need one type.
 spec fn widened(indexes: [Int]) -> [Int] { indexes }
 
 // The first has the lesser key, or the same key and no later an index.
