@@ -71,18 +71,25 @@ Most spellings are looked up by two bytes, without the trie (pairs.stet), and th
 To time it yourself, build the benchmark with `stet build bench/gazetteer.stet -o tmp/gazetteer`, and run tmp/gazetteer.
 
 ## What's proved, and what's tested
-Proved, for any rules and any names:
-- `compare` never allocates, never panics and always ends.
-- When it backs up, it stops at the last point that the table of joined bytes allows in both names. That the table is right, and that the shared prefix is measured rightly, are only tested.
-- Building a key ends, and so does parsing rules.
-- `sort` loses and duplicates no name. This says nothing of their order, and for `sort_by` it's proved only on the benchmark's records.
+filing.stet states the order that's described above, in terms of the spellings and weights that the parser returns, with no tables and no shortcuts. The proofs start from there, and their claims are in collate.stet.
 
-Checked as rules are compiled: every position stored in the tables is in range, which the proof that `compare` can't panic relies on.
+Proved, for any rules that are accepted, any names and any level:
+- `compare` and `is_before` give that order: the longest contraction wins, a spelling counts as all the weights that the parser gave it, and letters outweigh accents, which outweigh case. That covers the trie, the two-byte table, the packed weights, the skipped front and the cut at a seam.
+- Keys are in that order too, whichever way they're built, so `compare` agrees with comparing full keys. `append_key` leaves what was in the buffer alone.
+- Three names never form a cycle, and at the `:spelling` level a name is only the same as itself.
+- If two names have the same bytes up to where each has a number, the smaller number comes first, however many digits they have.
+- `sort` leaves the names in order, loses and duplicates none, and keeps ties in the order that they had.
+- Comparing, building a key and `sort` always end and never panic. The same is true of compiling any text as rules.
+
+Where the proofs stop:
+- `sort_by` has the same claims as `sort`, but they're proved only for Ints and for the benchmark's records, and for a function that has no effects. Other items go through the same code, and are only tested.
+- They take Stet's own libraries on trust, including that work which is shared among the cores gives a plain loop's result. They assume that memory doesn't run out.
+- `stet add` still counts some unproved guards and loops. Its quick check doesn't use these proofs, so those guards stay in the built code, though the claims above show that they never fail.
+
+Checked by the compiler: `compare` and `is_before` never allocate.
 
 Only tested:
-- `compare` agrees with comparing full keys, so three names never form a cycle.
-- Keys, comparisons and sorts give the order described above. They're compared with a slow, plain version (tests/model.tests) on generated nations and names.
-- The fast way to build a key gives the same bytes as the plain way. On half a million names, every answer matches a digest from before the package was tuned (test/gazetteer.sh).
-- Sorting and building keys don't panic, and sorting ends.
-- Bad rules are refused at the right place, and compiling rules doesn't panic.
-- The speed, on half a million names, numbers of 20 million digits and half a million rules (test/full_size.sh).
+- That the parser accepts good rules and gives each spelling the weights that they call for, so that letters are filed as they're listed and an expansion gets its parts' weights. Whole orders and sorts are compared with a slow, plain version (tests/model.tests) on generated nations and names, including large alphabets and long expansions.
+- That bad rules are refused, at the right line and column (rules/parser.tests, tests/refusals.tests).
+- That keys which were saved still match. On half a million names, every answer matches a digest from before the package was tuned (test/gazetteer.sh).
+- The speed, on half a million names, numbers of 20 million digits and half a million rules, and that a comparison stops once the order is decided (test/full_size.sh).
