@@ -74,3 +74,8 @@ fn is_about_parts(problem: Problem) -> Bool { problem is :undefined_part(_) | :n
 test "a character that can't be seen is accepted in a comment, or if it's escaped" {
   expect refusal(["letter a  # \u{a0}\u{0}\u{202e} \\q", `letter \u{a0} \u{0}`]) is none
 }
+
+test "a zero-width space that was pasted after a letter is refused" {
+  expect refusal(["letter a\u{200b} A", "letter b B"])
+    == RuleError { place: Place { line: 1, column: 9 }, problem: :invisible_character }
+}
