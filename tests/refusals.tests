@@ -1,6 +1,7 @@
 // Plants a fault among a made-up nation's rules, and expects it to be found just where it was put.
 import collate { Collator, Place, Problem, RuleError }
 import random
+import unicode
 import ./model
 
 // No made-up nation uses ж or щ, so these lines are wrong in the same way in all of them.
@@ -78,4 +79,41 @@ test "a character that can't be seen is accepted in a comment, or if it's escape
 test "a zero-width space that was pasted after a letter is refused" {
   expect refusal(["letter a\u{200b} A", "letter b B"])
     == RuleError { place: Place { line: 1, column: 9 }, problem: :invisible_character }
+}
+
+// The first and last code point of each range that shows as a gap or as nothing. These come from
+// Unicode's tables, apart from the blank braille pattern, which it counts as a symbol.
+fn unseen_ranges() -> List<(Int, Int)> {
+  bounds = ["Control", "White_Space", "Default_Ignorable_Code_Point"].flat_map(name => {
+    unicode.property_ranges(name) else panic("Unicode has this property")
+  })
+
+  bounds.chunks(2).map(range => (range[0], range[1])) + [(0x2800, 0x2800)]
+}
+
+fn char_of(code: Int) -> Char { Char.of(u32(code)) else panic("not a character") }
+
+test "no character that can't be seen gets into a spelling, unless it's escaped" {
+  (front, back) = each(("letter a", " A"), ("marks ", "'"), ("ignore ", " -"), ("expand x=a", "e"))
+  place = Place { line: 1, column: front.size + 1 }
+  for (first, last) in unseen_ranges() {
+    for code in first..=last {
+      if char_of(code) is ' ' | '\t' | '\n' { continue }
+      expect refusal(["{front}{char_of(code)}{back}"])
+        == RuleError { place, problem: :invisible_character }
+    }
+
+    expect refusal(["ignore \\u\{{first.hex(1)}}"]) is none
+  }
+}
+
+// Invented scripts are often in the private use area, which starts at U+E000.
+test "any other character can be written as it is" (drawn: Char) {
+  unseen = unseen_ranges()
+  neighbors = unseen.flat_map(((first, last)) => [max(first - 1, 0), last + 1].list())
+  for code in neighbors + [0x301, 0xe000, 0xf0000, Int(drawn)] {
+    if unseen.any(((first, last)) => first <= code <= last) { continue }
+    if char_of(code) is '0'..='9' | '\\' | '|' | '=' | '#' { continue }
+    expect refusal(["letter {char_of(code)}"]) is none
+  }
 }
