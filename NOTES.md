@@ -27,7 +27,8 @@
 - A sort of a long list may use every core, and gives the same list on any number of them.
   `sort_by` calls its function only on the caller's thread.
 - Empty rules are accepted, and give numbers by value and everything else by code point.
-- Control characters, and blanks other than a space or a tab, are refused in rules unless they're
-  escaped or in a comment.
+- Characters that can't be seen are refused in rules unless they're escaped or in a comment. They're
+  control characters, blanks other than a space or a tab, and those with no shape of their own, such
+  as a zero-width space, a soft hyphen, or an emoji's joiner or variation selector.
 - Only one fault in the rules is reported: one on the first line that has any, except that an
   expansion's parts are looked up after every line has been read.

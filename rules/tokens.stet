@@ -1,5 +1,8 @@
 // Cuts one line of rules into words and punctuation.
+import unicode
 import ./errors { Place, refuse }
+
+const blank_braille: Char = '\u{2800}'
 
 pub type Kind = word | bar | equals
 
@@ -52,10 +55,17 @@ fn read_char(chars: [Char], place: Place) -> (Char, Size) {
   claim if succeeds { 1 <= result.1 <= chars.size }
 
   if chars[0] == '\\' { return read_escape(chars) else refuse(place, :bad_escape) }
-
-  // A no-break space looks like a gap between two spellings, but would join them into one.
-  if chars[0].is_space() or chars[0].is_unsafe_to_print() { refuse(place, :invisible_character) }
+  if is_invisible(chars[0]) { refuse(place, :invisible_character) }
   (chars[0], 1)
+}
+
+// These would make a rule mean something other than it shows. A no-break space looks like a gap
+// between two spellings but joins them, and a zero-width one makes a spelling that no name has.
+fn is_invisible(char: Char) -> Bool {
+  char.is_space()
+    or char.is_unsafe_to_print()
+    or unicode.is_default_ignorable(char)
+    or char == blank_braille
 }
 
 fn read_escape(chars: [Char]) -> (Char, Size)? {
