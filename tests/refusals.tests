@@ -117,3 +117,8 @@ test "any other character can be written as it is" (drawn: Char) {
     expect refusal(["letter {char_of(code)}"]) is none
   }
 }
+
+test "rules whose lines end with CR alone aren't taken for one long comment" {
+  found = refusal(["# Backwards", "letter b", "letter a"], "\r")
+  expect found?.place == Place { line: 1, column: 12 }
+}
