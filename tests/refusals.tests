@@ -122,3 +122,26 @@ test "rules whose lines end with CR alone aren't taken for one long comment" {
   found = refusal(["# Backwards", "letter b", "letter a"], "\r")
   expect found?.place == Place { line: 1, column: 12 }
 }
+
+// An editor may start a new line at any of these. Only the first two are line ends in rules.
+const line_breaks = ["\n", "\r\n", "\r", "\u{b}", "\u{c}", "\u{85}", "\u{2028}", "\u{2029}"]
+
+test "a comment never hides a rule that's shown on a later line" (seed: u64) {
+  var rng = random.new(seed)
+  nation = model.any_nation(edit rng)
+  valid = lines_of(nation)
+  plain = Collator(nation.written())
+  for index, line_break in line_breaks {
+    at = rng.between(0, valid.size)
+    comment = ["#", "# Ours", "ignore ж#ᚠ = \\ # |"][rng.below(3)]
+    var lines = copy valid
+    lines.insert(at, "{comment}{line_break}ignore щ")
+    if index < 2 {
+      collator = Collator(lines.join("\n"))
+      expect collator.compare("щ", "", :case) == :same
+      expect nation.spellings.all(spelling => collator.key(spelling) == plain.key(spelling))
+    } else {
+      expect refusal(lines)?.place == Place { line: at + 1, column: comment.char_count() + 1 }
+    }
+  }
+}
