@@ -30,5 +30,7 @@
 - Characters that can't be seen are refused in rules unless they're escaped or in a comment. They're
   control characters, blanks other than a space or a tab, and those with no shape of their own, such
   as a zero-width space, a soft hyphen, or an emoji's joiner or variation selector.
+- A line of rules ends with LF or CR LF. Any other line break, such as CR alone, is refused, even in
+  a comment.
 - Only one fault in the rules is reported: one on the first line that has any, except that an
   expansion's parts are looked up after every line has been read.

@@ -15,6 +15,7 @@ pub type Problem =
   | placed_twice(first: Place)
   | undefined_part(Text)
   | nested_expansion(Text)
+  | line_break_in_comment
 
 pub data RuleError { place: Place, problem: Problem }
 
@@ -36,6 +37,7 @@ pub Problem is Shown {
       :placed_twice(first) => "these were already placed at {first}"
       :undefined_part(part) => "no rule defines '{part}' (put spaces between an expansion's parts)"
       :nested_expansion(part) => "'{part}' is an expansion too, so write its parts instead"
+      :line_break_in_comment => "this line break doesn't end the comment, so use LF or CR LF"
     }
   }
 }

@@ -30,7 +30,17 @@ pub fn tokenize(line: Str, line_number: Int) -> List<Token> {
     at += 1
   }
 
+  // An editor may show what follows such a break as the next rule, but the comment would hide it.
+  if chars[at..].find_where(is_line_break) is some(offset) {
+    refuse(Place { line: line_number, column: at + offset + 1 }, :line_break_in_comment)
+  }
+
   tokens
+}
+
+// Unicode's line breaks, apart from the LF that the rules were split at.
+fn is_line_break(char: Char) -> Bool {
+  char is '\r' | '\u{b}' | '\u{c}' | '\u{85}' | '\u{2028}' | '\u{2029}'
 }
 
 // Returns the word that starts at `start`, and where it ends.

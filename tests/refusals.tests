@@ -120,7 +120,8 @@ test "any other character can be written as it is" (drawn: Char) {
 
 test "rules whose lines end with CR alone aren't taken for one long comment" {
   found = refusal(["# Backwards", "letter b", "letter a"], "\r")
-  expect found?.place == Place { line: 1, column: 12 }
+  expect found
+    == RuleError { place: Place { line: 1, column: 12 }, problem: :line_break_in_comment }
 }
 
 // An editor may start a new line at any of these. Only the first two are line ends in rules.
