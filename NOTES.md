@@ -5,6 +5,8 @@
   spelling decides, by code point, so that an atlas comes out the same whatever order its names
   were typed in. A caller who wants the tie can ask for a shallower level.
 - Can a nation have numerals of its own? Here a digit is one of 0 to 9, in every nation.
+- Should a letter with a mark come after the letter's own accents? Here `a'` comes before `á`, unless
+  the rules list it, as in `letter a | á | a'`. The other order would change keys that were saved.
 
 ## Rules that must always hold
 1. Comparing two names gives the same answer as comparing their full keys.

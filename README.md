@@ -46,7 +46,7 @@ There's one rule to a line, and `#` starts a comment. A *spelling* is one or mor
 | `letter a A \| á Á` | The alphabet's next letter. Bars separate its accents, and the spellings between bars are one accent's cases, all in filing order. |
 | `letter ch Ch CH` | A spelling of several characters is a contraction. Where several fit, the longest wins. |
 | `expand æ = a e` | An expansion: `æ` is filed as `a` and then `e`. The parts are spellings from anywhere in the rules, but not other expansions. |
-| `marks ' \u{301}` | These count as accents and not as letters. They come in this order, after the letters' own accents. |
+| `marks ' \u{301}` | These count as accents and not as letters, and come in this order. A mark is one more accent after its letter's own, so `a`, `a'`, `á` and `á'` are in order. |
 | `ignore - \s` | These have no weight. |
 | `numbers` | Numbers are filed at this point in the alphabet. Without it, they come before everything else. |
 | `others` | Characters that no rule mentions are filed here, by code point. Without it, they come after everything else. |

@@ -53,6 +53,11 @@ test "a mark counts as an accent, and an ignored spelling only breaks a tie" {
   expect_order(Collator(rules), ["a-d", "ad", "Ad", "ad'", "a'd", "a^d", "ád", "'ad", "a-da"])
 }
 
+test "a mark is one more accent after its letter's own, unless the two are listed as an accent" {
+  expect_order(Collator(rules), ["a", "a'", "a^", "á", "á'", "á^"])
+  expect_order(Collator("letter a | á | a'\nmarks '"), ["a", "á", "a'"])
+}
+
 test "each level ignores the finer differences" {
   expect is_tied("ada", "Á'DA", :letter) and not is_tied("ada", "ad", :letter)
   expect is_tied("áda", "ÁDA", :accent) and not is_tied("ada", "áda", :accent)
