@@ -54,6 +54,8 @@ pub inline fn Collator.compare(self, a: Str, b: Str, level: Level = :spelling) -
 // Whether `a` is filed before `b`, in the form that `sort_with` and `partition_point` take.
 pub inline fn Collator.is_before(self, a: Str, b: Str, level: Level = :spelling) -> Bool {
   claim never allocates
+  claim never panics
+  claim terminates
   claim result == (@key(a, level) < @key(b, level))
   claim result == (@compare(a, b, level) == :before)
 
