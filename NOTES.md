@@ -4,7 +4,11 @@
 - Do names that tie on letters, accents and case count as equal? SPEC.md doesn't say. Here their
   spelling decides, by code point, so that an atlas comes out the same whatever order its names
   were typed in. A caller who wants the tie can ask for a shallower level.
-- Can a nation have numerals of its own? Here a digit is one of 0 to 9, in every nation.
+- Can a nation have numerals of its own? Here a digit is one of 0 to 9, in every nation. So
+  `Gate １０`, in full-width digits, comes before `Gate ９`.
+- Should a number run on past a separator? Here it doesn't, so `1,000` comes before `999`.
+- Should names be normalized? Here they aren't, so unless the rules mention it, a combining accent is
+  filed like any other unmentioned character, and the two ways to type `é` land far apart.
 - Should a letter with a mark come after the letter's own accents? Here `a'` comes before `á`, unless
   the rules list it, as in `letter a | á | a'`. The other order would change keys that were saved.
 

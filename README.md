@@ -51,7 +51,7 @@ There's one rule to a line, and `#` starts a comment. A *spelling* is one or mor
 | `numbers` | Numbers are filed at this point in the alphabet. Without it, they come before everything else. |
 | `others` | Characters that no rule mentions are filed here, by code point. Without it, they come after everything else. |
 
-Write `\s` for a space, `\u{HEX}` for any character, and `\\`, `\|`, `\=` or `\#` for those four. A space is a character like any other, so start with `letter \s` to file "Gate End" before "Gateby".
+Write `\s` for a space, `\u{HEX}` for any character, and `\\`, `\|`, `\=` or `\#` for those four. A character that can't be seen, such as a soft hyphen, has to be escaped. A space is a character like any other, so start with `letter \s` to file "Gate End" before "Gateby".
 
 ## The order
 Two names are compared by all their letters, then by all their accents, and then by all their cases, from left to right each time. A name that runs out first comes first. If they still tie, their code points decide. A run of the digits 0 to 9 counts as one letter, and goes by its value, however long it is.
@@ -84,7 +84,7 @@ Proved, for any rules that are accepted, any names and any level:
 Where the proofs stop:
 - `sort_by` has the same claims as `sort`, but they're proved only for Ints and for the benchmark's records, and for a function that has no effects. Other items go through the same code, and are only tested.
 - They take Stet's own libraries on trust, including that work which is shared among the cores gives a plain loop's result. They assume that memory doesn't run out.
-- `stet add` still counts some unproved guards and loops. Its quick check doesn't use these proofs, so those guards stay in the built code, though the claims above show that they never fail.
+- `stet add` still counts some unproved guards and loops. Its quick check doesn't use these proofs, so those guards stay in the built code, though the claims above show that they never fail. A program that says `must not panic` can't be released if it calls `Collator` or `sort`. Put `claim never panics` on your own function that sorts instead.
 
 Checked by the compiler: `compare` and `is_before` never allocate.
 
