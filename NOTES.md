@@ -1,16 +1,7 @@
 # Notes
 
 ## Open questions
-- Do names that tie on letters, accents and case count as equal? SPEC.md doesn't say. Here their
-  spelling decides, by code point, so that an atlas comes out the same whatever order its names
-  were typed in. A caller who wants the tie can ask for a shallower level.
-- Can a nation have numerals of its own? Here a digit is one of 0 to 9, in every nation. So
-  `Gate １０`, in full-width digits, comes before `Gate ９`.
-- Should a number run on past a separator? Here it doesn't, so `1,000` comes before `999`.
-- Should names be normalized? Here they aren't, so unless the rules mention it, a combining accent is
-  filed like any other unmentioned character, and the two ways to type `é` land far apart.
-- Should a letter with a mark come after the letter's own accents? Here `a'` comes before `á`, unless
-  the rules list it, as in `letter a | á | a'`. The other order would change keys that were saved.
+None.
 
 ## Rules that must always hold
 1. Comparing two names gives the same answer as comparing their full keys.
@@ -21,10 +12,17 @@
 4. Gate 9 comes before Gate 10, however many digits the numbers have.
 5. Malformed or contradictory rules are refused, with the line and column at fault.
 6. Sorting loses no name, half a million take seconds at most, and a comparison never allocates.
+7. In a sorted list, every name is in exactly one section, which is its own heading's, and no heading
+   comes twice.
+8. A lookup gives exactly the names that begin with the query. It never allocates, and looks at a few
+   dozen of half a million names, however many match.
+9. On a list that isn't sorted, sections and lookups still end, with positions inside the list.
+10. Heading rules change no order and no key, and keys that were saved still match.
 
 ## Other rules that a user would notice
 - Text isn't normalized, and no case is implied. `é` as one character and as `e` with a combining
   accent are different spellings, and a rule for `a` says nothing of `A`.
+- A digit is one of 0 to 9 in every nation, so `Gate １０`, in full-width digits, comes before `Gate ９`.
 - A number has no sign, point or separator. Even an ignored character ends it, so `1,000` is the
   numbers 1 and 0.
 - Leading zeros count only at the `:spelling` level, where `Gate 09` comes before `Gate 9`.
@@ -39,4 +37,8 @@
 - A line of rules ends with LF or CR LF. Any other line break, such as CR alone, is refused, even in
   a comment.
 - Only one fault in the rules is reported: one on the first line that has any, except that an
-  expansion's parts are looked up after every line has been read.
+  expansion's parts are looked up after every line has been read, and what the heading rules say is
+  checked after that. A heading rule that fits neither form is reported with its line.
+- A letter gives up its default label if any heading rule names it, even a later one that's refused
+  for another reason. It's that rule's fault that is reported.
+- Labels are told apart by their exact characters, so `a` and `A` can label different letters.
