@@ -4,6 +4,8 @@
 pub module
 
 import ./filing
+import ./headings { Headings }
+import ./index
 import ./key_format
 import ./keys
 import ./lazy
@@ -20,21 +22,26 @@ pub type Level = weights.Level
 // Where one name is filed relative to another: `:before`, `:same` or `:after`.
 pub type Order = weights.Order
 
+// What a name is printed under: `:letter(label)`, `:numbers`, `:others` for the characters that the
+// rules never mention, or `:no_letter`.
+pub type Heading = headings.Heading
+
 // Why rules were refused, as a `place` and a `problem`. It prints as "line 3, column 8: …".
 pub type RuleError = errors.RuleError
 pub type Place = errors.Place
 pub type Problem = errors.Problem
 
 // One nation's compiled rules. It never changes, so any number of tasks can read one.
-pub type Collator { tables: Tables }
+pub type Collator { tables: Tables, headings: Headings }
 
 pub fn Collator.new(rules: Str) -> Collator fails RuleError {
   claim succeeds == (parser.parse(rules) succeeds)
-  claim if succeeds { result.tables.alphabet == parser.parse(rules) }
+  claim if succeeds { result.tables.alphabet == parser.parse(rules).alphabet }
   claim never panics
   claim terminates
 
-  Collator { tables: Tables(parser.parse(rules)) }
+  parsed = parser.parse(rules)
+  Collator { tables: Tables(take parsed.alphabet), headings: take parsed.headings }
 }
 
 // Says where `a` is filed relative to `b`. It skips what the two share at the front, and weighs the
@@ -114,6 +121,9 @@ pub fn Collator.append_key(self, edit buffer: List<u8>, name: Str, level: Level 
 
   keys.append_key(edit buffer, @tables, name, level)
 }
+
+// The heading that a name is printed under. Its first letter decides, as the order reads it.
+pub fn Collator.heading(self, name: Str) -> Heading { @headings.of(index.initial(@tables, name)) }
 
 // Three names never form a cycle, even with ties among them.
 pub proof fn Collator.has_no_cycle(self, a: Str, b: Str, c: Str, level: Level) {

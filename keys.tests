@@ -47,7 +47,7 @@ fn expect_plain_key(tables: Tables, name: Str) {
 }
 
 test "a key has the same bytes on both sides of each limit of the draft" {
-  tables = Tables(parser.parse(rules))
+  tables = Tables(parser.parse(rules).alphabet)
   piece = each("A", "A'", "á", "ch", "'", "-", "x", "y", "z", "1-", "?", "𐐀", "\u{0}")
   for count in [0, 1, 7, 8, 15, 16, 23, 24, 31, 32, 47, 48, 63, 64, 95, 96, 400] {
     expect_plain_key(tables, piece.repeat(count))
@@ -56,5 +56,5 @@ test "a key has the same bytes on both sides of each limit of the draft" {
 
 test "so it does for numbers that are just short enough to pack, or too long" {
   number = each("0", "000", "999999", "1000000", "00000000123456")
-  expect_plain_key(Tables(parser.parse(rules)), "a{number}A")
+  expect_plain_key(Tables(parser.parse(rules).alphabet), "a{number}A")
 }

@@ -14,7 +14,7 @@ const rules = """
 
 // The letter bytes and the size of the step at the front of a name.
 fn front(name: Str) -> (Int, Int) {
-  step = Pairs(parser.parse(rules)).step_at(name, 0)
+  step = Pairs(parser.parse(rules).alphabet).step_at(name, 0)
   (step.letters, step.size)
 }
 

@@ -6,7 +6,7 @@ const pieces: List<Text> = ["a", "A", "á", "b", "ab", "-", "0", "7", "\u{0}", "
 test "a sort gives what comparing pairs does, at each size where it changes its method" {
   count = each(few, few + 1, 256, 257, batch_size, batch_size + 1, 2 * batch_size + 50)
   level = each(Level.letter, Level.spelling)
-  tables = Tables(parser.parse("letter a A | á\nletter b\nletter ab\nignore -"))
+  tables = Tables(parser.parse("letter a A | á\nletter b\nletter ab\nignore -").alphabet)
   var rng = random.new(u64(count))
   names = List.filled_by(count, _ => {
     List.filled_by(rng.below(7), _ => copy pieces[rng.below(pieces.size)]).join("")

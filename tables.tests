@@ -12,7 +12,7 @@ const rules = """
 
 // The weights of the spelling at the front of a name, and how many bytes it has.
 fn front(name: Str, tier: Tier) -> (List<Int>, Int)? {
-  tables = Tables(parser.parse(rules))
+  tables = Tables(parser.parse(rules).alphabet)
   found = try tables.longest_match(name, 0, tier)
   (found.weights.map(weight => Int(weight)), found.end)
 }
@@ -37,7 +37,7 @@ test "a character isn't found just because it starts with the same bytes as one 
 }
 
 test "a node's children can span every byte that starts a character" {
-  tables = Tables(parser.parse(`letter a\u{0} a\u{10ffff}`))
+  tables = Tables(parser.parse(`letter a\u{0} a\u{10ffff}`).alphabet)
   expect tables.longest_match("a\u{0}", 0, :case)?.end == 2
   expect tables.longest_match("a\u{10ffff}", 0, :case)?.end == 5
   expect tables.longest_match("ab", 0, :case) is none

@@ -1,10 +1,16 @@
 // Reads a nation's rules, and gives each spelling its weights. README.md describes the notation.
+part labels
+
+import ../headings { Headings }
 import ../weights { Alphabet, Element, Spelling, Weight, are_valid, is_word }
 import ./errors { Place, refuse }
 import ./tokens { Kind, Token, tokenize }
 
 // Numbers have this weight, which is below every letter's, unless a rule places them.
 const lightest: Weight = 1
+
+// The order comes from the alphabet alone, so headings can't change it.
+pub data Parsed { alphabet: Alphabet, headings: Headings }
 
 type Meaning = simple(Simple) | expansion(parts: List<Token>)
 type Simple = letter(Element) | mark(rank: Size) | ignored
@@ -50,10 +56,10 @@ spec fn fits(meaning: Meaning, last_letter: Int, numbers: Placement?, others: Pl
 // The tokens of a line that are still to be read, and the place just past the last that was.
 type Line { rest: [Token], after: Place }
 
-pub fn parse(rules: Str) -> Alphabet {
+pub fn parse(rules: Str) -> Parsed {
   claim never panics
   claim terminates
-  claim if succeeds { result.is_valid() }
+  claim if succeeds { result.alphabet.is_valid() }
 
   var draft = Draft {}
   for index, text in rules.lines() {
@@ -66,7 +72,9 @@ pub fn parse(rules: Str) -> Alphabet {
     if line.rest.first() is some(extra) { refuse(extra.place, :unexpected(extra.text)) }
   }
 
-  draft.finish()
+  alphabet = draft.finish()
+  headings = Headings(draft.labels(), alphabet.numbers, alphabet.others)
+  Parsed { alphabet, headings }
 }
 
 fn Draft.read_rule(edit self, keyword: Token, edit line: Line) {

@@ -2,7 +2,7 @@ import ./errors { Problem }
 
 // Shows each spelling with its elements, as letter.accent.case.
 fn weighed(rules: Str) -> Text {
-  shown = parse(rules).spellings.map(spelling => {
+  shown = parse(rules).alphabet.spellings.map(spelling => {
     elements = spelling.elements.map(each => "{each.letter}.{each.accent}.{each.case}")
     "{spelling.text}:{elements.join("+")}"
   })
@@ -19,7 +19,7 @@ test weighed {
 }
 
 fn groups(rules: Str) -> (Int, Int) {
-  alphabet = parse(rules)
+  alphabet = parse(rules).alphabet
   (alphabet.numbers, alphabet.others)
 }
 

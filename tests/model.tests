@@ -1,5 +1,6 @@
 // A slow, plain version of the ordering, and made-up nations to try it on. It works from
 // README.md's description, and uses none of the package's code.
+import collate { Heading }
 import random { Rng }
 
 pub type Rule =
@@ -88,6 +89,13 @@ fn Nation.file(self, spelling: Text, edit filing: Filing) {
       :ignore(_) | :numbers | :others => {}
     }
   }
+}
+
+pub fn Nation.heading(self, name: Str) -> Heading {
+  (position, _) = @filing(name, 1).letters.first() else return :no_letter
+  if position == (@rules.find(:numbers) else -1) { return :numbers }
+  some(:letter(accents)) = @rules.get(position) else return :others
+  :letter(accents[0][0])
 }
 
 fn Filing.add(edit self, position: Int, detail: Str, accent: Int, case: Int) {
