@@ -50,6 +50,10 @@ There's one rule to a line, and `#` starts a comment. A *spelling* is one or mor
 | `ignore - \s` | These have no weight. |
 | `numbers` | Numbers are filed at this point in the alphabet. Without it, they come before everything else. |
 | `others` | Characters that no rule mentions are filed here, by code point. Without it, they come after everything else. |
+| `heading A B Ch` | Makes each spelling the label of its letter in an index. Without a heading rule, a letter's label is the first spelling in its own rule. |
+| `heading X-Z = x y z` | Puts letters under one label, which is any one word, even with digits. They have to be listed as they're filed, with no letter, numbers or others between them. |
+
+Heading rules can stand anywhere, and change no order and no key. They can only name spellings that a `letter` rule defines. No letter can be given a heading twice, and no two headings can have the same label, even by default.
 
 Write `\s` for a space, `\u{HEX}` for any character, and `\\`, `\|`, `\=` or `\#` for those four. A character that can't be seen, such as a soft hyphen, has to be escaped. A space is a character like any other, so start with `letter \s` to file "Gate End" before "Gateby".
 

@@ -16,6 +16,11 @@ pub type Problem =
   | undefined_part(Text)
   | nested_expansion(Text)
   | line_break_in_comment
+  | not_a_letter(Text)
+  | headed_twice(spelling: Text, first: Place)
+  | not_next_letter(Text)
+  | label_given_twice(label: Text, first: Place)
+  | label_is_default(Text)
 
 pub data RuleError { place: Place, problem: Problem }
 
@@ -28,7 +33,8 @@ pub Problem is Shown {
     match self {
       :invisible_character => `this character can't be seen, so write it as \u{HEX}`
       :bad_escape => `the escapes are \s, \\, \|, \=, \# and \u{HEX}`
-      :unknown_rule(word) => "'{word}' isn't letter, expand, marks, ignore, numbers or others"
+      :unknown_rule(word) =>
+        "'{word}' isn't letter, expand, marks, ignore, numbers, others or heading"
       :missing_spelling => "a spelling is missing here"
       :missing_equals => "an expansion needs '=' after its one spelling"
       :unexpected(token) => "'{token}' doesn't belong here"
@@ -38,6 +44,11 @@ pub Problem is Shown {
       :undefined_part(part) => "no rule defines '{part}' (put spaces between an expansion's parts)"
       :nested_expansion(part) => "'{part}' is an expansion too, so write its parts instead"
       :line_break_in_comment => "this line break doesn't end the comment, so use LF or CR LF"
+      :not_a_letter(spelling) => "no letter rule defines '{spelling}'"
+      :headed_twice(spelling, first) => "the letter '{spelling}' was given a heading at {first}"
+      :not_next_letter(spelling) => "'{spelling}' isn't filed directly after the letter before it"
+      :label_given_twice(label, first) => "the label '{label}' was already given at {first}"
+      :label_is_default(label) => "'{label}' is still another letter's label, by default"
     }
   }
 }

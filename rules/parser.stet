@@ -28,6 +28,7 @@ type Draft {
   mark_count: Size = 0,
   numbers: Placement? = none,
   others: Placement? = none,
+  groupings: List<Grouping> = [],
 }
   claim @last_letter >= lightest and 1 <= @heaviest_accent <= @definitions.size + 1
   claim @mark_count <= @definitions.size
@@ -90,6 +91,7 @@ fn Draft.read_rule(edit self, keyword: Token, edit line: Line) {
     "ignore" => for word in line.words() { @define(word, :simple(:ignored)) }
     "numbers" => @numbers = @place_group(keyword, @numbers)
     "others" => @others = @place_group(keyword, @others)
+    "heading" => @read_heading(edit line)
     else => refuse(keyword.place, :unknown_rule(keyword.text))
   }
 }

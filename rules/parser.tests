@@ -38,9 +38,12 @@ test "malformed rules are refused where they go wrong" {
   (rules, message) = each(
     (
       "letter a\n  leter b",
-      "line 2, column 3: 'leter' isn't letter, expand, marks, ignore, numbers or others",
+      "line 2, column 3: 'leter' isn't letter, expand, marks, ignore, numbers, others or heading",
     ),
-    ("| a", "line 1, column 1: '|' isn't letter, expand, marks, ignore, numbers or others"),
+    (
+      "| a",
+      "line 1, column 1: '|' isn't letter, expand, marks, ignore, numbers, others or heading",
+    ),
     ("letter", "line 1, column 7: a spelling is missing here"),
     ("marks  # none", "line 1, column 6: a spelling is missing here"),
     ("ignore", "line 1, column 7: a spelling is missing here"),
@@ -99,4 +102,40 @@ test "a bad expansion is refused where it goes wrong" {
   )
 
   expect refusal(rules) == "{Place { line, column }}: {problem}"
+}
+
+const five_lines = "letter a A\nletter b B\nnumbers\nletter c C\nexpand x = a b"
+
+fn from_line_6(lines: Str) -> Text { refusal("{five_lines}\n{lines}") }
+
+test from_line_6 {
+  "heading A x"                  => "line 6, column 11: no letter rule defines 'x'"
+  "heading a A"                  => "line 6, column 11: the letter 'A' was given a heading at line 6, column 9"
+  "heading Z = b c"              => "line 6, column 15: 'c' isn't filed directly after the letter before it"
+  "heading Z = b a"              => "line 6, column 15: 'a' isn't filed directly after the letter before it"
+  "heading c = a"                => "line 6, column 9: 'c' is still another letter's label, by default"
+  "heading A B = a"              => "line 6, column 13: '=' doesn't belong here"
+  "heading c = a\nheading C"     => "accepted"
+  "heading b = a b"              => "accepted"
+  "heading x = a\nheading A = b" => "accepted"
+  "heading A = b\nheading A"     => "line 7, column 9: the label 'A' was already given at line 6, column 9"
+  "heading 7"                    => "line 6, column 9: no letter rule defines '7'"
+  "heading - '\nignore -"        => "line 6, column 9: no letter rule defines '-'"
+  "heading '\nmarks '"           => "line 6, column 9: no letter rule defines '''"
+  "heading"                      => "line 6, column 8: a spelling is missing here"
+  "heading = a"                  => "line 6, column 9: a spelling is missing here"
+  "heading Z ="                  => "line 6, column 12: a spelling is missing here"
+  "heading Z = a = b"            => "line 6, column 15: '=' doesn't belong here"
+  "heading A | B"                => "line 6, column 11: '|' doesn't belong here"
+}
+
+test "a letter that a faulty heading rule names doesn't keep its default label" {
+  expect from_line_6("heading c = a\nheading x C") == "line 7, column 9: no letter rule defines 'x'"
+}
+
+test "what a heading rule says is checked after every other fault, but its form isn't" {
+  expect from_line_6("heading x\nletter a").starts_with("line 7, column 8:")
+  expect from_line_6("heading x\nexpand y = z").starts_with("line 7, column 12:")
+  expect from_line_6("heading x\nheading").starts_with("line 7, column 8:")
+  expect from_line_6("heading\nletter a").starts_with("line 6, column 8:")
 }

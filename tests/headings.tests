@@ -1,4 +1,4 @@
-import collate { Collator, Heading }
+import collate { Collator, Heading, Level }
 import random
 import collate/nations
 import ./model
@@ -28,11 +28,30 @@ test "empty rules have no letter headings" {
   expect ["", "7", "a"].map(name => collator.heading(name)) == [:no_letter, :numbers, :others]
 }
 
-test "a name's heading is the plain version's, in any nation" (seed: u64, is_large: Bool) {
+test "a name's heading is the plain version's, in any nation" (seed: u64) {
   var rng = random.new(seed)
-  nation = if is_large { model.any_large_nation(edit rng) } else { model.any_nation(edit rng) }
+  nation = model.any_headed_nation(edit rng)
   collator = Collator(nation.written())
   for name in nation.any_names(edit rng, 24) + nation.spellings {
     expect collator.heading(name) == nation.heading(name)
+  }
+}
+
+test "letters can share a label, which can have digits and escapes" {
+  rules = "letter a A\nletter b B\nnumbers\nletter c C\nexpand x = a b"
+  collator = Collator("{rules}\nheading Part\\s1 = A b")
+  expect collator.heading(each("x", "Bc")) == :letter("Part 1")
+  expect collator.heading("Ca") == :letter("c")
+  expect ["x", "Bc", "Ca", "7", "ж"].all(name => collator.key(name) == Collator(rules).key(name))
+}
+
+test "heading rules change no key" (seed: u64, level: Level) {
+  var rng = random.new(seed)
+  nation = model.any_headed_nation(edit rng)
+  var plain = copy nation
+  plain.rules.retain(rule => not (rule is :labels(_) | :heading(_, _)))
+  (headed, bare) = (Collator(nation.written()), Collator(plain.written()))
+  for name in nation.any_names(edit rng, 24) + nation.spellings {
+    expect headed.key(name, level) == bare.key(name, level)
   }
 }

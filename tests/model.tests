@@ -1,6 +1,6 @@
 // A slow, plain version of the ordering, and made-up nations to try it on. It works from
 // README.md's description, and uses none of the package's code.
-import collate { Heading }
+import collate { Heading, Place }
 import random { Rng }
 
 pub type Rule =
@@ -10,6 +10,8 @@ pub type Rule =
   | ignore(Text)
   | numbers
   | others
+  | labels(spellings: List<Text>)
+  | heading(label: Text, spellings: List<Text>)
 
 pub data Nation { rules: List<Rule>, spellings: List<Text> }
 
@@ -39,6 +41,8 @@ pub fn Nation.written(self) -> Text {
     :ignore(spelling) => "ignore {words([spelling])}"
     :numbers => "numbers"
     :others => "others"
+    :labels(spellings) => "heading {words(spellings)}"
+    :heading(label, spellings) => "heading {words([label])} = {words(spellings)}"
   })
 
   lines.join("\n")
@@ -86,7 +90,7 @@ fn Nation.file(self, spelling: Text, edit filing: Filing) {
         for part in parts { @file(part, edit filing) }
       }
       :mark(mark) => if mark == spelling { filing.accents.push(1000 + position) }
-      :ignore(_) | :numbers | :others => {}
+      :ignore(_) | :numbers | :others | :labels(_) | :heading(_, _) => {}
     }
   }
 }
@@ -95,7 +99,71 @@ pub fn Nation.heading(self, name: Str) -> Heading {
   (position, _) = @filing(name, 1).letters.first() else return :no_letter
   if position == (@rules.find(:numbers) else -1) { return :numbers }
   some(:letter(accents)) = @rules.get(position) else return :others
-  :letter(accents[0][0])
+  :letter(@given_label(position) else accents[0][0])
+}
+
+fn Nation.given_label(self, position: Int) -> Text? {
+  for rule in @rules {
+    match rule {
+      :labels(spellings) => for spelling in spellings {
+        if @letter_of(spelling) == position { return spelling }
+      }
+      :heading(label, spellings) => for spelling in spellings {
+        if @letter_of(spelling) == position { return label }
+      }
+      else => {}
+    }
+  }
+
+  none
+}
+
+fn Nation.letter_of(self, spelling: Text) -> Int? {
+  @rules.find_where(rule => rule is :letter(accents) and accents.any(cases => cases.has(spelling)))
+}
+
+// The place of the first word that's at fault in the heading rules.
+pub fn Nation.heading_fault(self) -> Place? {
+  var labels = List<Text>(), letters = List<Int>()
+  for at, rule in @rules {
+    var front = "heading "
+    (spellings, is_shared) = match rule {
+      :labels(spellings) => (copy spellings, false)
+      :heading(label, spellings) => {
+        if labels.has(label) or @is_default(label) { return place_after(front, at) }
+        labels.push(label)
+        front.add("{words([label])} = ")
+        (copy spellings, true)
+      }
+      else => continue
+    }
+
+    for index, spelling in spellings {
+      letter = @letter_of(spelling) else return place_after(front, at)
+      is_apart = is_shared and index > 0 and not @is_next(letters[letters.size - 1], letter)
+      is_taken = not is_shared and labels.has(spelling)
+      if letters.has(letter) or is_apart or is_taken { return place_after(front, at) }
+      letters.push(letter)
+      if not is_shared { labels.push(spelling) }
+      front.add("{words([spelling])} ")
+    }
+  }
+
+  none
+}
+
+fn place_after(front: Str, at: Int) -> Place {
+  Place { line: at + 1, column: front.char_count() + 1 }
+}
+
+fn Nation.is_default(self, label: Text) -> Bool {
+  position = @letter_of(label) else return false
+  @rules[position] is :letter(accents) and accents[0][0] == label and @given_label(position) is none
+}
+
+fn Nation.is_next(self, first: Int, second: Int) -> Bool {
+  first < second
+    and not @rules[first + 1..second].any(rule => rule is :letter(_) | :numbers | :others)
 }
 
 fn Filing.add(edit self, position: Int, detail: Str, accent: Int, case: Int) {
@@ -153,6 +221,33 @@ fn nation_of(edit rng: Rng, take spellings: List<Text>, most_parts: Int) -> Nati
   if rng.chance(0.5) { rules.push(:others) }
   rng.shuffle(edit rules)
   Nation { rules, spellings }
+}
+
+// Adds a heading rule on any line. It mostly names letters that are side by side, but may be
+// faulty.
+pub fn Nation.add_any_heading(edit self, edit rng: Rng) {
+  var letters = List<Text>()
+  for rule in @rules {
+    if rule is :letter(accents) { letters.push(pick(edit rng, pick(edit rng, accents))) }
+  }
+
+  var named = letters[rng.between(0, letters.size)..].first_items(rng.between(1, 3)).list()
+  if named.is_empty() or rng.chance(0.2) { named.push(pick(edit rng, @spellings + ["ж"])) }
+  label = pick(edit rng, @spellings + ["A-Z", "Part 1"])
+  rule: Rule = if rng.chance(0.3) { :labels(named) } else { :heading(label, named) }
+  @rules.insert(rng.between(0, @rules.size), rule)
+}
+
+// A small or a large nation, with whichever of some heading rules aren't faulty.
+pub fn any_headed_nation(edit rng: Rng) -> Nation {
+  var nation = if rng.chance(0.2) { any_large_nation(edit rng) } else { any_nation(edit rng) }
+  for _ in 0..rng.below(8) {
+    var longer = copy nation
+    longer.add_any_heading(edit rng)
+    if longer.heading_fault() is none { nation = longer }
+  }
+
+  nation
 }
 
 // Each name is an earlier one with a few characters changed, so that many nearly tie.

@@ -149,6 +149,7 @@ table Word  | text: Str {
   expand    | "\nexpand "
   marks     | "\nmarks "
   numbers   | "\nnumbers"
+  heading   | "\nheading "
   a         | "a "
   rune      | "ᚠ"
   bar       | "|"

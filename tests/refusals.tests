@@ -13,6 +13,7 @@ const faults: List<(Text, Int, Problem)> = [
   ("ignore ж щ7щ", 10, :digit_in_spelling("щ7щ")),
   (`letter ж\sщ\t`, 12, :bad_escape),
   ("letter жщ\u{2003}", 10, :invisible_character),
+  ("heading ж щ = ж", 13, :unexpected("=")),
   ("expand ж щ", 10, :missing_equals),
   ("expand ж = щ", 12, :undefined_part("щ")),
   ("expand ж = ж", 12, :nested_expansion("ж")),
@@ -71,6 +72,18 @@ test "the first line with a fault is reported, but an expansion's parts are look
 }
 
 fn is_about_parts(problem: Problem) -> Bool { problem is :undefined_part(_) | :nested_expansion(_) }
+
+test "heading rules are refused at just the word where the plain version finds a fault" (
+  seed: u64,
+) {
+  var rng = random.new(seed)
+  valid = model.any_headed_nation(edit rng)
+  for _ in 0..10 {
+    var nation = copy valid
+    for _ in 0..rng.between(1, 3) { nation.add_any_heading(edit rng) }
+    expect refusal(lines_of(nation))?.place == nation.heading_fault()
+  }
+}
 
 test "a character that can't be seen is accepted in a comment, or if it's escaped" {
   expect refusal(["letter a  # \u{a0}\u{0}\u{202e} \\q", `letter \u{a0} \u{0}`]) is none
