@@ -25,3 +25,5 @@ ignore \s -
 
 expand æ = a e
 expand Æ = A e
+
+heading A E I O Ö U L R M N S Sh Th F H T P K

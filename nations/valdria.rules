@@ -33,3 +33,6 @@ letter x X
 letter y Y
 letter z Z
 ignore - '
+
+heading A B C D E F G H Ch I J K L Ll M N Ng Ngh O P Q R S T U V W
+heading X-Z = x y z

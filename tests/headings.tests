@@ -1,7 +1,46 @@
 import collate { Collator, Heading, Level }
 import random
+import unicode
 import collate/nations
 import ./model
+
+fn in_valdria(name: Str) -> Heading { Collator(nations.valdria).heading(name) }
+
+test in_valdria {
+  "Cyr"       => :letter("C")
+  "Chasm"     => :letter("Ch")
+  "C-hasm"    => :letter("C")
+  "Nghast"    => :letter("Ngh")
+  "'Öl"       => :letter("O")
+  "Yew"       => :letter("X-Z")
+  " Ash"      => :letter(" ")
+  "007 Steps" => :numbers
+  "Þorn"      => :others
+  "山"        => :others
+  ""          => :no_letter
+  "-'"        => :no_letter
+}
+
+fn in_ilmare(name: Str) -> Heading { Collator(nations.ilmare).heading(name) }
+
+test in_ilmare {
+  "Þorn"  => :letter("Th")
+  "Öl"    => :letter("Ö")
+  "Ól"    => :letter("O")
+  "' Dun" => :letter("T")
+}
+
+test "every letter of Valdria and Ilmare is labeled with a capital" {
+  (rules, labels) = each(
+    (nations.valdria, "A B C D E F G H Ch I J K L Ll M N Ng Ngh O P Q R S T U V W"),
+    (nations.ilmare, "A E I O Ö U L R M N S Sh Th F H T P K"),
+  )
+
+  collator = Collator(rules)
+  for label in labels.words() {
+    expect collator.heading(unicode.lower(label)) == :letter(label)
+  }
+}
 
 fn in_skarn(name: Str) -> Heading { Collator(nations.skarn).heading(name) }
 
