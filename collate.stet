@@ -26,6 +26,9 @@ pub type Order = weights.Order
 // rules never mention, or `:no_letter`.
 pub type Heading = headings.Heading
 
+// A `heading`, with the position where its names `start` and the one just past their `end`.
+pub type Section = index.Section
+
 // Why rules were refused, as a `place` and a `problem`. It prints as "line 3, column 8: …".
 pub type RuleError = errors.RuleError
 pub type Place = errors.Place
@@ -124,6 +127,15 @@ pub fn Collator.append_key(self, edit buffer: List<u8>, name: Str, level: Level 
 
 // The heading that a name is printed under. Its first letter decides, as the order reads it.
 pub fn Collator.heading(self, name: Str) -> Heading { @headings.of(index.initial(@tables, name)) }
+
+// Each heading that has names, in order. The names have to be sorted, at any level. If they aren't,
+// the answer may be useless, but its positions are still within the list.
+pub fn Collator.sections(self, names: [Text]) -> List<Section> { @sections_by(names, name => name) }
+
+// The sections of anything that has a name, and is sorted by it.
+pub fn Collator.sections_by<T: Any>(self, items: [T], name_of: fn(T) -> Str) -> List<Section> {
+  index.sections(@tables, @headings, items, name_of)
+}
 
 // Three names never form a cycle, even with ties among them.
 pub proof fn Collator.has_no_cycle(self, a: Str, b: Str, c: Str, level: Level) {
