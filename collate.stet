@@ -29,6 +29,9 @@ pub type Heading = headings.Heading
 // A `heading`, with the position where its names `start` and the one just past their `end`.
 pub type Section = index.Section
 
+// The position where a lookup's matches `start`, and the one just past their `end`.
+pub type Matches = index.Matches
+
 // Why rules were refused, as a `place` and a `problem`. It prints as "line 3, column 8: …".
 pub type RuleError = errors.RuleError
 pub type Place = errors.Place
@@ -135,6 +138,29 @@ pub fn Collator.sections(self, names: [Text]) -> List<Section> { @sections_by(na
 // The sections of anything that has a name, and is sorted by it.
 pub fn Collator.sections_by<T: Any>(self, items: [T], name_of: fn(T) -> Str) -> List<Section> {
   index.sections(@tables, @headings, items, name_of)
+}
+
+// Whether the query's letters are the name's first letters. Accents, case, marks and ignored
+// spellings never count, and a contraction or a number is one whole letter.
+pub fn Collator.begins_with(self, name: Str, query: Str) -> Bool {
+  claim never allocates
+
+  index.begins_with(@tables, name, query)
+}
+
+// Finds the names that begin with `query`, by binary search. If none does, both positions are where
+// the query would be filed. As for `sections`, the names have to be sorted, at any level.
+pub fn Collator.look_up(self, names: [Text], query: Str) -> Matches {
+  claim never allocates
+
+  @look_up_by(names, name => name, query)
+}
+
+// A lookup among anything that has a name, and is sorted by it.
+pub fn Collator.look_up_by<T: Any>(self, items: [T], name_of: fn(T) -> Str, query: Str) -> Matches {
+  claim never allocates
+
+  index.look_up(@tables, items, name_of, query)
 }
 
 // Three names never form a cycle, even with ties among them.

@@ -55,10 +55,89 @@ test "each name is in just its own heading's section, in any nation" (seed: u64,
   expect collator.sections_by(towns_of(names), town => town.name) == sections
 }
 
+fn found_in(names: [Text], query: Str) -> (Int, Int) {
+  collator = Collator(nations.valdria)
+  found = collator.look_up(names, query)
+  expect collator.look_up_by(towns_of(names), town => town.name, query) == found
+  (found.start, found.end)
+}
+
+fn among_places(query: Str) -> (Int, Int) { found_in(places, query) }
+
+test among_places {
+  "c"   => (3, 5)
+  "CH"  => (6, 7)
+  "cái" => (3, 4)
+  "x"   => (7, 8)
+  "d"   => (5, 5)
+  ""    => (0, 11)
+  "'"   => (0, 11)
+  "山"  => (10, 11)
+  "山a" => (11, 11)
+}
+
+test "any query gives 0..0 in an empty list" (query: Text) { expect found_in([], query) == (0, 0) }
+
+test "a number in a query is one whole letter" {
+  gates: List<Text> = ["Gate", "Gate 01", "Gate 1", "Gate 1b", "Gate 2", "Gate 10", "Gateby"]
+  var names = gates.reversed()
+  Collator(nations.valdria).sort(edit names)
+  expect names == gates
+  expect found_in(names, "gate") == (0, 7)
+  expect found_in(names, "gate ") == (1, 6)
+  expect found_in(names, "gate 1") == (1, 4)
+  expect found_in(names, "gate 3") == (5, 5)
+}
+
+test "a query may end between an expansion's parts, but not inside a contraction" {
+  (skarn, valdria) = (Collator(nations.skarn), Collator(nations.valdria))
+  expect skarn.begins_with("Þorn", each("t", "th", "ᚦo")) and skarn.begins_with("Thul", "þ")
+  expect not skarn.begins_with("Tor", "þ") and not skarn.begins_with("T", "th")
+  expect valdria.begins_with("Ngai", "ng") and not valdria.begins_with("Nghast", "ng")
+}
+
+test "a lookup gives just the plain version's matches, in any nation" (seed: u64, level: Level) {
+  var rng = random.new(seed)
+  nation = model.any_headed_nation(edit rng)
+  collator = Collator(nation.written())
+  var names = nation.any_names(edit rng, 20)
+  strangers = names.split_off(16)
+  collator.sort(edit names, level)
+  for whole in strangers + rng.sample(names, 4) {
+    query = whole.first_chars(rng.between(0, whole.char_count()))
+    found = collator.look_up(names, query)
+    for at, name in names {
+      is_match = nation.begins_with(name, query)
+      expect collator.begins_with(name, query) == is_match
+      expect (found.start <= at < found.end) == is_match
+    }
+
+    if found.start == found.end {
+      filed = nation.filing(query, Int(level) + 1)
+      expect found.start == names.count(name => nation.filing(name, Int(level) + 1) < filed)
+    }
+  }
+}
+
 test "a list that isn't sorted gets positions within it" (seed: u64, junk: List<Text>) {
   var rng = random.new(seed)
   nation = model.any_headed_nation(edit rng)
   collator = Collator(nation.written())
   names = nation.any_names(edit rng, 30) + nation.spellings + junk
   for section in collator.sections(names) { expect section.start < section.end <= names.size }
+  for query in names {
+    found = collator.look_up(names, query)
+    expect found.start <= found.end <= names.size
+  }
+}
+
+test "the function that gives names may have effects" {
+  collator = Collator(nations.valdria)
+  var asked = List<Int>()
+  found = collator.look_up_by(towns_of(places), town => {
+    asked.push(town.page)
+    town.name
+  }, "c")
+
+  expect (found.start, found.end) == (3, 5) and asked.has(3)
 }

@@ -95,6 +95,11 @@ fn Nation.file(self, spelling: Text, edit filing: Filing) {
   }
 }
 
+pub fn Nation.begins_with(self, name: Str, query: Str) -> Bool {
+  wanted = @filing(query, 1).letters
+  @filing(name, 1).letters.first_items(wanted.size) == wanted
+}
+
 pub fn Nation.heading(self, name: Str) -> Heading {
   (position, _) = @filing(name, 1).letters.first() else return :no_letter
   if position == (@rules.find(:numbers) else -1) { return :numbers }
