@@ -1,6 +1,6 @@
-// Times each way of sorting half a million names, and then some outsized inputs. It exits with 1 if
-// any answer is wrong.
-import collate { Collator, RuleError }
+// Times each way of sorting and indexing half a million names, and then some outsized inputs. It
+// exits with 1 if any answer is wrong.
+import collate { Collator, Heading, RuleError }
 import collate/nations
 import ./names
 
@@ -44,6 +44,52 @@ fn time_sorts(nation: Str, collator: Collator, atlas: [Text]) {
     by_comparisons.sort_with((a, b) => collator.is_before(a, b))
     by_comparisons == sorted
   })
+
+  time_index(nation, collator, sorted)
+}
+
+fn time_index(nation: Str, collator: Collator, sorted: [Text]) {
+  timed("{nation}: sections, and each name's heading", () => {
+    var done = 0, seen = Set<Heading>()
+    for section in collator.sections(sorted) {
+      if section.start != done or seen.has(section.heading) { return false }
+      names_here = sorted[section.start..section.end]
+      if names_here.any(name => collator.heading(name) != section.heading) { return false }
+      seen.add(section.heading)
+      done = section.end
+    }
+
+    done == sorted.size
+  })
+
+  timed("{nation}: looking up each name", () => {
+    for at, name in sorted {
+      found = collator.look_up(sorted, name)
+      if not (found.start <= at < found.end) { return false }
+    }
+
+    true
+  })
+
+  timed("{nation}: lookups against a scan", () => {
+    ["", "t", "the old w", "þ", "ll", "9", "山"].all(query => is_exact(collator, sorted, query))
+  })
+}
+
+// Whether a lookup finds just what a scan does, and looks at no more than two binary searches
+// would.
+fn is_exact(collator: Collator, sorted: [Text], query: Str) -> Bool {
+  var looks = 0
+  found = collator.look_up_by(sorted, name => {
+    looks += 1
+    name
+  }, query)
+
+  for at, name in sorted {
+    if collator.begins_with(name, query) != (found.start <= at < found.end) { return false }
+  }
+
+  looks <= 40
 }
 
 fn time_long_names() {
@@ -69,6 +115,13 @@ fn time_long_names() {
     for skip in 1..=100_000 { count += Int(collator.is_before(ells[skip..], emms[skip..])) }
     count == 100_000
   })
+
+  long: List<Text> = ["{nines}a", "{"-".repeat(20_000_000)}a", ells, "{ells}m"]
+  timed("Sections and a lookup among names of 20 MB", () => {
+    found = collator.look_up(long, ells)
+    collator.sections(long).map(section => section.end) == [1, 2, 4]
+      and (found.start, found.end) == (2, 4)
+  })
 }
 
 fn time_large_rules() {
@@ -80,6 +133,14 @@ fn time_large_rules() {
     Collator(rules).sort(edit sorted)
     sorted == spellings
   })
+
+  filed = spellings.join(" ")
+  for (job, heading, count) in [
+    ("The same with 500,000 headings, and their sections", "heading {filed}", name_count),
+    ("The same under one label of 1 MB", "heading {"7".repeat(1_000_000)} = {filed}", 1),
+  ] {
+    timed(job, () => Collator("{rules}\n{heading}").sections(spellings).size == count)
+  }
 
   long = "a".repeat(1_000_000)
   timed("Compiling a contraction of a million letters", () => {
