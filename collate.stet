@@ -43,6 +43,7 @@ pub type Collator { tables: Tables, headings: Headings }
 pub fn Collator.new(rules: Str) -> Collator fails RuleError {
   claim succeeds == (parser.parse(rules) succeeds)
   claim if succeeds { result.tables.alphabet == parser.parse(rules).alphabet }
+  claim if succeeds { result.headings == parser.parse(rules).headings }
   claim never panics
   claim terminates
 
@@ -129,21 +130,52 @@ pub fn Collator.append_key(self, edit buffer: List<u8>, name: Str, level: Level 
 }
 
 // The heading that a name is printed under. Its first letter decides, as the order reads it.
-pub fn Collator.heading(self, name: Str) -> Heading { @headings.of(index.initial(@tables, name)) }
+pub fn Collator.heading(self, name: Str) -> Heading {
+  claim result == @headings.plain_heading(filing.initial(@tables.alphabet, name))
+  claim never panics
+  claim terminates
+
+  @headings.of(index.initial(@tables, name))
+}
 
 // Each heading that has names, in order. The names have to be sorted, at any level. If they aren't,
 // the answer may be useless, but its positions are still within the list.
-pub fn Collator.sections(self, names: [Text]) -> List<Section> { @sections_by(names, name => name) }
+pub fn Collator.sections(self, names: [Text]) -> List<Section> {
+  claim index.are_end_to_end(result, names.size)
+  claim if index.is_sorted(@tables, names, name => name) {
+    result.all_distinct(section => section.heading) and every section in result {
+      every at in section.start..section.end { @heading(names[at]) == section.heading }
+    }
+  }
+
+  claim never panics
+  claim terminates
+
+  @sections_by(names, name => name)
+}
 
 // The sections of anything that has a name, and is sorted by it.
 pub fn Collator.sections_by<T: Any>(self, items: [T], name_of: fn(T) -> Str) -> List<Section> {
+  claim index.are_end_to_end(result, items.size)
+  claim if index.is_sorted(@tables, items, name_of) {
+    result.all_distinct(section => section.heading) and every section in result {
+      every at in section.start..section.end { @heading(name_of(items[at])) == section.heading }
+    }
+  }
+
+  claim never panics
+  claim terminates
+
   index.sections(@tables, @headings, items, name_of)
 }
 
 // Whether the query's letters are the name's first letters. Accents, case, marks and ignored
 // spellings never count, and a contraction or a number is one whole letter.
 pub fn Collator.begins_with(self, name: Str, query: Str) -> Bool {
+  claim result == filing.begins_with(@tables.alphabet, name, query)
   claim never allocates
+  claim never panics
+  claim terminates
 
   index.begins_with(@tables, name, query)
 }
@@ -151,14 +183,34 @@ pub fn Collator.begins_with(self, name: Str, query: Str) -> Bool {
 // Finds the names that begin with `query`, by binary search. If none does, both positions are where
 // the query would be filed. As for `sections`, the names have to be sorted, at any level.
 pub fn Collator.look_up(self, names: [Text], query: Str) -> Matches {
+  claim result.start <= result.end <= names.size
+  claim if index.is_sorted(@tables, names, name => name) {
+    every at, name in names {
+      (result.start <= at < result.end) == @begins_with(name, query)
+        and (at < result.start) == @is_before(name, query, :letter)
+    }
+  }
+
   claim never allocates
+  claim never panics
+  claim terminates
 
   @look_up_by(names, name => name, query)
 }
 
 // A lookup among anything that has a name, and is sorted by it.
 pub fn Collator.look_up_by<T: Any>(self, items: [T], name_of: fn(T) -> Str, query: Str) -> Matches {
+  claim result.start <= result.end <= items.size
+  claim if index.is_sorted(@tables, items, name_of) {
+    every at, item in items {
+      (result.start <= at < result.end) == @begins_with(name_of(item), query)
+        and (at < result.start) == @is_before(name_of(item), query, :letter)
+    }
+  }
+
   claim never allocates
+  claim never panics
+  claim terminates
 
   index.look_up(@tables, items, name_of, query)
 }

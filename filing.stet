@@ -1,6 +1,6 @@
 // The order that README.md describes, in terms of an alphabet alone. None of this is compiled. It's
 // what the comparison, the keys and the sort are proved to follow, so it calls none of their code.
-part proofs/filing, proofs/numbers
+part proofs/filing, proofs/beginnings, proofs/numbers
 
 import ./weights { Alphabet, Element, Level, Order, Spelling, Tier }
 
@@ -45,6 +45,16 @@ pub spec fn number_order(a: Int, b: Int) -> Order {
 
 pub spec fn byte_order(a: [u8], b: [u8]) -> Order {
   if a == b { :same } else if a.less(b) { :before } else { :after }
+}
+
+// The weight of a name's first letter, which decides its heading, or 0 if it has none.
+pub spec fn initial(alphabet: Alphabet, name: [u8]) -> Int {
+  items(alphabet, name, :letter).first()?.weight else 0
+}
+
+// The query's letters are the name's first letters.
+pub spec fn begins_with(alphabet: Alphabet, name: [u8], query: [u8]) -> Bool {
+  items(alphabet, query, :letter).is_prefix_of(items(alphabet, name, :letter))
 }
 
 // A name is read from the left, a unit at a time.

@@ -6,6 +6,9 @@ import ./names
 
 const name_count = 500_000
 
+// Two binary searches among that many names.
+const most_looks = 40
+
 type WrongAnswer { job: Text }
 
 WrongAnswer is Shown {
@@ -76,12 +79,11 @@ fn time_index(nation: Str, collator: Collator, sorted: [Text]) {
   })
 }
 
-// Whether a lookup finds just what a scan does, and looks at no more than two binary searches
-// would.
+// Whether a lookup finds just what a scan does, without looking at too many names.
 fn is_exact(collator: Collator, sorted: [Text], query: Str) -> Bool {
   var looks = 0
   found = collator.look_up_by(sorted, name => {
-    looks += 1
+    if looks <= most_looks { looks += 1 }  // One too many is enough to know.
     name
   }, query)
 
@@ -89,7 +91,7 @@ fn is_exact(collator: Collator, sorted: [Text], query: Str) -> Bool {
     if collator.begins_with(name, query) != (found.start <= at < found.end) { return false }
   }
 
-  looks <= 40
+  looks <= most_looks
 }
 
 fn time_long_names() {
