@@ -8,7 +8,6 @@ proof fn letters_lead(tables: Tables, a: Str, b: Str, level: Level) {
   claim has_earlier_letters == is_before(tables, a, b, :letter)
 
   key_format.keys_are_in_order(tables.alphabet, a, b, level)
-  key_format.keys_are_in_order(tables.alphabet, a, b, :letter)
 }
 
 proof fn letters_are_in_order<T: Exact>(
@@ -75,6 +74,7 @@ proof fn section_is_next(found: [Section], next: Section, headings: Headings, in
 
   claim are_done(found + [next], headings, initials, next.end)
 
+  // Ranks never fall along the list, so the two at the section's end settle all the others.
   prove every at in next.start..initials.size {
     (headings.plain_heading(initials[at]) == next.heading) == (at < next.end)
   } by {
@@ -96,7 +96,6 @@ proof fn matches_are_a_run<T: Exact>(
     not (is_before(tables, name_of(item), query, :letter)
       and begins_with(tables, name_of(item), query))
   } by {
-    letters_lead(tables, name_of(item), query, :letter)
     filing.matches_stay_together(tables.alphabet, query, name_of(item), name_of(item))
   }
 
@@ -110,8 +109,6 @@ proof fn matches_are_a_run<T: Exact>(
     }
   } by {
     letters_are_in_order(tables, items, name_of, i, j)
-    letters_lead(tables, name_of(items[i]), query, :letter)
-    letters_lead(tables, name_of(items[j]), query, :letter)
     filing.matches_stay_together(tables.alphabet, query, name_of(items[j]), name_of(items[i]))
   }
 }
