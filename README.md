@@ -38,6 +38,54 @@ All but the first take a last argument, the level, which is the finest differenc
 
 `import atlas/collate/nations` has the rules of three sample nations, `valdria`, `skarn` and `ilmare`, whose files in nations/ are good ones to start from. To see them side by side, use `stet run demo/main.stet`.
 
+## An index
+A sorted list can be printed under headings, and searched by the names' first letters.
+
+```stet
+import atlas/collate { Collator }
+import atlas/collate/nations
+
+fn main() {
+  collator = Collator(nations.valdria)
+  var names: List<Text> = ["Zed", "Chasm", "Cyr", "9 Wells", "Xan", "Cairn", "山"]
+  collator.sort(edit names)
+
+  for section in collator.sections(names) {
+    title: Text = match section.heading {
+      :letter(label) => label
+      :numbers => "0-9"
+      :others => "Other"
+      :no_letter => "Unnamed"
+    }
+
+    Console.print("{title}: {names[section.start..section.end].join(", ")}")
+  }
+
+  found = collator.look_up(names, "c")
+  Console.print("Found {names[found.start..found.end].join(" and ")}")
+}
+```
+```text
+0-9: 9 Wells
+C: Cairn, Cyr
+Ch: Chasm
+X-Z: Xan, Zed
+Other: 山
+Found Cairn and Cyr
+```
+
+| Call | What it does |
+|-|-|
+| `heading(name)` | Returns `:letter(label)`, `:numbers`, `:others` for unmentioned characters, or `:no_letter`. |
+| `sections(names)` | Returns each `heading` that has names, in order, with the position where they `start` and the one just past their `end`. |
+| `begins_with(name, query)` | Whether the query's letters are the name's first letters, without allocating. |
+| `look_up(names, query)` | Returns the `start` and `end` of the names that begin with the query, by binary search and without allocating. With no match, both are where the query would be filed. |
+| `sections_by(towns, town => town.name)`, `look_up_by(towns, town => town.name, query)` | The same, for anything that has a name. |
+
+Names and queries are each read as the order reads them: marks and ignored spellings are passed over, the longest contraction wins, and an expansion counts as its parts. A name's first letter decides its heading. In a lookup, accents and case never count, and a contraction or a number is one whole letter, so "c" doesn't find "Chasm", nor "Gate 1" "Gate 10". A query may end between an expansion's parts, and one with no letters finds every name.
+
+The list can be sorted at any level. If it isn't sorted, the answer may be useless, but its positions are still within the list.
+
 ## The rules
 There's one rule to a line, and `#` starts a comment. A *spelling* is one or more characters, but no digits. Each can be defined only once.
 
@@ -84,16 +132,23 @@ Proved, for any rules that are accepted, any names and any level:
 - If two names have the same bytes up to where each has a number, the smaller number comes first, however many digits they have.
 - `sort` leaves the names in order, loses and duplicates none, and keeps ties in the order that they had.
 - Comparing, building a key and `sort` always end and never panic. The same is true of compiling any text as rules.
+- A name's heading depends only on its first letter, as the order reads it. Which heading each letter gets is only tested.
+- In a list that's sorted at any level, every name is in exactly one section, which is its own heading's. No section is empty, and no heading comes twice.
+- `begins_with` is true just when the query's letters are the name's first letters. In a sorted list, `look_up` gives exactly those names, and starts just past the ones whose letters come before the query's.
+- Those four calls always end and never panic, and their positions are within the list even if it isn't sorted.
 
 Where the proofs stop:
 - `sort_by` has the same claims as `sort`, but they're proved only for Ints and for the benchmark's records, and for a function that has no effects. Other items go through the same code, and are only tested.
+- Likewise, `sections_by` and `look_up_by` are proved only for Ints and Texts, and for a function that has no effects.
 - They take Stet's own libraries on trust, including that work which is shared among the cores gives a plain loop's result. They assume that memory doesn't run out.
 - `stet add` still counts some unproved guards and loops. Its quick check doesn't use these proofs, so those guards stay in the built code, though the claims above show that they never fail. A program that says `must not panic` can't be released if it calls `Collator` or `sort`. Put `claim never panics` on your own function that sorts instead.
 
-Checked by the compiler: `compare` and `is_before` never allocate.
+Checked by the compiler: `compare`, `is_before`, `begins_with` and `look_up` never allocate, and nor does `look_up_by` unless your function does.
 
 Only tested:
 - That the parser accepts good rules and gives each spelling the weights that they call for, so that letters are filed as they're listed and an expansion gets its parts' weights. Whole orders and sorts are compared with a slow, plain version (tests/model.tests) on generated nations and names, including large alphabets and long expansions.
+- That each letter gets the label that the rules call for, and that heading rules change no key (tests/headings.tests).
 - That bad rules are refused, at the right line and column (rules/parser.tests, tests/refusals.tests).
 - That keys which were saved still match. On half a million names, every answer matches a digest from before the package was tuned (test/gazetteer.sh).
-- The speed, on half a million names, numbers of 20 million digits and half a million rules, and that a comparison stops once the order is decided (test/full_size.sh).
+- The speed, on half a million names, numbers of 20 million digits and half a million rules, that a comparison stops once the order is decided, and that a lookup looks at no more than 40 of half a million names (test/full_size.sh).
+- That the example of an index prints what's shown (test/readme.sh).
