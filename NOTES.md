@@ -1,7 +1,10 @@
 # Notes
 
 ## Open questions
-None.
+- Should a lookup find a name whose article is followed by what looks like another? With the article
+  `The\s`, "The The Ash" is filed as "The Ash". A reader who leaves its article out types "The Ash",
+  and since a query's article is passed over, that finds the names filed under "Ash" instead. A
+  lookup gives one run of names and can't give both, so for now only "The The Ash" finds it.
 
 ## Rules that must always hold
 1. Comparing two names gives the same answer as comparing their full keys.
@@ -14,10 +17,13 @@ None.
 6. Sorting loses no name, half a million take seconds at most, and a comparison never allocates.
 7. In a sorted list, every name is in exactly one section, which is its own heading's, and no heading
    comes twice.
-8. A lookup gives exactly the names that begin with the query. It never allocates, and looks at a few
-   dozen of half a million names, however many match.
+8. A lookup gives exactly the names that begin with the query, once the article of each is passed
+   over. It never allocates, and looks at a few dozen of half a million names, however many match.
 9. On a list that isn't sorted, sections and lookups still end, with positions inside the list.
 10. Heading rules change no order and no key, and keys that were saved still match.
+11. A name with an article is filed by what follows it, in comparisons, keys, sorts and headings.
+12. Article rules don't change the order of two names that have no article.
+13. Rules with no `article` line give the answers that they gave before there was one, and no slower.
 
 ## Other rules that a user would notice
 - Text isn't normalized, and no case is implied. `é` as one character and as `e` with a combining
@@ -42,3 +48,8 @@ None.
 - A letter gives up its default label if any heading rule names it, even a later one that's refused
   for another reason. It's that rule's fault that is reported.
 - Labels are told apart by their exact characters, so `a` and `A` can label different letters.
+- An article is matched before the name is read as letters, so it can cut a contraction. With
+  `article c`, `chasm` is filed as `hasm`.
+- An ignored character counts when an article is matched. With `ignore -` and `article The\s`,
+  `-The Ash` has no article, and `The -` has one, and no letter.
+- A name that has no article has the same key with or without the article rules.
