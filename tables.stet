@@ -57,7 +57,7 @@ internal fn Tables.new(take alphabet: Alphabet) -> Tables {
   pairs = Pairs(alphabet)
   source: ProofOnly<Alphabet> = proof_only(alphabet)
   all: ProofOnly<List<Spelling>> = proof_only(alphabet.spellings)
-  Alphabet { spellings, numbers, others } = take alphabet
+  Alphabet { spellings, numbers, others, .. } = take alphabet
   in_order = spellings.sorted_by(spelling => spelling.text[..])
   var nodes = List.filled(256, Node {}), weights = List<Weight>(), waiting = List<Branch>()
   spec var paths = child_paths([], 0, 256)

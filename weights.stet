@@ -22,8 +22,9 @@ pub data Spelling { text: Text, elements: List<Element> }
 
 pub data Alphabet {
   spellings: List<Spelling>,
-  numbers: Weight,  // The letter weight that every run of digits shares.
-  others: Weight,   // The one that the characters which the rules never mention share.
+  numbers: Weight,       // The letter weight that every run of digits shares.
+  others: Weight,        // The one that the characters which the rules never mention share.
+  articles: List<Text>,  // A name that starts with one of these is filed by what follows it.
 }
 
 // What the tables take for granted of an alphabet.
@@ -36,6 +37,7 @@ pub spec fn Alphabet.is_valid(self) -> Bool {
     and (every spelling in @spellings { is_word(spelling.text) })
     and (every spelling in @spellings { are_valid(spelling.elements, @numbers, @others) })
     and @spellings.all_distinct(spelling => spelling.text)
+    and every article in @articles { is_word(article) }
 }
 
 pub spec fn is_word(text: [u8]) -> Bool {

@@ -21,6 +21,7 @@ pub type Problem =
   | not_next_letter(Text)
   | label_given_twice(label: Text, first: Place)
   | label_is_default(Text)
+  | listed_twice(article: Text, first: Place)
 
 pub data RuleError { place: Place, problem: Problem }
 
@@ -34,7 +35,7 @@ pub Problem is Shown {
       :invisible_character => `this character can't be seen, so write it as \u{HEX}`
       :bad_escape => `the escapes are \s, \\, \|, \=, \# and \u{HEX}`
       :unknown_rule(word) =>
-        "'{word}' isn't letter, expand, marks, ignore, numbers, others or heading"
+        "'{word}' isn't letter, expand, marks, ignore, numbers, others, heading or article"
       :missing_spelling => "a spelling is missing here"
       :missing_equals => "an expansion needs '=' after its one spelling"
       :unexpected(token) => "'{token}' doesn't belong here"
@@ -49,6 +50,7 @@ pub Problem is Shown {
       :not_next_letter(spelling) => "'{spelling}' isn't filed directly after the letter before it"
       :label_given_twice(label, first) => "the label '{label}' was already given at {first}"
       :label_is_default(label) => "'{label}' is still another letter's label, by default"
+      :listed_twice(article, first) => "the article '{article}' was already listed at {first}"
     }
   }
 }

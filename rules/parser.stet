@@ -29,6 +29,7 @@ type Draft {
   numbers: Placement? = none,
   others: Placement? = none,
   groupings: List<Grouping> = [],
+  articles: Map<Text, Place> = Map(),
 }
   claim @last_letter >= lightest and 1 <= @heaviest_accent <= @definitions.size + 1
   claim @mark_count <= @definitions.size
@@ -40,6 +41,7 @@ type Draft {
     lightest < placed.weight <= @last_letter and placed.weight != @numbers?.weight
   }
   claim every text, _ in @definitions { is_word(text) }
+  claim every article, _ in @articles { is_word(article) }
   claim every _, definition in @definitions {
     fits(definition.meaning, @last_letter, @numbers, @others)
   }
@@ -92,6 +94,7 @@ fn Draft.read_rule(edit self, keyword: Token, edit line: Line) {
     "numbers" => @numbers = @place_group(keyword, @numbers)
     "others" => @others = @place_group(keyword, @others)
     "heading" => @read_heading(edit line)
+    "article" => for word in line.words() { @add_article(word) }
     else => refuse(keyword.place, :unknown_rule(keyword.text))
   }
 }
@@ -136,16 +139,26 @@ fn Draft.define(edit self, word: Token, take meaning: Meaning) {
 
   claim if succeeds { @definitions.size == old @definitions.size + 1 }
 
-  // A spelling that took a digit out of its run would change the number's value.
-  if word.text.bytes.any(byte => byte.is_digit()) {
-    refuse(word.place, :digit_in_spelling(word.text))
-  }
-
+  refuse_digits(word)
   if @definitions.get(word.text) is some(first) {
     refuse(word.place, :defined_twice(word.text, first.place))
   }
 
   @definitions[word.text] = Definition { place: word.place, meaning }
+}
+
+// An article isn't a definition, so another rule may define the same word.
+fn Draft.add_article(edit self, word: Token) {
+  refuse_digits(word)
+  if @articles.get(word.text) is some(first) { refuse(word.place, :listed_twice(word.text, first)) }
+  @articles[word.text] = word.place
+}
+
+// A spelling or an article that took a digit out of its run would change the number's value.
+fn refuse_digits(word: Token) {
+  if word.text.bytes.any(byte => byte.is_digit()) {
+    refuse(word.place, :digit_in_spelling(word.text))
+  }
 }
 
 fn Draft.finish(self) -> Alphabet {
@@ -157,6 +170,7 @@ fn Draft.finish(self) -> Alphabet {
     }),
     numbers: @numbers_weight(),
     others: @others_weight(),
+    articles: @articles.keys(),
   }
 }
 

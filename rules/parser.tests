@@ -38,11 +38,11 @@ test "malformed rules are refused where they go wrong" {
   (rules, message) = each(
     (
       "letter a\n  leter b",
-      "line 2, column 3: 'leter' isn't letter, expand, marks, ignore, numbers, others or heading",
+      "line 2, column 3: 'leter' isn't letter, expand, marks, ignore, numbers, others, heading or article",
     ),
     (
       "| a",
-      "line 1, column 1: '|' isn't letter, expand, marks, ignore, numbers, others or heading",
+      "line 1, column 1: '|' isn't letter, expand, marks, ignore, numbers, others, heading or article",
     ),
     ("letter", "line 1, column 7: a spelling is missing here"),
     ("marks  # none", "line 1, column 6: a spelling is missing here"),
@@ -138,4 +138,25 @@ test "what a heading rule says is checked after every other fault, but its form 
   expect from_line_6("heading x\nexpand y = z").starts_with("line 7, column 12:")
   expect from_line_6("heading x\nheading").starts_with("line 7, column 8:")
   expect from_line_6("heading\nletter a").starts_with("line 6, column 8:")
+}
+
+test "articles can be listed anywhere, and define nothing" {
+  rules = "article The\\s a\nletter a A\narticle L\\u\{27} -\nignore -"
+  expect parse(rules).alphabet.articles == ["The ", "a", "L'", "-"]
+  expect weighed(rules) == weighed("letter a A\nignore -")
+  expect refusal("article a\nexpand x = a").starts_with("line 2, column 12: no rule defines 'a'")
+}
+
+fn from_line_2(lines: Str) -> Text { refusal("letter a A\n{lines}") }
+
+test from_line_2 {
+  "article"                     => "line 2, column 8: a spelling is missing here"
+  "article No1"                 => "line 2, column 9: 'No1' has a digit, and digits are kept for numbers"
+  `article a \u{37}`            => "line 2, column 11: '7' has a digit, and digits are kept for numbers"
+  "article The The"             => "line 2, column 13: the article 'The' was already listed at line 2, column 9"
+  "article é\narticle \\u\{e9}" => "line 3, column 9: the article 'é' was already listed at line 2, column 9"
+  "article a | b"               => "line 2, column 11: '|' doesn't belong here"
+  "article a = b"               => "line 2, column 11: '=' doesn't belong here"
+  "article a A"                 => "accepted"
+  `article The the The\s`       => "accepted"
 }

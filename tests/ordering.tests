@@ -150,6 +150,7 @@ table Word  | text: Str {
   marks     | "\nmarks "
   numbers   | "\nnumbers"
   heading   | "\nheading "
+  article   | "\narticle "
   a         | "a "
   rune      | "ᚠ"
   bar       | "|"

@@ -14,6 +14,9 @@ const faults: List<(Text, Int, Problem)> = [
   (`letter ж\sщ\t`, 12, :bad_escape),
   ("letter жщ\u{2003}", 10, :invisible_character),
   ("heading ж щ = ж", 13, :unexpected("=")),
+  ("article", 8, :missing_spelling),
+  ("article ж щ7", 11, :digit_in_spelling("щ7")),
+  ("article ж | щ", 11, :unexpected("|")),
   ("expand ж щ", 10, :missing_equals),
   ("expand ж = щ", 12, :undefined_part("щ")),
   ("expand ж = ж", 12, :nested_expansion("ж")),
@@ -57,6 +60,21 @@ test "a spelling that any two kinds of rule define is refused, with both places"
         place: Place { line: second + 1, column: second_column },
         problem: :defined_twice("ж", Place { line: first + 1, column: first_column }),
       }
+    }
+  }
+}
+
+test "an article that's listed twice is refused in line order, with both places" (seed: u64) {
+  var rng = random.new(seed)
+  var lines = lines_of(model.any_nation(edit rng))
+  first = rng.between(0, lines.size)
+  lines.insert(first, "article ж")
+  second = rng.between(first + 1, lines.size)
+  lines.insert(second, "article щ ж")
+  for (later_fault, _, _) in faults {
+    expect refusal(lines + [later_fault]) == RuleError {
+      place: Place { line: second + 1, column: 11 },
+      problem: :listed_twice("ж", Place { line: first + 1, column: 9 }),
     }
   }
 }
