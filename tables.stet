@@ -1,8 +1,9 @@
 // The compiled form of an alphabet: a trie over the UTF-8 bytes of its spellings, in one flat list,
 // whose nodes point into one flat list of weights. With it are the Pairs that let most spellings
-// skip it, and the Seams.
+// skip it, the Seams and the Articles.
 part proofs/tables
 
+import ./articles { Articles }
 import ./filing { begins, longest, weights_at }
 import ./packed { Packed }
 import ./pairs { Pairs }
@@ -28,6 +29,7 @@ pub type Tables {
   pub readonly others: Weight,
   pub readonly pairs: Pairs,
   pub readonly seams: Seams,
+  pub readonly articles: Articles,
   pub readonly alphabet: ProofOnly<Alphabet>,
   paths: ProofOnly<List<List<u8>>>,  // The bytes that lead to each node.
 } where nodes.size >= 256 and every node in nodes { node.is_within(nodes.size, weights.size) }
@@ -57,7 +59,7 @@ internal fn Tables.new(take alphabet: Alphabet) -> Tables {
   pairs = Pairs(alphabet)
   source: ProofOnly<Alphabet> = proof_only(alphabet)
   all: ProofOnly<List<Spelling>> = proof_only(alphabet.spellings)
-  Alphabet { spellings, numbers, others, .. } = take alphabet
+  Alphabet { spellings, numbers, others, articles } = take alphabet
   in_order = spellings.sorted_by(spelling => spelling.text[..])
   var nodes = List.filled(256, Node {}), weights = List<Weight>(), waiting = List<Branch>()
   spec var paths = child_paths([], 0, 256)
@@ -92,6 +94,7 @@ internal fn Tables.new(take alphabet: Alphabet) -> Tables {
     others,
     pairs,
     seams: Seams(in_order),
+    articles: Articles(articles),
     alphabet: source,
     paths: proof_only(paths),
   }
