@@ -15,6 +15,9 @@ pub inline fn Articles.size_in(self, name: [u8]) -> Size {
   if @is_empty() { 0 } else { @search(name) }
 }
 
+// What a name is filed by: all that follows its article, or the whole of it if it has none.
+pub inline fn Articles.stem(self, name: [u8]) -> [u8] { name[@size_in(name)..] }
+
 // Each byte of the name narrows down the articles that could still fit. The last byte isn't tried,
 // since something has to follow an article.
 fn Articles.search(self, name: [u8]) -> Size {

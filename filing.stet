@@ -7,8 +7,51 @@ import ./weights { Alphabet, Element, Level, Order, Spelling, Tier }
 // One thing that's weighed. Only a number or an unmentioned character has a detail.
 pub spec data Item { weight: Int, detail: List<u8> = [] }
 
-// Any difference of letter outweighs accents, which outweigh case.
+// A name is filed by its stem. Its article only counts at the spelling level, if the stems tie.
 pub spec fn order(alphabet: Alphabet, a: [u8], b: [u8], level: Level) -> Order {
+  opaque
+
+  (left, right) = (stem(alphabet, a), stem(alphabet, b))
+  if level != :spelling { return literal_order(alphabet, left, right, level) }
+  by_stems = literal_order(alphabet, left, right, :case)
+  if by_stems != :same { return by_stems }
+  if has_article(alphabet, a) == has_article(alphabet, b) { return byte_order(a, b) }
+  if has_article(alphabet, b) { :before } else { :after }
+}
+
+// What follows a name's article, or the whole name if it has none.
+pub spec fn stem(alphabet: Alphabet, name: [u8]) -> [u8] {
+  name[article_size(alphabet.articles, name)..]
+}
+
+pub spec fn has_article(alphabet: Alphabet, name: [u8]) -> Bool {
+  article_size(alphabet.articles, name) > 0
+}
+
+// The size of the longest article that fits, or 0 if none does.
+pub spec fn article_size(articles: [Text], name: [u8]) -> Int {
+  opaque
+
+  decreases articles.size
+
+  claim 0 <= result <= name.size
+  claim result == 0 or any article in articles { fits(article, name) and article.size == result }
+  claim every article in articles {
+    if fits(article, name) { article.size <= result }
+  }
+
+  last = articles.last() else return 0
+  best = article_size(articles[..articles.size - 1], name)
+  if fits(last, name) { max(last.size, best) } else { best }
+}
+
+pub spec fn fits(article: [u8], name: [u8]) -> Bool {
+  begins(name, article) and article.size < name.size
+}
+
+// The order of two texts that are read from their very start, with no article passed over. Any
+// difference of letter outweighs accents, which outweigh case.
+pub spec fn literal_order(alphabet: Alphabet, a: [u8], b: [u8], level: Level) -> Order {
   opaque
 
   by_letters = tier_order(alphabet, a, b, :letter)

@@ -8,7 +8,18 @@ import ./weights { Alphabet, Level, Order, Tier }
 // No name or weight is larger than a Size can be.
 pub const largest = 1 << 56
 
+// The tiers are the stem's. No name starts with the byte 255, so that puts one with an article
+// last.
 pub spec fn key_of(alphabet: Alphabet, name: [u8], level: Level) -> [u8] {
+  opaque
+
+  if not filing.has_article(alphabet, name) { return literal_key(alphabet, name, level) }
+  stem = filing.stem(alphabet, name)
+  if level != :spelling { return literal_key(alphabet, stem, level) }
+  literal_key(alphabet, stem, :case) + [255] + name
+}
+
+pub spec fn literal_key(alphabet: Alphabet, name: [u8], level: Level) -> [u8] {
   opaque
 
   letters = tier_key(alphabet, name, :letter)
@@ -81,11 +92,18 @@ pub proof fn tier_keys_are_in_order(alphabet: Alphabet, a: [u8], b: [u8], tier: 
 }
 
 // Keys are in the order of their names.
-pub proof fn keys_are_in_order(alphabet: Alphabet, a: [u8], b: [u8], level: Level) {
+pub proof fn keys_are_in_order(alphabet: Alphabet, a: Str, b: Str, level: Level) {
   require alphabet.is_valid(), a.size <= largest, b.size <= largest
 
   claim byte_order(key_of(alphabet, a, level), key_of(alphabet, b, level))
     == filing.order(alphabet, a, b, level)
+}
+
+pub proof fn literal_keys_are_in_order(alphabet: Alphabet, a: [u8], b: [u8], level: Level) {
+  require alphabet.is_valid(), a.size <= largest, b.size <= largest
+
+  claim byte_order(literal_key(alphabet, a, level), literal_key(alphabet, b, level))
+    == filing.literal_order(alphabet, a, b, level)
 
   tier_keys_are_in_order(alphabet, a, b, :letter)
   tier_keys_are_in_order(alphabet, a, b, :accent)

@@ -1,9 +1,10 @@
 // A name's sort key is its letter weights, then its accent weights, then its case weights, with a
-// zero byte after each tier, and last of all the name itself.
+// zero byte after each tier, and last of all the name itself. An article has no weights there, but
+// a name that has one gets one more byte before it.
 part proofs/keys
 
 import ./filing { unit_items, unit_size }
-import ./key_format { encoded, key_starts_with_unit, key_of, number_bytes, tier_key }
+import ./key_format { encoded, key_of, key_starts_with_unit, literal_key, number_bytes, tier_key }
 import ./packed { Packed, first_long }
 import ./reader { Reader, read_packed }
 import ./tables { Tables }
@@ -17,11 +18,29 @@ const accents_start = short + 32
 const cases_start = 2 * accents_start
 const draft_size = 4 * accents_start
 
-pub fn append_key(edit key: List<u8>, tables: Tables, name: [u8], level: Level) {
-  claim same as append_plain_key
+// UTF-8 has no such byte, so among names whose weights tie, those without it come first.
+const article_flag: u8 = 255
+
+pub inline fn append_key(edit key: List<u8>, tables: Tables, name: [u8], level: Level) {
   claim never panics
   claim terminates
   claim key == old key + key_of(tables.alphabet, name, level)
+
+  start = tables.articles.size_in(name)
+  if start == 0 { return append_literal_key(edit key, tables, name, level) }
+  append_literal_key(edit key, tables, name[start..], level.up_to_case())
+  if level == :spelling {
+    key.push(article_flag)
+    key.extend(name)
+  }
+}
+
+// The key of a text that's read from its very start, with no article passed over.
+fn append_literal_key(edit key: List<u8>, tables: Tables, name: [u8], level: Level) {
+  claim same as append_plain_key
+  claim never panics
+  claim terminates
+  claim key == old key + literal_key(tables.alphabet, name, level)
 
   var draft = [u8(0); draft_size]
   if draft_key(edit draft, tables, name, level) is some(size) {
@@ -42,7 +61,7 @@ inline fn draft_key(
   proved require every byte in draft { byte == 0 }
 
   claim if result is some(size) {
-    size <= draft_size and draft[..size] == key_of(tables.alphabet, name, level)
+    size <= draft_size and draft[..size] == literal_key(tables.alphabet, name, level)
   }
 
   if name.size >= short { return none }
@@ -78,7 +97,7 @@ inline fn draft_key(
     tier_is_whole(draft, 0, letters, tables.alphabet, name, :letter)
     tier_is_whole(draft, accents_start, accents, tables.alphabet, name, :accent)
     tier_is_whole(draft, cases_start, cases, tables.alphabet, name, :case)
-    unfold key_of(tables.alphabet, name, level)
+    unfold literal_key(tables.alphabet, name, level)
   }
 
   var size = letters + 1
@@ -103,7 +122,7 @@ inline fn move_down(edit draft: [u8; draft_size], start: Size, end: Size, size: 
   for done in 0..=size by 32 { draft.copy32(start + done, end + done) }
 }
 
-// Writes a name's key at the letter level into `buffer` from `start`, and returns where it ends.
+// Writes a stem's key at the letter level into `buffer` from `start`, and returns where it ends.
 // The buffer grows if it needs to, and what's left past the key means nothing.
 pub inline fn write_letter_key(
   edit buffer: List<u8>,
@@ -178,7 +197,7 @@ fn plain_letter_key(tables: Tables, name: [u8]) -> List<u8> {
 
 // Reads a name once for each tier. This works for any name in any alphabet.
 fn append_plain_key(edit key: List<u8>, tables: Tables, name: [u8], level: Level) {
-  claim key == old key + key_of(tables.alphabet, name, level)
+  claim key == old key + literal_key(tables.alphabet, name, level)
 
   for tier in Tier.all[..level.tier_count] { append_tier(edit key, tables, name, tier) }
   if level == :spelling { key.extend(name) }

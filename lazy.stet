@@ -8,10 +8,32 @@ import ./reader { Reader, first_letter, read_packed }
 import ./tables { Tables }
 import ./weights { Alphabet, Level, Order, Tier }
 
-// Most comparisons are decided by the letters at the first byte that differs. That much is inlined
-// into the caller's sort or search, and the rest is a call.
 pub inline fn compare(tables: Tables, a: [u8], b: [u8], level: Level) -> Order {
   claim result == filing.order(tables.alphabet, a, b, level)
+
+  if tables.articles.is_empty() {
+    compare_literally(tables, a, b, level)
+  } else {
+    compare_past_articles(tables, a, b, level)
+  }
+}
+
+fn compare_past_articles(tables: Tables, a: [u8], b: [u8], level: Level) -> Order {
+  claim result == filing.order(tables.alphabet, a, b, level)
+
+  (a_start, b_start) = (tables.articles.size_in(a), tables.articles.size_in(b))
+  by_stems = compare_literally(tables, a[a_start..], b[b_start..], level.up_to_case())
+  if by_stems != :same or level != :spelling { return by_stems }
+  if (a_start == 0) == (b_start == 0) { return compare_bytes(a, b) }
+  if a_start == 0 { :before } else { :after }
+}
+
+// Compares two texts from their very start, with no article passed over.
+//
+// Most comparisons are decided by the letters at the first byte that differs. That much is inlined
+// into the caller's sort or search, and the rest is a call.
+inline fn compare_literally(tables: Tables, a: [u8], b: [u8], level: Level) -> Order {
+  claim result == filing.literal_order(tables.alphabet, a, b, level)
 
   shared = shared_size(a, b)
   prove a[..shared] == b[..shared]
@@ -36,7 +58,7 @@ pub inline fn compare(tables: Tables, a: [u8], b: [u8], level: Level) -> Order {
   compare_after(tables, a, b, shared, level)
 }
 
-pub inline fn is_before(tables: Tables, a: [u8], b: [u8], level: Level) -> Bool {
+pub inline fn is_before(tables: Tables, a: Str, b: Str, level: Level) -> Bool {
   claim result == key_of(tables.alphabet, a, level).less(key_of(tables.alphabet, b, level))
   claim never panics
   claim terminates
@@ -77,7 +99,7 @@ fn compare_after(tables: Tables, a: [u8], b: [u8], shared: Size, level: Level) -
   require shared <= a.size, shared <= b.size
   proved require a[..shared] == b[..shared]
 
-  claim result == filing.order(tables.alphabet, a, b, level)
+  claim result == filing.literal_order(tables.alphabet, a, b, level)
 
   start = tables.seams.back_up(a, b, shared)
 
@@ -122,7 +144,7 @@ fn compare_first_letters(tables: Tables, a: [u8], b: [u8]) -> Order {
 fn break_tie(tables: Tables, a: [u8], b: [u8], level: Level) -> Order {
   proved require tier_order(tables.alphabet, a, b, :letter) == :same
 
-  claim result == filing.order(tables.alphabet, a, b, level)
+  claim result == filing.literal_order(tables.alphabet, a, b, level)
 
   if level == :letter { return :same }
   by_accents = compare_tier(tables, a, b, 0, :accent)

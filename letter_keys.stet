@@ -4,7 +4,7 @@ part proofs/entries, proofs/runs
 import parallel
 import sorted/numbers { sort_u64s }
 import ./filing { begins }
-import ./key_format { tier_key }
+import ./key_format { key_of, tier_key }
 import ./keys
 import ./tables { Tables }
 
@@ -56,11 +56,11 @@ internal fn LetterKeys.new(
   proved require names.size == count and gives(name_at, names)
   proved require every name in names { name.size <= key_format.largest }
 
-  claim result.all == names.map(name => tier_key(tables.alphabet, name, :letter))
+  claim result.all == names.map(name => key_of(tables.alphabet, name, :letter))
   claim never panics
   claim terminates
 
-  spec all = names.map(name => tier_key(tables.alphabet, name, :letter))
+  spec all = names.map(name => key_of(tables.alphabet, name, :letter))
   proof letter_keys_start_no_other(tables, names)
   batches = parallel.filled_by(count.ceil_div(batch_size), number => {
     first = number * batch_size
@@ -74,8 +74,8 @@ internal fn LetterKeys.new(
           and bounds[done + 1] == bounds[done] + all[first + done].size
       }
 
-      name = look_up(name_at, u64(first + at))
-      bounds[at + 1] = keys.write_letter_key(edit bytes, bounds[at], tables, name)
+      stem = tables.articles.stem(look_up(name_at, u64(first + at)))
+      bounds[at + 1] = keys.write_letter_key(edit bytes, bounds[at], tables, stem)
     }
 
     bytes.truncate(bounds[size])

@@ -67,3 +67,8 @@ pub table Level | tier_count: Size {
   case          | 3
   spelling      | 3
 }
+
+// The same level, but no finer than `:case`.
+pub fn Level.up_to_case(self) -> Level {
+  if self == :spelling { :case } else { self }
+}

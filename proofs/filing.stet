@@ -66,7 +66,7 @@ pub proof fn backs_decide(alphabet: Alphabet, a: [u8], b: [u8], at: Int, level: 
   require 0 <= at <= min(a.size, b.size), a[..at] == b[..at]
   require is_seam(alphabet, a, at), is_seam(alphabet, b, at)
 
-  claim order(alphabet, a, b, level) == order(alphabet, a[at..], b[at..], level)
+  claim literal_order(alphabet, a, b, level) == literal_order(alphabet, a[at..], b[at..], level)
 
   prove every tier: Tier {
     tier_order(alphabet, a, b, tier) == tier_order(alphabet, a[at..], b[at..], tier)

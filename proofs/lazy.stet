@@ -61,7 +61,7 @@ proof fn steps_decide(tables: Tables, a: [u8], b: [u8], level: Level) {
 
   require a.size > 0, b.size > 0, left != 0, right != 0, left != right
 
-  claim filing.order(tables.alphabet, a, b, level) == filing.number_order(left, right)
+  claim filing.literal_order(tables.alphabet, a, b, level) == filing.number_order(left, right)
 
   tables.pairs.step_is_right(tables.alphabet, a)
 }

@@ -72,7 +72,7 @@ pub proof fn smaller_number_is_first(
   require alphabet.is_valid(), is_number(a, start, a_end), is_number(b, start, b_end)
   require a[..start] == b[..start], value_of(a[start..a_end]) < value_of(b[start..b_end])
 
-  claim order(alphabet, a, b, level) == :before
+  claim literal_order(alphabet, a, b, level) == :before
 
   number_is_one_item(alphabet, a, start, a_end)
   number_is_one_item(alphabet, b, start, b_end)

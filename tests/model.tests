@@ -12,15 +12,17 @@ pub type Rule =
   | others
   | labels(spellings: List<Text>)
   | heading(label: Text, spellings: List<Text>)
+  | article(Text)
 
 pub data Nation { rules: List<Rule>, spellings: List<Text> }
 
-// A name's letters, accents, cases and characters, to be compared in that order. A letter is the
+// A name's letters, accents, cases and spelling, to be compared in that order. A letter is the
 // position of its rule, with a number's digits or an unmentioned character.
 pub data Filing {
   letters: List<(Int, Text)> = [],
   accents: List<Int> = [],
   cases: List<Int> = [],
+  has_article: Bool = false,
   chars: List<Char> = [],
 }
 
@@ -43,6 +45,7 @@ pub fn Nation.written(self) -> Text {
     :others => "others"
     :labels(spellings) => "heading {words(spellings)}"
     :heading(label, spellings) => "heading {words([label])} = {words(spellings)}"
+    :article(word) => "article {words([word])}"
   })
 
   lines.join("\n")
@@ -54,7 +57,11 @@ fn words(spellings: [Text]) -> Text {
 
 // Keeps only the first `depth` of the four things that are compared.
 pub fn Nation.filing(self, name: Str, depth: Int) -> Filing {
-  var filing = Filing { chars: name.char_list() }, rest = name
+  var filing = Filing {}, rest = name[@article_of(name).size..]
+  if depth == 4 {
+    filing = Filing { has_article: rest != name, chars: name.char_list() }
+  }
+
   while not rest.is_empty() {
     digits = rest.first_bytes(rest.bytes.find_where(byte => not byte.is_digit()) else rest.size)
     fitting = @spellings.filter(spelling => rest.starts_with(spelling))
@@ -74,10 +81,19 @@ pub fn Nation.filing(self, name: Str, depth: Int) -> Filing {
     rest = rest[size..]
   }
 
-  if depth < 4 { filing.chars.clear() }
   if depth < 3 { filing.cases.clear() }
   if depth < 2 { filing.accents.clear() }
   filing
+}
+
+fn Nation.articles(self) -> List<Text> {
+  @rules.filter_map(rule => if rule is :article(word) { some(word) } else { none })
+}
+
+// It's empty if the name has none.
+pub fn Nation.article_of(self, name: Str) -> Text {
+  fitting = @articles().filter(article => name.starts_with(article) and name != article)
+  fitting.max_by(article => article.char_count()) else ""
 }
 
 fn Nation.file(self, spelling: Text, edit filing: Filing) {
@@ -90,7 +106,7 @@ fn Nation.file(self, spelling: Text, edit filing: Filing) {
         for part in parts { @file(part, edit filing) }
       }
       :mark(mark) => if mark == spelling { filing.accents.push(1000 + position) }
-      :ignore(_) | :numbers | :others | :labels(_) | :heading(_, _) => {}
+      :ignore(_) | :numbers | :others | :labels(_) | :heading(_, _) | :article(_) => {}
     }
   }
 }
@@ -255,12 +271,28 @@ pub fn any_headed_nation(edit rng: Rng) -> Nation {
   nation
 }
 
-// Each name is an earlier one with a few characters changed, so that many nearly tie.
+// Adds a few articles on any lines. Some are spellings too, and some are the start of others.
+pub fn Nation.add_any_articles(edit self, edit rng: Rng) {
+  for _ in 0..rng.between(1, 5) {
+    front = pick(edit rng, @articles() + ["", ""])
+    word = front + pick(edit rng, @spellings + characters)
+    if not @articles().has(word) { @rules.insert(rng.between(0, @rules.size), :article(word)) }
+  }
+}
+
+// Each name is an earlier one with a few characters changed, so that many nearly tie. If the nation
+// has articles, some are an earlier one with an article added or changed, or just an article.
 pub fn Nation.any_names(self, edit rng: Rng, count: Size) -> List<Text> {
   pieces = @spellings + @spellings + characters + numerals
   var names: List<Text> = [string_of(edit rng, pieces, rng.below(12))]
   while names.size < count {
     earlier = pick(edit rng, names)
+    if not @articles().is_empty() and rng.chance(0.5) {
+      back = pick(edit rng, [earlier[..], earlier[@article_of(earlier).size..], ""])
+      names.push(pick(edit rng, @articles() + [""]) + back)
+      continue
+    }
+
     front = earlier.first_chars(rng.between(0, earlier.char_count()))
     skipped = earlier.first_chars(front.char_count() + rng.below(4)).size
     names.push("{front}{string_of(edit rng, pieces, rng.below(3))}{earlier[skipped..]}")

@@ -26,6 +26,18 @@ test "keys and comparisons agree with the plain version, in any nation" (seed: u
   expect_plain_order(nation, nation.any_names(edit rng, 24), level)
 }
 
+test "they agree in a nation that has articles" (seed: u64, level: Level) {
+  var rng = random.new(seed)
+  var nation = if rng.chance(0.2) {
+    model.any_large_nation(edit rng)
+  } else {
+    model.any_nation(edit rng)
+  }
+
+  nation.add_any_articles(edit rng)
+  expect_plain_order(nation, nation.any_names(edit rng, 24), level)
+}
+
 test "they agree in a large nation" (seed: u64, level: Level) {
   var rng = random.new(seed)
   nation = model.any_large_nation(edit rng)
@@ -118,6 +130,18 @@ test "so does a sort of records, in a large nation with heavy weights" (seed: u6
   collator = Collator(unused_rules(rng.between(200, 255)) + nation.written())
   collator.sort_by(edit sorted, town => town.0, level)
   expect sorted == towns.sorted_by(town => nation.filing(town.0, Int(level) + 1))
+}
+
+test "so do both, in a nation that has articles" (seed: u64, level: Level, count: u8) {
+  var rng = random.new(seed), nation = model.any_nation(edit rng)
+  nation.add_any_articles(edit rng)
+  names = nation.any_names(edit rng, count)
+  var sorted = copy names, pages = List.filled_by(names.size, page => page)
+  expected = pages.sorted_by(page => nation.filing(names[page], Int(level) + 1))
+  collator = Collator(nation.written())
+  collator.sort(edit sorted, level)
+  collator.sort_by(edit pages, page => names[page], level)
+  expect pages == expected and sorted == expected.map(page => names[page])
 }
 
 test "no three texts form a cycle" (seed: u64, front: Text, ends: [Text; 3], level: Level) {

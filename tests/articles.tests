@@ -1,0 +1,95 @@
+import collate { Collator, Level }
+import random
+import collate/nations
+import ./model
+
+fn valdria() -> Collator {
+  Collator("{nations.valdria}\n" + `article The\s the\s L' De\s De\sLa\s`)
+}
+
+data Town { name: Text, page: Int }
+
+// Expects comparisons, keys and both sorts to agree. A long list is sorted another way, so the
+// sorts get twenty of each name too.
+fn expect_order(collator: Collator, names: [Text]) {
+  for index, first in names {
+    for second in names[index + 1..] {
+      expect collator.key(first) < collator.key(second)
+      expect collator.is_before(first, second) and collator.compare(second, first) == :after
+    }
+  }
+
+  for copies in [1, 20] {
+    expected = names.flat_map(name => List.filled(copies, name))
+    var sorted = expected.reversed(), towns = sorted.map(name => Town { name, page: 1 })
+    collator.sort(edit sorted)
+    collator.sort_by(edit towns, town => town.name)
+    expect sorted == expected and towns.map(town => town.name) == expected
+  }
+}
+
+const places: List<Text> = ["The Ash", "L'Isle", "The Marsh", "Marsh End", "Oak", "Thenby"]
+
+test "a name is filed by what follows its article" { expect_order(valdria(), places) }
+
+test "an article only counts at the spelling level, where a name without one comes first" {
+  collator = valdria()
+  expect_order(collator, ["the wold", "Wold", "The Wold", "the Wold", "Wóld"])
+  expect_order(collator, ["Wold", "Wold-", "De La Wold", "De Wold", "The -Wold", "The Wold"])
+  for level in [Level.letter, :accent, :case] {
+    expect collator.compare("The Wold", "Wold", level) == :same
+    expect collator.key("The Wold", level) == collator.key("Wold", level)
+  }
+}
+
+test "one article is passed over, the longest, at the very start, and only if more follows" {
+  collator = valdria()
+  expect_order(collator, [
+    " The Ash", "De La ", "De Lune", "De La Mer", "Over The Ash", "The", "The ", "The The Ash",
+    "THE Ash",
+  ])
+
+  expect collator.compare("De La ", "La ", :case) == :same
+  expect collator.compare("De La Mer", "Mer", :case) == :same
+}
+
+test "numbers and contractions are read after an article as they are anywhere" {
+  expect_order(valdria(), [
+    "The 9 Wells", "10 Wells", "The Gate 9", "Gate 10", "The Holm", "The Chasm",
+  ])
+}
+
+test "an article's space has to be there, even where spaces are ignored" {
+  expect_order(Collator("{nations.ilmare}\narticle The\\s"), ["The Ash", "Sil", "Theash"])
+  expect_order(Collator(nations.ilmare), ["Sil", "Theash", "The Ash"])
+}
+
+test "an article is matched before a name is read as letters" {
+  expect Collator("{nations.valdria}\narticle c").compare("chasm", "hasm", :case) == :same
+  expect_order(valdria(), ["", "-", "The -", "The Ash", "Oak", "-The Ash"])
+}
+
+test "a name without an article is first, even if it starts with the last character there is" {
+  collator = Collator(`ignore \u{10ffff}` + "\n" + `article \u{0}`)
+  expect_order(collator, ["\u{10ffff}a", "\u{0}a"])
+}
+
+test "a key has the stem's weights, and then a flag and the whole name" {
+  var buffer: List<u8> = [9]
+  Collator("letter a A\narticle L").append_key(edit buffer, "LA")
+  expect buffer == [9, 2, 0, 1, 0, 2, 0, 255, 'L', 'A']
+}
+
+test "article rules change nothing for names that have none" (seed: u64, level: Level) {
+  var rng = random.new(seed), nation = model.any_nation(edit rng)
+  plain = Collator(nation.written())
+  nation.add_any_articles(edit rng)
+  collator = Collator(nation.written())
+  names = nation.any_names(edit rng, 24).filter(name => nation.article_of(name).is_empty())
+  for a in names {
+    expect collator.key(a, level) == plain.key(a, level)
+    for b in names {
+      expect collator.compare(a, b, level) == plain.compare(a, b, level)
+    }
+  }
+}
