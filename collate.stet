@@ -129,7 +129,8 @@ pub fn Collator.append_key(self, edit buffer: List<u8>, name: Str, level: Level 
   keys.append_key(edit buffer, @tables, name, level)
 }
 
-// The heading that a name is printed under. Its first letter decides, as the order reads it.
+// The heading that a name is printed under. Its first letter decides, as the order reads it, so
+// its article is passed over.
 pub fn Collator.heading(self, name: Str) -> Heading {
   claim result == @headings.plain_heading(filing.initial(@tables.alphabet, name))
   claim never panics
@@ -169,8 +170,9 @@ pub fn Collator.sections_by<T: Any>(self, items: [T], name_of: fn(T) -> Str) -> 
   index.sections(@tables, @headings, items, name_of)
 }
 
-// Whether the query's letters are the name's first letters. Accents, case, marks and ignored
-// spellings never count, and a contraction or a number is one whole letter.
+// Whether the query's letters are the name's first letters, once the article of each is passed
+// over. From there on, accents, case, marks and ignored spellings never count, and a contraction or
+// a number is one whole letter.
 pub fn Collator.begins_with(self, name: Str, query: Str) -> Bool {
   claim result == filing.begins_with(@tables.alphabet, name, query)
   claim never allocates

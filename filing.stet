@@ -90,14 +90,15 @@ pub spec fn byte_order(a: [u8], b: [u8]) -> Order {
   if a == b { :same } else if a.less(b) { :before } else { :after }
 }
 
-// The weight of a name's first letter, which decides its heading, or 0 if it has none.
+// The weight of a stem's first letter, which decides its heading, or 0 if it has none.
 pub spec fn initial(alphabet: Alphabet, name: [u8]) -> Int {
-  items(alphabet, name, :letter).first()?.weight else 0
+  items(alphabet, stem(alphabet, name), :letter).first()?.weight else 0
 }
 
-// The query's letters are the name's first letters.
+// The query's letters are the name's first letters, past the article of each.
 pub spec fn begins_with(alphabet: Alphabet, name: [u8], query: [u8]) -> Bool {
-  items(alphabet, query, :letter).is_prefix_of(items(alphabet, name, :letter))
+  wanted = items(alphabet, stem(alphabet, query), :letter)
+  wanted.is_prefix_of(items(alphabet, stem(alphabet, name), :letter))
 }
 
 // A name is read from the left, a unit at a time.

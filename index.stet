@@ -1,5 +1,5 @@
-// What a printed index needs of names. Only their letters count here, and every level files names
-// by their letters first.
+// What a printed index needs of names. Only their stems' letters count here, and every level files
+// names by those first.
 part proofs/index
 
 import ./filing { tier_order }
@@ -29,13 +29,17 @@ pub spec fn are_end_to_end(sections: [Section], size: Int) -> Bool {
     and every section in sections { section.start < section.end <= size }
 }
 
-// The weight of a name's first letter, or 0 if it has none.
+inline fn stem_letters(tables: Tables, name: [u8]) -> Reader {
+  Reader(tables, tables.articles.stem(name), :letter)
+}
+
+// The weight of the first letter past a name's article, or 0 if it has none.
 pub fn initial(tables: Tables, name: [u8]) -> Weight {
   claim result == filing.initial(tables.alphabet, name)
   claim never panics
   claim terminates
 
-  var letters = Reader(tables, name, :letter)
+  var letters = stem_letters(tables, name)
   letters.next().weight
 }
 
@@ -82,7 +86,7 @@ pub fn begins_with(tables: Tables, name: [u8], query: [u8]) -> Bool {
   claim never panics
   claim terminates
 
-  var offered = Reader(tables, name, :letter), wanted = Reader(tables, query, :letter)
+  var offered = stem_letters(tables, name), wanted = stem_letters(tables, query)
   loop {
     invariant wanted.to_come().is_prefix_of(offered.to_come())
       == filing.begins_with(tables.alphabet, name, query)

@@ -1,4 +1,4 @@
-import collate { Collator, Level }
+import collate { Collator, Heading, Level }
 import random
 import collate/nations
 import ./model
@@ -92,4 +92,53 @@ test "article rules change nothing for names that have none" (seed: u64, level: 
       expect collator.compare(a, b, level) == plain.compare(a, b, level)
     }
   }
+}
+
+test "a name is printed under the heading of what follows its article" {
+  collator = valdria()
+  expected: List<(Heading, Size)> = [
+    (:letter("A"), 1),
+    (:letter("I"), 2),
+    (:letter("M"), 4),
+    (:letter("O"), 5),
+    (:letter("T"), 6),
+  ]
+
+  expect collator.sections(places).map(section => (section.heading, section.end)) == expected
+  expect collator.heading("The 9 Wells") == :numbers and collator.heading("The -") == :no_letter
+  expect collator.heading(each("The ", "The The Ash")) == :letter("T")
+}
+
+fn found_in(names: [Text], query: Str) -> (Int, Int) {
+  collator = valdria()
+  found = collator.look_up(names, query)
+  towns = names.map(name => Town { name, page: 1 })
+  expect collator.look_up_by(towns, town => town.name, query) == found
+  for at, name in names {
+    expect collator.begins_with(name, query) == (found.start <= at < found.end)
+  }
+
+  (found.start, found.end)
+}
+
+fn among_places(query: Str) -> (Int, Int) { found_in(places, query) }
+
+test among_places {
+  "ash"       => (0, 1)
+  "The Ash"   => (0, 1)
+  "isl"       => (1, 2)
+  "L'Is"      => (1, 2)
+  "the marsh" => (2, 4)
+  "L'Oak"     => (4, 5)
+  "The"       => (5, 6)
+  "The "      => (5, 5)
+  "THE Ash"   => (5, 5)
+  "The Elm"   => (1, 1)
+  "The -"     => (0, 6)
+}
+
+test "only one article of a query is passed over, as with a name" {
+  names: List<Text> = ["The Ash", "De Lune", "De La Mer", "The The Ash", "THE Ash"]
+  expect found_in(names, "The The A") == (3, 5) and found_in(names, "The A") == (0, 1)
+  expect found_in(names, "De L") == (1, 2) and found_in(names, "De La M") == (2, 3)
 }

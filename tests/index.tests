@@ -38,7 +38,8 @@ test "an empty list has no sections" { expect Collator(nations.valdria).sections
 
 test "each name is in just its own heading's section, in any nation" (seed: u64, level: Level) {
   var rng = random.new(seed)
-  nation = model.any_headed_nation(edit rng)
+  var nation = model.any_headed_nation(edit rng)
+  if each(false, true) { nation.add_any_articles(edit rng) }
   collator = Collator(nation.written())
   var names = nation.any_names(edit rng, 30) + nation.spellings
   collator.sort(edit names, level)
@@ -98,7 +99,8 @@ test "a query may end between an expansion's parts, but not inside a contraction
 
 test "a lookup gives just the plain version's matches, in any nation" (seed: u64, level: Level) {
   var rng = random.new(seed)
-  nation = model.any_headed_nation(edit rng)
+  var nation = model.any_headed_nation(edit rng)
+  if each(false, true) { nation.add_any_articles(edit rng) }
   collator = Collator(nation.written())
   var names = nation.any_names(edit rng, 20)
   strangers = names.split_off(16)
@@ -121,7 +123,8 @@ test "a lookup gives just the plain version's matches, in any nation" (seed: u64
 
 test "a list that isn't sorted gets positions within it" (seed: u64, junk: List<Text>) {
   var rng = random.new(seed)
-  nation = model.any_headed_nation(edit rng)
+  var nation = model.any_headed_nation(edit rng)
+  if each(false, true) { nation.add_any_articles(edit rng) }
   collator = Collator(nation.written())
   names = nation.any_names(edit rng, 30) + nation.spellings + junk
   for section in collator.sections(names) { expect section.start < section.end <= names.size }
