@@ -9,6 +9,9 @@ const name_count = 500_000
 // Two binary searches among that many names.
 const most_looks = 40
 
+// Two names in five have one of these.
+const articles = `article The\s the\s The\sOld\s Upper\s Port\s Saint\s`
+
 type WrongAnswer { job: Text }
 
 WrongAnswer is Shown {
@@ -21,8 +24,10 @@ fn main() {
   time_sorts("Skarn", Collator(nations.skarn), atlas)
   time_sorts("Ilmare", Collator(nations.ilmare), atlas)
   time_sorts("No rules", Collator(""), atlas)
+  time_sorts("Articles", Collator("{nations.valdria}\n{articles}"), atlas)
   time_long_names()
   time_large_rules()
+  time_large_articles()
 }
 
 fn timed(job: Str, is_right: fn() -> Bool fails RuleError) {
@@ -147,6 +152,29 @@ fn time_large_rules() {
   long = "a".repeat(1_000_000)
   timed("Compiling a contraction of a million letters", () => {
     Collator("letter {long}\nletter a").is_before(long, "a")
+  })
+}
+
+fn time_large_articles() {
+  // The articles are in no useful order, and what follows them counts up.
+  gates = List.filled_by(name_count, index => "{in_letters(name_count - index)} {index}")
+  rules = List.filled_by(name_count, index => "article {in_letters(index + 1)}\\s").join("\n")
+  timed("Compiling 500,000 articles, and sorting past them", () => {
+    var sorted = gates.reversed()
+    Collator(rules).sort(edit sorted)
+    sorted == gates
+  })
+
+  long = "z".repeat(1_000_000)
+  ells = "l".repeat(20_000_000)
+  timed("An article of 1 MB, before names of 20 MB", () => {
+    collator = Collator("{nations.valdria}\narticle {long} z")
+    filed: List<Text> = [ells, "z{ells}", "{long}{ells}", "m", long]
+    found = collator.look_up(filed, "{long}ll")
+    filed.map(name => collator.key(name)).is_sorted()
+      and collator.is_before(filed[1], filed[2])
+      and collator.sections(filed).map(section => section.end) == [3, 4, 5]
+      and (found.start, found.end) == (0, 3)
   })
 }
 
