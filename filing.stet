@@ -90,6 +90,10 @@ pub spec fn byte_order(a: [u8], b: [u8]) -> Order {
   if a == b { :same } else if a.less(b) { :before } else { :after }
 }
 
+pub spec fn letter_order(alphabet: Alphabet, a: [u8], b: [u8]) -> Order {
+  tier_order(alphabet, stem(alphabet, a), stem(alphabet, b), :letter)
+}
+
 // The weight of a stem's first letter, which decides its heading, or 0 if it has none.
 pub spec fn initial(alphabet: Alphabet, name: [u8]) -> Int {
   items(alphabet, stem(alphabet, name), :letter).first()?.weight else 0

@@ -2,7 +2,7 @@
 // names by those first.
 part proofs/index
 
-import ./filing { tier_order }
+import ./filing { letter_order }
 import ./headings { Heading, Headings }
 import ./key_format
 import ./lazy { is_before }

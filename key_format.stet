@@ -2,23 +2,26 @@
 // one in filing.stet.
 part proofs/key_format
 
-import ./filing { Item, byte_order, item_order, items, list_order, number_order }
+import ./filing { Item, byte_order, item_order, items, list_order, number_order, stem }
 import ./weights { Alphabet, Level, Order, Tier }
 
 // No name or weight is larger than a Size can be.
 pub const largest = 1 << 56
 
-// The tiers are the stem's. No name starts with the byte 255, so that puts one with an article
-// last.
+// The tiers are the stem's, and at the spelling level the whole name follows them.
 pub spec fn key_of(alphabet: Alphabet, name: [u8], level: Level) -> [u8] {
   opaque
 
-  if not filing.has_article(alphabet, name) { return literal_key(alphabet, name, level) }
-  stem = filing.stem(alphabet, name)
-  if level != :spelling { return literal_key(alphabet, stem, level) }
-  literal_key(alphabet, stem, :case) + [255] + name
+  if level != :spelling { return literal_key(alphabet, stem(alphabet, name), level) }
+  literal_key(alphabet, stem(alphabet, name), :case) + flagged(alphabet, name)
 }
 
+// No text starts with the byte 255, so it puts a name with an article after any without.
+pub spec fn flagged(alphabet: Alphabet, name: [u8]) -> [u8] {
+  if filing.has_article(alphabet, name) { [255] + name } else { name }
+}
+
+// The key of a text that's read from its very start, with no article passed over.
 pub spec fn literal_key(alphabet: Alphabet, name: [u8], level: Level) -> [u8] {
   opaque
 
@@ -93,25 +96,23 @@ pub proof fn tier_keys_are_in_order(alphabet: Alphabet, a: [u8], b: [u8], tier: 
 
 // Keys are in the order of their names.
 pub proof fn keys_are_in_order(alphabet: Alphabet, a: Str, b: Str, level: Level) {
-  require alphabet.is_valid(), a.size <= largest, b.size <= largest
+  require alphabet.is_valid(), a.size <= largest, b.size <= largest, is_utf8(a), is_utf8(b)
 
   claim byte_order(key_of(alphabet, a, level), key_of(alphabet, b, level))
     == filing.order(alphabet, a, b, level)
+
+  stem_keys_decide(alphabet, a, b, level)
+  flags_are_in_order(alphabet, a, b)
 }
 
-pub proof fn literal_keys_are_in_order(alphabet: Alphabet, a: [u8], b: [u8], level: Level) {
+// Where two keys differ at the letter level, they have that order at every level.
+pub proof fn letter_keys_lead(alphabet: Alphabet, a: [u8], b: [u8], level: Level) {
   require alphabet.is_valid(), a.size <= largest, b.size <= largest
 
-  claim byte_order(literal_key(alphabet, a, level), literal_key(alphabet, b, level))
-    == filing.literal_order(alphabet, a, b, level)
+  claim if key_of(alphabet, a, :letter).less(key_of(alphabet, b, :letter)) {
+    key_of(alphabet, a, level).less(key_of(alphabet, b, level))
+  }
 
-  tier_keys_are_in_order(alphabet, a, b, :letter)
-  tier_keys_are_in_order(alphabet, a, b, :accent)
-  tier_keys_are_in_order(alphabet, a, b, :case)
-  (a1, b1) = (tier_key(alphabet, a, :letter), tier_key(alphabet, b, :letter))
-  (a2, b2) = (tier_key(alphabet, a, :accent), tier_key(alphabet, b, :accent))
-  (a3, b3) = (tier_key(alphabet, a, :case), tier_key(alphabet, b, :case))
-  fronts_decide(a1, b1, a2, b2)
-  fronts_decide(a1 + a2, b1 + b2, a3, b3)
-  fronts_decide(a1 + a2 + a3, b1 + b2 + b3, a, b)
+  stem_keys_decide(alphabet, a, b, :letter)
+  stem_keys_decide(alphabet, a, b, level)
 }

@@ -4,7 +4,7 @@ part proofs/entries, proofs/runs
 import parallel
 import sorted/numbers { sort_u64s }
 import ./filing { begins }
-import ./key_format { key_of, tier_key }
+import ./key_format { key_of }
 import ./keys
 import ./tables { Tables }
 

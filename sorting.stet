@@ -5,7 +5,7 @@ part proofs/rearranging, proofs/sorting
 
 import parallel
 import sorted/numbers { sort_u64s }
-import ./key_format { key_of, tier_key }
+import ./key_format { key_of }
 import ./lazy { is_before }
 import ./letter_keys { Entry, LetterKeys, Names, Run, batch_size, gives, look_up }
 import ./tables { Tables }

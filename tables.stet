@@ -36,6 +36,7 @@ pub type Tables {
   claim @alphabet.is_valid() and @numbers == @alphabet.numbers and @others == @alphabet.others
   claim is_trie(@nodes, @paths, @weights, @alphabet.spellings, [])
   claim @seams.cover(@alphabet.spellings) and @pairs.follow(@alphabet)
+  claim @articles.listed == @alphabet.articles
 
 // This is checked once, when the tables are built, so that reading them needs no checks.
 fn Node.is_within(self, node_count: Size, weight_count: Size) -> Bool {

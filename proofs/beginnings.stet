@@ -18,16 +18,15 @@ proof fn fronts_stay_together(front: [Item], a: [Item], b: [Item]) {
 
 // So the names that begin with a query stand together, just after all that are filed before it.
 pub proof fn matches_stay_together(alphabet: Alphabet, query: [u8], a: [u8], b: [u8]) {
-  claim if begins_with(alphabet, a, query) { tier_order(alphabet, a, query, :letter) != :before }
-  claim if tier_order(alphabet, b, a, :letter) != :before
-      and tier_order(alphabet, a, query, :letter) != :before {
-    tier_order(alphabet, b, query, :letter) != :before
+  claim if begins_with(alphabet, a, query) { letter_order(alphabet, a, query) != :before }
+  claim if letter_order(alphabet, b, a) != :before and letter_order(alphabet, a, query) != :before {
+    letter_order(alphabet, b, query) != :before
       and (begins_with(alphabet, a, query) or not begins_with(alphabet, b, query))
   }
 
   fronts_stay_together(
-    items(alphabet, query, :letter),
-    items(alphabet, a, :letter),
-    items(alphabet, b, :letter),
+    items(alphabet, stem(alphabet, query), :letter),
+    items(alphabet, stem(alphabet, a), :letter),
+    items(alphabet, stem(alphabet, b), :letter),
   )
 }

@@ -22,7 +22,7 @@ spec fn none_starts_another(all: [List<u8>]) -> Bool {
 }
 
 proof fn letter_keys_start_no_other(tables: Tables, names: [List<u8>]) {
-  spec all = names.map(name => tier_key(tables.alphabet, name, :letter))
+  spec all = names.map(name => key_of(tables.alphabet, name, :letter))
 
   require every name in names { name.size <= key_format.largest }
 
@@ -31,7 +31,8 @@ proof fn letter_keys_start_no_other(tables: Tables, names: [List<u8>]) {
   prove every i in 0..all.size {
     every j in 0..all.size { all[i] == all[j] or not begins(all[i], all[j]) }
   } by {
-    key_format.tier_keys_are_in_order(tables.alphabet, names[i], names[j], :letter)
+    (a, b) = (filing.stem(tables.alphabet, names[i]), filing.stem(tables.alphabet, names[j]))
+    key_format.tier_keys_are_in_order(tables.alphabet, a, b, :letter)
   }
 }
 

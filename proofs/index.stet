@@ -2,7 +2,7 @@
 part of index
 
 proof fn letters_lead(tables: Tables, a: Str, b: Str, level: Level) {
-  spec has_earlier_letters = tier_order(tables.alphabet, a, b, :letter) == :before
+  spec has_earlier_letters = letter_order(tables.alphabet, a, b) == :before
 
   claim if has_earlier_letters { is_before(tables, a, b, level) }
   claim has_earlier_letters == is_before(tables, a, b, :letter)
@@ -20,11 +20,11 @@ proof fn letters_are_in_order<T: Exact>(
   require 0 <= j < i < items.size
 
   claim if is_sorted(tables, items, name_of) {
-    tier_order(tables.alphabet, name_of(items[i]), name_of(items[j]), :letter) != :before
+    letter_order(tables.alphabet, name_of(items[i]), name_of(items[j])) != :before
   }
 
   prove every level: Level {
-    if tier_order(tables.alphabet, name_of(items[i]), name_of(items[j]), :letter) == :before {
+    if letter_order(tables.alphabet, name_of(items[i]), name_of(items[j])) == :before {
       is_before(tables, name_of(items[i]), name_of(items[j]), level)
     }
   } by {

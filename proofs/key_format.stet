@@ -110,3 +110,55 @@ proof fn lists_are_in_order(alphabet: Alphabet, a: [Item], b: [Item], tier: Tier
     fronts_decide(item_bytes(a[0]), item_bytes(b[0]), a_back, b_back)
   }
 }
+
+proof fn tiers_are_in_order(alphabet: Alphabet, a: [u8], b: [u8], level: Level) {
+  require alphabet.is_valid(), a.size <= largest, b.size <= largest, level != :spelling
+
+  claim is_settled(
+    literal_key(alphabet, a, level),
+    literal_key(alphabet, b, level),
+    filing.literal_order(alphabet, a, b, level),
+  )
+
+  tier_keys_are_in_order(alphabet, a, b, :letter)
+  tier_keys_are_in_order(alphabet, a, b, :accent)
+  tier_keys_are_in_order(alphabet, a, b, :case)
+  (a1, b1) = (tier_key(alphabet, a, :letter), tier_key(alphabet, b, :letter))
+  (a2, b2) = (tier_key(alphabet, a, :accent), tier_key(alphabet, b, :accent))
+  (a3, b3) = (tier_key(alphabet, a, :case), tier_key(alphabet, b, :case))
+  fronts_decide(a1, b1, a2, b2)
+  fronts_decide(a1 + a2, b1 + b2, a3, b3)
+}
+
+// Keys go by their stems, and only then by what follows the tiers.
+proof fn stem_keys_decide(alphabet: Alphabet, a: [u8], b: [u8], level: Level) {
+  spec weighed = if level == :spelling { Level.case } else { level }
+  spec by_stems = filing.literal_order(alphabet, stem(alphabet, a), stem(alphabet, b), weighed)
+
+  require alphabet.is_valid(), a.size <= largest, b.size <= largest
+
+  claim byte_order(key_of(alphabet, a, level), key_of(alphabet, b, level))
+    == if by_stems == :same and level == :spelling {
+      byte_order(flagged(alphabet, a), flagged(alphabet, b))
+    } else {
+      by_stems
+    }
+
+  left = literal_key(alphabet, stem(alphabet, a), weighed)
+  right = literal_key(alphabet, stem(alphabet, b), weighed)
+  tiers_are_in_order(alphabet, stem(alphabet, a), stem(alphabet, b), weighed)
+  difference_decides(left, right)
+  fronts_decide(left, right, flagged(alphabet, a), flagged(alphabet, b))
+}
+
+proof fn flags_are_in_order(alphabet: Alphabet, a: Str, b: Str) {
+  spec a_has_one = filing.has_article(alphabet, a)
+  spec b_has_one = filing.has_article(alphabet, b)
+
+  require is_utf8(a), is_utf8(b)
+
+  claim byte_order(flagged(alphabet, a), flagged(alphabet, b))
+    == if a_has_one == b_has_one { byte_order(a, b) } else if b_has_one { :before } else { :after }
+
+  less_past(flagged(alphabet, a), flagged(alphabet, b), Int(a_has_one and b_has_one))
+}

@@ -60,7 +60,7 @@ proof fn number_is_one_item(alphabet: Alphabet, name: [u8], start: Int, end: Int
     == Item { weight: alphabet.numbers, detail: without_zeros(name[start..end]) }
 }
 
-pub proof fn smaller_number_is_first(
+proof fn smaller_number_is_literally_first(
   alphabet: Alphabet,
   a: [u8],
   b: [u8],
@@ -81,4 +81,36 @@ pub proof fn smaller_number_is_first(
   (left, right) = (without_zeros(a[start..a_end]), without_zeros(b[start..b_end]))
   if left.size == right.size { one_size_goes_by_bytes(left, right) }
   if left.size > right.size { shorter_is_smaller(right, left) }
+}
+
+// An article has no digit, so it ends before the numbers start, and is the same in both names.
+pub proof fn smaller_number_is_first(
+  alphabet: Alphabet,
+  a: [u8],
+  b: [u8],
+  start: Int,
+  a_end: Int,
+  b_end: Int,
+  level: Level,
+) {
+  require alphabet.is_valid(), is_number(a, start, a_end), is_number(b, start, b_end)
+  require a[..start] == b[..start], value_of(a[start..a_end]) < value_of(b[start..b_end])
+
+  claim order(alphabet, a, b, level) == :before
+
+  prove every article in alphabet.articles {
+    fits(article, a) == fits(article, b) and (article.size <= start or not fits(article, a))
+  }
+
+  size = article_size(alphabet.articles, a)
+  prove size <= start and size == article_size(alphabet.articles, b)
+  smaller_number_is_literally_first(
+    alphabet,
+    a[size..],
+    b[size..],
+    start - size,
+    a_end - size,
+    b_end - size,
+    if level == :spelling { :case } else { level },
+  )
 }

@@ -40,7 +40,7 @@ spec fn refines(full: [List<u8>], keys: LetterKeys) -> Bool {
 }
 
 proof fn letters_come_first(tables: Tables, keys: LetterKeys, names: [List<u8>], level: Level) {
-  require keys.all == names.map(name => tier_key(tables.alphabet, name, :letter))
+  require keys.all == names.map(name => key_of(tables.alphabet, name, :letter))
   require every name in names { name.size <= key_format.largest }
 
   claim refines(full_keys(tables, names, level), keys)
@@ -51,8 +51,7 @@ proof fn letters_come_first(tables: Tables, keys: LetterKeys, names: [List<u8>],
     }
   } by {
     unfold keys.is_less(i, j)
-    key_format.tier_keys_are_in_order(tables.alphabet, names[i], names[j], :letter)
-    key_format.keys_are_in_order(tables.alphabet, names[i], names[j], level)
+    key_format.letter_keys_lead(tables.alphabet, names[i], names[j], level)
   }
 }
 
