@@ -253,3 +253,51 @@ pub proof fn Collator.files_numbers_by_value(
 
   filing.smaller_number_is_first(@tables.alphabet, a, b, start, a_end, b_end, level)
 }
+
+// "The Marsh" is filed, headed and found as "Marsh" is, and only comes after it at the spelling
+// level. That takes an article that no longer one beats, and a rest that has none of its own.
+pub proof fn Collator.files_past_an_article(self, name: Str, article: Str, rest: Str, other: Str) {
+  spec listed = @tables.alphabet.articles
+
+  require name.bytes == article.bytes + rest.bytes,
+    rest.size > 0,
+    listed.any(each => each == article)
+  require every each in listed { each.size <= article.size or not filing.fits(each, name) }
+  require every each in listed { not filing.fits(each, rest) }
+
+  claim every level: Level {
+    level == :spelling or @compare(name, other, level) == @compare(rest, other, level)
+  }
+
+  claim @compare(name, rest, :case) == :same and @compare(rest, name) == :before
+  claim @heading(name) == @heading(rest)
+  claim @begins_with(name, other) == @begins_with(rest, other)
+  claim @begins_with(other, name) == @begins_with(other, rest)
+
+  prove filing.article_size(listed, name) == article.size
+  prove filing.article_size(listed, rest) == 0
+}
+
+// Two names that have no article are in the order that the same alphabet gives without articles.
+pub proof fn Collator.leaves_other_names_alone(
+  self,
+  plain: Collator,
+  a: Str,
+  b: Str,
+  level: Level,
+) {
+  require plain.tables.alphabet == weights.Alphabet { ..@tables.alphabet, articles: [] }
+  require every article in @tables.alphabet.articles {
+    not filing.fits(article, a) and not filing.fits(article, b)
+  }
+
+  claim @compare(a, b, level) == plain.compare(a, b, level)
+
+  prove every tier: weights.Tier {
+    filing.tier_order(@tables.alphabet, a, b, tier)
+      == filing.tier_order(plain.tables.alphabet, a, b, tier)
+  } by {
+    filing.articles_weigh_nothing(@tables.alphabet, plain.tables.alphabet, a, tier)
+    filing.articles_weigh_nothing(@tables.alphabet, plain.tables.alphabet, b, tier)
+  }
+}
