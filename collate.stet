@@ -292,12 +292,4 @@ pub proof fn Collator.leaves_other_names_alone(
   }
 
   claim @compare(a, b, level) == plain.compare(a, b, level)
-
-  prove every tier: weights.Tier {
-    filing.tier_order(@tables.alphabet, a, b, tier)
-      == filing.tier_order(plain.tables.alphabet, a, b, tier)
-  } by {
-    filing.articles_weigh_nothing(@tables.alphabet, plain.tables.alphabet, a, tier)
-    filing.articles_weigh_nothing(@tables.alphabet, plain.tables.alphabet, b, tier)
-  }
 }

@@ -38,8 +38,6 @@ proof fn next_bytes_rise(group: [Text], name: [u8], at: Int) {
 
   claim every j in 0..group.size {
     every i in 0..j { byte_at(group[i], at) <= byte_at(group[j], at) }
-  } by {
-    less_past(group[j], group[i], at)
   }
 }
 

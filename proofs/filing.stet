@@ -1,4 +1,4 @@
-// Where a name can be cut, and what can be added to an alphabet, without changing its items.
+// Where a name can be cut without changing its items.
 part of filing
 
 pub proof fn first_unit_leads(alphabet: Alphabet, name: [u8], at: Int, tier: Tier) {
@@ -80,17 +80,4 @@ pub proof fn backs_decide(alphabet: Alphabet, a: [u8], b: [u8], at: Int, level: 
   }
 
   less_past(a, b, at)
-}
-
-pub proof fn articles_weigh_nothing(alphabet: Alphabet, plain: Alphabet, name: [u8], tier: Tier) {
-  require plain == Alphabet { ..alphabet, articles: [] }
-  decreases name.size
-
-  claim items(alphabet, name, tier) == items(plain, name, tier)
-
-  if name.size > 0 {
-    prove unit_size(alphabet, name) == unit_size(plain, name)
-    prove unit_items(alphabet, name, tier) == unit_items(plain, name, tier)
-    articles_weigh_nothing(alphabet, plain, name[unit_size(alphabet, name)..], tier)
-  }
 }

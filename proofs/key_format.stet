@@ -159,6 +159,4 @@ proof fn flags_are_in_order(alphabet: Alphabet, a: Str, b: Str) {
 
   claim byte_order(flagged(alphabet, a), flagged(alphabet, b))
     == if a_has_one == b_has_one { byte_order(a, b) } else if b_has_one { :before } else { :after }
-
-  less_past(flagged(alphabet, a), flagged(alphabet, b), Int(a_has_one and b_has_one))
 }

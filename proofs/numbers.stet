@@ -103,7 +103,6 @@ pub proof fn smaller_number_is_first(
   }
 
   size = article_size(alphabet.articles, a)
-  prove size <= start and size == article_size(alphabet.articles, b)
   smaller_number_is_literally_first(
     alphabet,
     a[size..],
