@@ -82,7 +82,7 @@ Found Cairn and Cyr
 | `look_up(names, query)` | Returns the `start` and `end` of the names that begin with the query, by binary search and without allocating. With no match, both are where the query would be filed. |
 | `sections_by(towns, town => town.name)`, `look_up_by(towns, town => town.name, query)` | The same, for anything that has a name. |
 
-Names and queries are each read as the order reads them: marks and ignored spellings are passed over, the longest contraction wins, and an expansion counts as its parts. A name's first letter decides its heading. In a lookup, accents and case never count, and a contraction or a number is one whole letter, so "c" doesn't find "Chasm", nor "Gate 1" "Gate 10". A query may end between an expansion's parts, and one with no letters finds every name.
+Names and queries are each read as the order reads them: an article, marks and ignored spellings are passed over, the longest contraction wins, and an expansion counts as its parts. A name's first letter decides its heading. In a lookup, accents and case never count, except in matching an article, and a contraction or a number is one whole letter, so "c" doesn't find "Chasm", nor "Gate 1" "Gate 10". A query may end between an expansion's parts, and one with no letters finds every name.
 
 The list can be sorted at any level. If it isn't sorted, the answer may be useless, but its positions are still within the list.
 
@@ -100,15 +100,25 @@ There's one rule to a line, and `#` starts a comment. A *spelling* is one or mor
 | `others` | Characters that no rule mentions are filed here, by code point. Without it, they come after everything else. |
 | `heading A B Ch` | Makes each spelling the label of its letter in an index. Without a heading rule, a letter's label is the first spelling in its own rule. |
 | `heading X-Z = x y z` | Puts letters under one label, which is any one word, even with digits. They have to be listed as they're filed, with no letter, numbers or others between them. |
+| `article The\s the\s L'` | Each word is an article. A name that starts with one is filed by what follows it. |
 
 Heading rules can stand anywhere, and change no order and no key. They can only name spellings that a `letter` rule defines. No letter can be given a heading twice, and no two headings can have the same label, even by default.
 
 Write `\s` for a space, `\u{HEX}` for any character, and `\\`, `\|`, `\=` or `\#` for those four. A character that can't be seen, such as a soft hyphen, has to be escaped. A space is a character like any other, so start with `letter \s` to file "Gate End" before "Gateby".
 
-## The order
-Two names are compared by all their letters, then by all their accents, and then by all their cases, from left to right each time. A name that runs out first comes first. If they still tie, their code points decide. A run of the digits 0 to 9 counts as one letter, and goes by its value, however long it is.
+## Articles
+With `article The\s the\s L'`, "The Marsh" is filed and headed as "Marsh" would be, beside "Marsh End". Article rules can stand anywhere, any number of times. An article is written as a spelling is, and another rule may define the same word, but no article can be listed twice.
 
-A comparison skips the bytes that the names share at the front, backs up until no character, contraction or number is cut (seams.stet), and weighs the rest only until the order is decided (lazy.stet). Spellings are found in a byte trie (tables.stet), so the time is linear in the names' length, times the longest contraction's at worst.
+A name has an article if it starts with one, character for character, and at least one more character follows. So **each form has to be listed**, such as "The" and "the", and so does the space after it, or "Thenby" would be filed as "nby". If several fit, the longest wins. Only one is passed over, and only at the very start.
+
+"The Wold" and "Wold" are the same at the `:letter`, `:accent` and `:case` levels, and at `:spelling` "Wold" comes first.
+
+A query's article is passed over just as a name's is, so "ash" and "The Ash" both find "The Ash". The queries "The" and "The " don't, since they have no article until something follows it, and nor does "THE Ash" unless that form is listed.
+
+## The order
+Each name's article, if it has one, is passed over. Two names are then compared by all their letters, then by all their accents, and then by all their cases, from left to right each time. A name that runs out first comes first. If they still tie, one without an article comes first, and after that the whole names' code points decide. A run of the digits 0 to 9 counts as one letter, and goes by its value, however long it is.
+
+Articles are found by binary search, a byte at a time (articles.stet). A comparison skips the bytes that the names share at the front of what's left, backs up until no character, contraction or number is cut (seams.stet), and weighs the rest only until the order is decided (lazy.stet). Spellings are found in a byte trie (tables.stet), so the time is linear in the names' length, times the longest contraction's at worst.
 
 ## Speed
 Most spellings are looked up by two bytes, without the trie (pairs.stet), and their weights are packed into integers (packed.stet). What doesn't fit, such as a number of over six digits or a letter past about the 245th, takes a plain and slower path with the same answers. A sort builds one letter key per name, sorts those as numbers (letter_keys.stet), and shares a long list among the cores.
@@ -120,21 +130,25 @@ Most spellings are looked up by two bytes, without the trie (pairs.stet), and th
 | Finding each by binary search | 0.65 s |
 | Building every key | 0.06 s |
 
+With a few articles in the rules, a sort takes a little longer, and a comparison about twice as long.
+
 To time it yourself, build the benchmark with `stet build bench/gazetteer.stet -o tmp/gazetteer`, and run tmp/gazetteer.
 
 ## What's proved, and what's tested
-filing.stet states the order that's described above, in terms of the spellings and weights that the parser returns, with no tables and no shortcuts. The proofs start from there, and their claims are in collate.stet.
+filing.stet states the order that's described above, in terms of the spellings, weights and articles that the parser returns, with no tables and no shortcuts. The proofs start from there, and their claims are in collate.stet.
 
 Proved, for any rules that are accepted, any names and any level:
-- `compare` and `is_before` give that order: the longest contraction wins, a spelling counts as all the weights that the parser gave it, and letters outweigh accents, which outweigh case. That covers the trie, the two-byte table, the packed weights, the skipped front and the cut at a seam.
+- `compare` and `is_before` give that order: the longest article that fits is passed over, the longest contraction wins, a spelling counts as all the weights that the parser gave it, and letters outweigh accents, which outweigh case. That covers the trie, the two-byte table, the packed weights, the skipped front and the cut at a seam.
 - Keys are in that order too, whichever way they're built, so `compare` agrees with comparing full keys. `append_key` leaves what was in the buffer alone.
+- A name with an article is filed, headed and looked up as what follows the article would be, if that has no article of its own. The two only differ at the `:spelling` level, where the one with the article comes later.
+- Two names that have no article are in the order that the same weights give with no articles. That article rules change no weight is only tested.
 - Three names never form a cycle, and at the `:spelling` level a name is only the same as itself.
 - If two names have the same bytes up to where each has a number, the smaller number comes first, however many digits they have.
 - `sort` leaves the names in order, loses and duplicates none, and keeps ties in the order that they had.
 - Comparing, building a key and `sort` always end and never panic. The same is true of compiling any text as rules.
-- A name's heading depends only on its first letter, as the order reads it. Which heading each letter gets is only tested.
+- A name's heading depends only on its first letter past any article, as the order reads it. Which heading each letter gets is only tested.
 - In a list that's sorted at any level, every name is in exactly one section, which is its own heading's. No section is empty, and no heading comes twice.
-- `begins_with` is true just when the query's letters are the name's first letters. In a sorted list, `look_up` gives exactly those names, and starts just past the ones whose letters come before the query's.
+- `begins_with` is true just when the query's letters are the name's first letters, past the article of each. In a sorted list, `look_up` gives exactly those names, and starts just past the ones whose letters come before the query's.
 - Those four calls always end and never panic, and their positions are within the list even if it isn't sorted.
 
 Where the proofs stop:
@@ -146,9 +160,10 @@ Where the proofs stop:
 Checked by the compiler: `compare`, `is_before`, `begins_with` and `look_up` never allocate, and nor does `look_up_by` unless your function does.
 
 Only tested:
-- That the parser accepts good rules and gives each spelling the weights that they call for, so that letters are filed as they're listed and an expansion gets its parts' weights. Whole orders and sorts are compared with a slow, plain version (tests/model.tests) on generated nations and names, including large alphabets and long expansions.
+- That the parser accepts good rules and gives each spelling the weights that they call for, so that letters are filed as they're listed and an expansion gets its parts' weights. Whole orders and sorts are compared with a slow, plain version (tests/model.tests) on generated nations and names, including large alphabets, long expansions and articles.
+- That the parser returns the articles that the rules list, and that they change no key of a name that has none (tests/articles.tests).
 - That each letter gets the label that the rules call for, and that heading rules change no key (tests/headings.tests).
 - That bad rules are refused, at the right line and column (rules/parser.tests, tests/refusals.tests).
 - That keys which were saved still match. On half a million names, every answer matches a digest from before the package was tuned (test/gazetteer.sh).
-- The speed, on half a million names, numbers of 20 million digits and half a million rules, that a comparison stops once the order is decided, and that a lookup looks at no more than 40 of half a million names (test/full_size.sh).
+- The speed, on half a million names, numbers of 20 million digits and half a million rules or articles, that a comparison stops once the order is decided, and that a lookup looks at no more than 40 of half a million names (test/full_size.sh).
 - That the example of an index prints what's shown (test/readme.sh).
