@@ -1,0 +1,40 @@
+# Reviews
+
+## 2027-01-06, after articles were added
+No bug found.
+
+Tried, from a program that adds the package:
+- 2,000 generated nations against a separately written model, at every level, on one core and on
+  several. They had overlapping articles, contractions, expansions, marks, grouped headings, escapes,
+  about 250 letters, accents or cases, and numbers of hundreds of digits. Sorts, ties, sections
+  and lookups all matched, as did `compare` and the keys' order for each pair of neighbors.
+- About 50 faulty or odd rules, such as bad escapes, repeated articles, clashing headings and a byte
+  order mark. Each was accepted or refused as README.md and NOTES.md say.
+- Half a million names that are identical, differ only in their article, share 100 bytes, or have a
+  few of 5 MB among them. Each sort took under a second. When all had the same letters, it took about
+  5 s if their accents differed, and 18 s if only their hyphens and apostrophes did.
+- The benchmark, before and after articles, with no `article` line. The digest is the same, and so
+  are the times, within noise.
+
+### A proof that didn't go through
+`stet prove collate.stet` proved 307 claims, but its search reached its limit at index.stet:74. That
+holds up the claims that each name is in its own heading's section and that no heading comes twice.
+`stet prove --thorough` on `Collator.sections_by` stopped at the same step. The gate passed when this
+code landed, and wasn't run for this review, so see whether it still does. No wrong section was seen.
+
+### For the owner to decide
+These follow the rules as they're written, but could hurt a user. The examples use Valdria's rules,
+and 1 to 3 add `article The\s the\s L' De\s De\sLa\s`.
+
+1. A name comes and goes as a reader types it. "De La M" finds "De La Mer", but "De" and "De La "
+   don't, and "De L" and "De La" find "Lake" instead. Nor do "The" and "The " find "The Ash". "The '"
+   finds every name, since it has no letter past its article.
+2. Case counts in a query's article, and nowhere else in a lookup. "l'isle" doesn't find "L'Isle",
+   nor "de la m" "De La Mer", nor "THE ASH" "The Ash". Likewise "L’Isle", with a curly apostrophe, is
+   filed under L. Listing every form is the only remedy.
+3. "The Ash" doesn't find "The The Ash". This is the open question in NOTES.md.
+4. "Élan" typed with a combining accent is filed after "Ezra", and "elan" doesn't find it, though it
+   looks just like the "Élan" that's filed beside "Elan" and is found.
+5. "Gate 1,000" comes before "Gate 3", and "Gate １０", in full-width digits, before "Gate ９".
+6. `#` starts a comment even inside a word. In rules that don't define `c`, `letter c# C#` is
+   accepted, and defines `c` alone.
