@@ -135,34 +135,34 @@ With a few articles in the rules, a sort takes a little longer, and a comparison
 To time it yourself, build the benchmark with `stet build bench/gazetteer.stet -o tmp/gazetteer`, and run tmp/gazetteer.
 
 ## What's proved, and what's tested
-filing.stet states the order that's described above, in terms of the spellings, weights and articles that the parser returns, with no tables and no shortcuts. The proofs start from there, and their claims are in collate.stet.
+The proofs start once the rules have been read. They show that names are filed by the weights, articles and labels that the parser returns. **That those are the ones that your rules call for is only tested.** filing.stet states the order plainly, and the claims are in collate.stet.
 
 Proved, for any rules that are accepted, any names and any level:
-- `compare` and `is_before` give that order: the longest article that fits is passed over, the longest contraction wins, a spelling counts as all the weights that the parser gave it, and letters outweigh accents, which outweigh case. That covers the trie, the two-byte table, the packed weights, the skipped front and the cut at a seam.
-- Keys are in that order too, whichever way they're built, so `compare` agrees with comparing full keys. `append_key` leaves what was in the buffer alone.
-- A name with an article is filed, headed and looked up as what follows the article would be, if that has no article of its own. The two only differ at the `:spelling` level, where the one with the article comes later.
-- Two names that have no article are in the order that the same weights give with no articles. That article rules change no weight is only tested.
+- `compare` and `is_before` give the order that's described above. The longest article that fits is passed over, the longest contraction wins, and letters outweigh accents, which outweigh case.
+- Comparing two names gives the same answer as comparing their keys. `append_key` leaves what was in the buffer alone.
 - Three names never form a cycle, and at the `:spelling` level a name is only the same as itself.
-- If two names have the same bytes up to where each has a number, the smaller number comes first, however many digits they have.
+- If two names are identical up to where each has a number, the smaller number comes first, however many digits they have.
+- A name with an article is filed, headed and looked up as the rest of it would be, unless the rest has an article too. So "The Marsh" ties with "Marsh", except at the `:spelling` level, where "Marsh" comes first.
+- Passing over articles doesn't change the order of two names that have none.
 - `sort` leaves the names in order, loses and duplicates none, and keeps ties in the order that they had.
-- Comparing, building a key and `sort` always end and never panic. The same is true of compiling any text as rules.
-- A name's heading depends only on its first letter past any article, as the order reads it. Which heading each letter gets is only tested.
-- In a list that's sorted at any level, every name is in exactly one section, which is its own heading's. No section is empty, and no heading comes twice.
-- `begins_with` is true just when the query's letters are the name's first letters, past the article of each. In a sorted list, `look_up` gives exactly those names, and starts just past the ones whose letters come before the query's.
-- Those four calls always end and never panic, and their positions are within the list even if it isn't sorted.
+- A name's heading depends only on its first letter, past any article.
+- In a sorted list, every name is in exactly one section, which is its own heading's. No section is empty, and no heading comes twice.
+- `begins_with` is true just when the query's letters are the name's first letters, past the article of each. So a query that stops before the end of a name's article, or right at it, can miss that name.
+- In a sorted list, `look_up` gives exactly the names that begin with the query. With no match, it gives the place where the query's letters would be filed.
+- Even if a list isn't sorted, the positions from `sections` and `look_up` are within it.
+- Every call ends and never panics, including compiling any text as rules.
 
 Where the proofs stop:
-- `sort_by` has the same claims as `sort`, but they're proved only for Ints and for the benchmark's records, and for a function that has no effects. Other items go through the same code, and are only tested.
-- Likewise, `sections_by` and `look_up_by` are proved only for Ints and Texts, and for a function that has no effects.
-- They take Stet's own libraries on trust, including that work which is shared among the cores gives a plain loop's result. They assume that memory doesn't run out.
-- `stet add` still counts some unproved guards and loops. Its quick check doesn't use these proofs, so those guards stay in the built code, though the claims above show that they never fail. A program that says `must not panic` can't be released if it calls `Collator` or `sort`. Put `claim never panics` on your own function that sorts instead.
+- For your own records, `sort_by`, `sections_by` and `look_up_by` are only tested. They have the same claims and run the same code for any items, but are proved only for a few types, and for a function that has no effects. The types are Ints, the benchmark's records for `sort_by`, and Texts for the other two.
+- The proofs take Stet's own libraries on trust, including how they share work among the cores. They assume that memory doesn't run out.
+- `stet add` still reports some unproved guards and loops, because its quick check doesn't use these proofs. So a program that says `must not panic` can't be released if it calls `Collator` or `sort`. Put `claim never panics` on your own function that sorts instead.
 
 Checked by the compiler: `compare`, `is_before`, `begins_with` and `look_up` never allocate, and nor does `look_up_by` unless your function does.
 
 Only tested:
 - That the parser accepts good rules and gives each spelling the weights that they call for, so that letters are filed as they're listed and an expansion gets its parts' weights. Whole orders and sorts are compared with a slow, plain version (tests/model.tests) on generated nations and names, including large alphabets, long expansions and articles.
 - That the parser returns the articles that the rules list, and that they change no key of a name that has none (tests/articles.tests).
-- That each letter gets the label that the rules call for, and that heading rules change no key (tests/headings.tests).
+- That letters, numbers and unmentioned characters get the headings that the rules call for, and that heading rules change no key (tests/headings.tests).
 - That bad rules are refused, at the right line and column (rules/parser.tests, tests/refusals.tests).
 - That keys which were saved still match. On half a million names, every answer matches a digest from before the package was tuned (test/gazetteer.sh).
 - The speed, on half a million names, numbers of 20 million digits and half a million rules or articles, that a comparison stops once the order is decided, and that a lookup looks at no more than 40 of half a million names (test/full_size.sh).
