@@ -40,6 +40,10 @@ test "a pair of letters is filed as one, and the longest contraction wins" {
   ])
 }
 
+test "a spelling can have an escaped #" {
+  expect_order(Collator(`letter c\# C\#` + "\nletter a A"), ["c#", "C#", "a", "c"])
+}
+
 test "a single rune is filed as two letters" {
   expect_order(Collator(rules), ["td", "th", "þ", "Th", "Þ", "þa", "thd", "þt", "tch", "tl"])
   expect is_tied("Þa", "Tha", :case)

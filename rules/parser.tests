@@ -62,6 +62,33 @@ test "malformed rules are refused where they go wrong" {
   expect refusal(rules) == message
 }
 
+test "a # that directly follows a word is refused, and ranks as a bad escape does" {
+  (rules, column) = each(
+    ("letter c# C#", 9),
+    ("letter a A# note", 11),
+    ("numbers# x", 8),
+    (`ignore \s#`, 10),
+    (`letter c\##`, 11),
+    (`letter \\#`, 10),
+    ("letter a a b#", 13),
+    ("leter#", 6),
+    (`letter b# \q`, 9),
+    ("letter b#\rletter c", 9),
+  )
+
+  advice = `'#' can't directly follow a word, so write it as \#, or put a space before a comment`
+  expect refusal(rules) == "line 1, column {column}: {advice}"
+  expect refusal(`letter \q b#`).starts_with("line 1, column 8: the escapes are")
+}
+
+test "any other # starts a comment, which may hold more of them" {
+  expect weighed(each("letter a A #note", "letter a A\t#note", "letter a A # c# too"))
+    == weighed("letter a A")
+  expect weighed("#letter c#") == ""
+  expect refusal(each("letter a |#b", "expand a =#b"))
+    == "line 1, column 11: a spelling is missing here"
+}
+
 test "contradictory rules are refused, and both places are named" {
   (rules, message) = each(
     (
