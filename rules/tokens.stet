@@ -10,6 +10,14 @@ pub type Kind = word | bar | equals
 pub data Token { kind: Kind, text: Text, place: Place, after: Place } where text.size > 0
 
 pub fn tokenize(line: Str, line_number: Int) -> List<Token> {
+  // No word is cut short. Each runs up to a blank, to punctuation or to the end of the line.
+  claim if succeeds {
+    every token in result {
+      token.kind != :word
+        or line.char_list().get(token.after.column - 1) is none | some(' ' | '\t' | '|' | '=')
+    }
+  }
+
   chars = line.char_list()
   var tokens = List<Token>(), at: Size = 0
   while at < chars.size and chars[at] != '#' {

@@ -103,6 +103,25 @@ test "heading rules are refused at just the word where the plain version finds a
   }
 }
 
+test "a # anywhere in a line is refused there, or else cuts no word short" (seed: u64) {
+  var rng = random.new(seed), nation = model.any_headed_nation(edit rng)
+  nation.add_any_articles(edit rng)
+  valid = lines_of(nation)
+  at = rng.below(valid.size)
+  line = valid[at].replace(" | ", "|").replace(" = ", "=")
+  for count in 0..=line.char_count() {
+    front = line.first_chars(count)
+    var marked = copy valid, shortened = copy valid
+    marked[at] = "{front}#{line[front.size..]}#"
+    shortened[at] = front
+    if front.bytes.last() is none | some(' ' | '|' | '=') {
+      expect refusal(marked) == refusal(shortened)
+    } else {
+      expect refusal(marked)?.place == Place { line: at + 1, column: count + 1 }
+    }
+  }
+}
+
 test "a character that can't be seen is accepted in a comment, or if it's escaped" {
   expect refusal(["letter a  # \u{a0}\u{0}\u{202e} \\q", `letter \u{a0} \u{0}`]) is none
 }
