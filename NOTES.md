@@ -24,6 +24,7 @@
 11. A name with an article is filed by what follows it, in comparisons, keys, sorts and headings.
 12. Article rules don't change the order of two names that have no article.
 13. Rules with no `article` line give the answers that they gave before there was one, and no slower.
+14. Rules are never cut short inside a word.
 
 ## Other rules that a user would notice
 - Text isn't normalized, and no case is implied. `é` as one character and as `e` with a combining
@@ -45,6 +46,9 @@
 - Only one fault in the rules is reported: one on the first line that has any, except that an
   expansion's parts are looked up after every line has been read, and what the heading rules say is
   checked after that. A heading rule that fits neither form is reported with its line.
+- Within a line, the first bad escape, unseen character or `#` after a word is reported ahead of any
+  other fault.
+- `|` and `=` aren't words, so a `#` directly after one starts a comment.
 - A letter gives up its default label if any heading rule names it, even a later one that's refused
   for another reason. It's that rule's fault that is reported.
 - Labels are told apart by their exact characters, so `a` and `A` can label different letters.

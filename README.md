@@ -87,7 +87,7 @@ Names and queries are each read as the order reads them: an article, marks and i
 The list can be sorted at any level. If it isn't sorted, the answer may be useless, but its positions are still within the list.
 
 ## The rules
-There's one rule to a line, and `#` starts a comment. A *spelling* is one or more characters, but no digits. Each can be defined only once.
+There's one rule to a line, and `#` starts a comment. A `#` that directly follows a word is refused, so write `c\#` for a spelling that has one, and put a space before a comment. A *spelling* is one or more characters, but no digits. Each can be defined only once.
 
 | Rule | Meaning |
 |-|-|

@@ -22,6 +22,7 @@ pub type Problem =
   | label_given_twice(label: Text, first: Place)
   | label_is_default(Text)
   | listed_twice(article: Text, first: Place)
+  | hash_after_word
 
 pub data RuleError { place: Place, problem: Problem }
 
@@ -51,6 +52,8 @@ pub Problem is Shown {
       :label_given_twice(label, first) => "the label '{label}' was already given at {first}"
       :label_is_default(label) => "'{label}' is still another letter's label, by default"
       :listed_twice(article, first) => "the article '{article}' was already listed at {first}"
+      :hash_after_word =>
+        `'#' can't directly follow a word, so write it as \#, or put a space before a comment`
     }
   }
 }

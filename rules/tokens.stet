@@ -62,7 +62,7 @@ fn read_word(line: [Char], start: Size, line_number: Int) -> (Text, Size) {
     (char, width) = read_char(line[at..], Place { line: line_number, column: at + 1 })
     text.push_char(char)
     at += width
-    if at == line.size or line[at] is ' ' | '\t' | '|' | '=' | '#' { return (text, at) }
+    if at == line.size or line[at] is ' ' | '\t' | '|' | '=' { return (text, at) }
   }
 }
 
@@ -73,6 +73,7 @@ fn read_char(chars: [Char], place: Place) -> (Char, Size) {
   claim if succeeds { 1 <= result.1 <= chars.size }
 
   if chars[0] == '\\' { return read_escape(chars) else refuse(place, :bad_escape) }
+  if chars[0] == '#' { refuse(place, :hash_after_word) }
   if is_invisible(chars[0]) { refuse(place, :invisible_character) }
   (chars[0], 1)
 }

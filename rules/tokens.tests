@@ -14,7 +14,7 @@ test cut {
   ""                    => ""
   "  # only a comment"  => ""
   "letter a\tA"         => "1[letter] 8[a] 10[A]"
-  "á|ᚦ=th#why"          => "1[á] 2| 3[ᚦ] 4= 5[th]"
+  "á|ᚦ=th #why"         => "1[á] 2| 3[ᚦ] 4= 5[th]"
   `\s a\|b \\\=\#`      => `1[ ] 4[a|b] 9[\=#]`
   `\u{e9}t\u{10FFFF} x` => "1[ét\u{10ffff}] 19[x]"
 }

@@ -179,5 +179,6 @@ table Word  | text: Str {
   rune      | "ᚠ"
   bar       | "|"
   equals    | "="
+  hash      | "#"
   backslash | "\\"
 }

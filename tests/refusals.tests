@@ -13,6 +13,7 @@ const faults: List<(Text, Int, Problem)> = [
   ("ignore ж щ7щ", 10, :digit_in_spelling("щ7щ")),
   (`letter ж\sщ\t`, 12, :bad_escape),
   ("letter жщ\u{2003}", 10, :invisible_character),
+  ("letter ж# Ж#", 9, :hash_after_word),
   ("heading ж щ = ж", 13, :unexpected("=")),
   ("article", 8, :missing_spelling),
   ("article ж щ7", 11, :digit_in_spelling("щ7")),
@@ -103,7 +104,19 @@ test "heading rules are refused at just the word where the plain version finds a
   }
 }
 
-test "a # anywhere in a line is refused there, or else cuts no word short" (seed: u64) {
+// The fault when ## follows `front`, which ends inside a word or just after one.
+fn fault_of_two_hashes(front: Str, line: Int) -> RuleError {
+  (before, escape) = front.cut_last('\\')
+  (column, problem) = match escape {
+    some("") => (front.char_count() + 2, Problem.hash_after_word)  // The first # is escaped.
+    some("u" | `u{` | `u{0`) => (before.char_count() + 1, Problem.bad_escape)
+    else => (front.char_count() + 1, Problem.hash_after_word)
+  }
+
+  RuleError { place: Place { line, column }, problem }
+}
+
+test "a # anywhere in a line is refused, or else cuts no word short" (seed: u64) {
   var rng = random.new(seed), nation = model.any_headed_nation(edit rng)
   nation.add_any_articles(edit rng)
   valid = lines_of(nation)
@@ -112,12 +125,12 @@ test "a # anywhere in a line is refused there, or else cuts no word short" (seed
   for count in 0..=line.char_count() {
     front = line.first_chars(count)
     var marked = copy valid, shortened = copy valid
-    marked[at] = "{front}#{line[front.size..]}#"
+    marked[at] = "{front}##{line[front.size..]}"
     shortened[at] = front
     if front.bytes.last() is none | some(' ' | '|' | '=') {
       expect refusal(marked) == refusal(shortened)
     } else {
-      expect refusal(marked)?.place == Place { line: at + 1, column: count + 1 }
+      expect refusal(marked) == fault_of_two_hashes(front, at + 1)
     }
   }
 }
@@ -184,7 +197,7 @@ test "a comment never hides a rule that's shown on a later line" (seed: u64) {
   plain = Collator(nation.written())
   for index, line_break in line_breaks {
     at = rng.between(0, valid.size)
-    comment = ["#", "# Ours", "ignore ж#ᚠ = \\ # |"][rng.below(3)]
+    comment = ["#", "# Ours", "ignore ж #ᚠ = \\ # |"][rng.below(3)]
     var lines = copy valid
     lines.insert(at, "{comment}{line_break}ignore щ")
     if index < 2 {
