@@ -1,11 +1,5 @@
 # Notes
 
-## Open questions
-- Should a lookup find a name whose article is followed by what looks like another? With the article
-  `The\s`, "The The Ash" is filed as "The Ash". A reader who leaves its article out types "The Ash",
-  and since a query's article is passed over, that finds the names filed under "Ash" instead. A
-  lookup gives one run of names and can't give both, so for now only "The The Ash" finds it.
-
 ## Rules that must always hold
 1. Comparing two names gives the same answer as comparing their full keys.
 2. Three names never form a cycle, whatever characters they have, even ones that the rules never

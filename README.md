@@ -82,9 +82,25 @@ Found Cairn and Cyr
 | `look_up(names, query)` | Returns the `start` and `end` of the names that begin with the query, by binary search and without allocating. With no match, both are where the query would be filed. |
 | `sections_by(towns, town => town.name)`, `look_up_by(towns, town => town.name, query)` | The same, for anything that has a name. |
 
-Names and queries are each read as the order reads them: an article, marks and ignored spellings are passed over, the longest contraction wins, and an expansion counts as its parts. A name's first letter decides its heading. In a lookup, accents and case never count, except in matching an article, and a contraction or a number is one whole letter, so "c" doesn't find "Chasm", nor "Gate 1" "Gate 10". A query may end between an expansion's parts, and one with no letters finds every name.
+Names and queries are each read as the order reads them: an article, marks and ignored spellings are passed over, the longest contraction wins, and an expansion counts as its parts. A name's first letter decides its heading. A query may end between an expansion's parts, and one with no letters finds every name.
 
 The list can be sorted at any level. If it isn't sorted, the answer may be useless, but its positions are still within the list.
+
+### What a lookup can miss
+A lookup goes by letters alone, and only the rules can say which spellings are one letter. So **it overlooks accents and case only where the rules say so**:
+
+| Nation | Query | Misses | Because | To find it |
+|-|-|-|-|-|
+| Valdria | "mchale" | "McHale" | `ch` is one letter, and `cH` is two. | Change the rule for ch to `letter ch Ch CH cH`. |
+| Valdria | "elan" | "Élan", typed with a combining accent | No rule mentions U+0301, so it counts as a letter. | Add `marks \u{301}`. |
+| Ilmare | "jade" | "Jade" | No rule mentions `j` or `J`, so they're different letters. | Add `letter j J`. |
+
+Each of those changes where such names are filed too, so sort again, and rebuild any keys that you saved.
+
+A lookup also has these limits:
+- A contraction or a number is one whole letter. In Valdria, "Lon" misses "Long Marsh", "c" misses "Chasm", and "Gate 1" misses "Gate 10".
+- An ignored character breaks a contraction. In Ilmare, "kingshall" misses "Kings Hall".
+- An article is matched character for character, and a query's is passed over too. With `article The\s`, "The Ash" misses "The The Ash", since it asks for the names that are filed under "Ash".
 
 ## The rules
 There's one rule to a line, and `#` starts a comment. A `#` that directly follows a word is refused, so write `c\#` for a spelling that has one, and put a space before a comment. A *spelling* is one or more characters, but no digits. Each can be defined only once.

@@ -171,8 +171,9 @@ pub fn Collator.sections_by<T: Any>(self, items: [T], name_of: fn(T) -> Str) -> 
 }
 
 // Whether the query's letters are the name's first letters, once the article of each is passed
-// over. From there on, accents, case, marks and ignored spellings never count, and a contraction or
-// a number is one whole letter.
+// over. Accents and case are overlooked only where the rules make two spellings one letter, or make
+// an accent a mark. A contraction or a number is one whole letter. A mark or an ignored spelling is
+// no letter, but it still breaks a contraction or a number.
 pub fn Collator.begins_with(self, name: Str, query: Str) -> Bool {
   claim result == filing.begins_with(@tables.alphabet, name, query)
   claim never allocates

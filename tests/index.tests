@@ -97,6 +97,38 @@ test "a query may end between an expansion's parts, but not inside a contraction
   expect valdria.begins_with("Ngai", "ng") and not valdria.begins_with("Nghast", "ng")
 }
 
+fn is_found(rules: Str, name: Text, query: Str) -> Bool {
+  collator = Collator(rules)
+  found = collator.look_up([name], query)
+  expect collator.begins_with(name, query) == (found.start < found.end)
+  found.start < found.end
+}
+
+test "case is overlooked only where the rules make two spellings one letter" {
+  expect not is_found(nations.valdria, "McHale", "mchale")
+  mended = nations.valdria.replace("letter ch Ch CH", "letter ch Ch CH cH")
+  expect is_found(mended, "McHale", "mchale")
+
+  expect not is_found(nations.ilmare, "Jade", "jade")
+  expect is_found("{nations.ilmare}\nletter j J", "Jade", "jade")
+}
+
+test "a combining accent is overlooked only if the rules make it a mark" {
+  name = "E\u{301}lan"
+  expect not is_found(nations.valdria, name, "elan")
+  expect Collator(nations.valdria).is_before("Ezra", name)
+
+  mended = "{nations.valdria}\n" + `marks \u{301}`
+  expect is_found(mended, name, "elan")
+  expect Collator(mended).is_before("Elan", name) and Collator(mended).is_before(name, "Ezra")
+}
+
+test "a query misses a name that has other contractions, or is filed under a second article" {
+  expect not is_found(nations.valdria, "Long Marsh", "Lon")
+  expect not is_found(nations.ilmare, "Kings Hall", "kingshall")
+  expect not is_found("{nations.valdria}\narticle The\\s", "The The Ash", "The Ash")
+}
+
 test "a lookup gives just the plain version's matches, in any nation" (seed: u64, level: Level) {
   var rng = random.new(seed)
   var nation = model.any_headed_nation(edit rng)
