@@ -19,6 +19,8 @@
 12. Article rules don't change the order of two names that have no article.
 13. Rules with no `article` line give the answers that they gave before there was one, and no slower.
 14. Rules are never cut short inside a word.
+15. At the letter, accent and case levels, no key is the start of a different key, so bytes added
+    after two different keys never change their order. The spelling level makes no such promise.
 
 ## Other rules that a user would notice
 - Text isn't normalized, and no case is implied. `é` as one character and as `e` with a combining

@@ -31,10 +31,12 @@ fn main() {
 | `sort_by(edit towns, town => town.name)` | Sorts anything by its name. Ties keep their order. |
 | `compare(a, b)` | Returns `:before`, `:same` or `:after`, without allocating. |
 | `is_before(a, b)` | The same as a Bool, for a search or a sort of your own. |
-| `key(name)` | Returns bytes whose plain order is the nation's. Keys are only comparable if they come from the same rules and level. |
-| `append_key(edit buffer, name)` | Adds that key to a buffer. |
+| `key(name)` | Returns bytes whose plain order is the nation's. Keys are only comparable if they come from the same rules and level. Before you add bytes after one, see below. |
+| `append_key(edit buffer, name)` | Adds that key to a buffer. The same goes for what you add after it. |
 
 All but the first take a last argument, the level, which is the finest difference that counts: `:letter`, `:accent`, `:case`, or by default `:spelling`. So `compare("cat", "Cát", :letter)` is `:same`.
+
+At the `:letter`, `:accent` and `:case` levels, bytes that are added after two different keys never change their order. So a town's key can be followed by its region, to order towns of the same name. **The `:spelling` level, which is the default, makes no such promise**, since one of its keys can be the start of another. In Valdria "Oak" comes before "Oak'", but with "north" after both keys, it comes after.
 
 `import atlas/collate/nations` has the rules of three sample nations, `valdria`, `skarn` and `ilmare`, whose files in nations/ are good ones to start from. To see them side by side, use `stet run demo/main.stet`.
 
@@ -156,6 +158,7 @@ The proofs start once the rules have been read. They show that names are filed b
 Proved, for any rules that are accepted, any names and any level:
 - `compare` and `is_before` give the order that's described above. The longest article that fits is passed over, the longest contraction wins, and letters outweigh accents, which outweigh case.
 - Comparing two names gives the same answer as comparing their keys. `append_key` leaves what was in the buffer alone.
+- Except at the `:spelling` level, no key is the start of a different key, and bytes that are added after two different keys never change their order.
 - Three names never form a cycle, and at the `:spelling` level a name is only the same as itself.
 - If two names are identical up to where each has a number, the smaller number comes first, however many digits they have.
 - A name with an article is filed, headed and looked up as the rest of it would be, unless the rest has an article too. So "The Marsh" ties with "Marsh", except at the `:spelling` level, where "Marsh" comes first.

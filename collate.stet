@@ -110,6 +110,10 @@ pub fn Collator.sort_by<T: Any>(
 
 // Returns bytes whose plain order is the nation's order of names. A key can only be compared with
 // others that were made from the same rules, at the same level.
+//
+// At `:letter`, `:accent` and `:case`, bytes that are added after two different keys never change
+// their order. Careful: `:spelling`, the default, makes no such promise, since one of its keys can
+// be the start of another.
 pub fn Collator.key(self, name: Str, level: Level = :spelling) -> List<u8> {
   claim result == key_format.key_of(@tables.alphabet, name, level)
   claim never panics
@@ -121,6 +125,9 @@ pub fn Collator.key(self, name: Str, level: Level = :spelling) -> List<u8> {
 }
 
 // Adds a name's key to the end of a buffer, so that many keys can share one allocation.
+//
+// As with `key`, what follows two different keys never changes their order at `:letter`, `:accent`
+// or `:case`. Careful: it can at `:spelling`, the default.
 pub fn Collator.append_key(self, edit buffer: List<u8>, name: Str, level: Level = :spelling) {
   claim never panics
   claim terminates
@@ -233,6 +240,24 @@ pub proof fn Collator.has_no_cycle(self, a: Str, b: Str, c: Str, level: Level) {
 // At the default level, two different names never count as one.
 pub proof fn Collator.tells_names_apart(self, a: Str, b: Str) {
   claim (@compare(a, b) == :same) == (a == b)
+}
+
+// Below the spelling level, no key is the start of a different key. So two names that don't tie
+// keep their order, whatever is added after each one's key.
+pub proof fn Collator.keys_can_be_extended(
+  self,
+  a: Str,
+  b: Str,
+  after_a: [u8],
+  after_b: [u8],
+  level: Level,
+) {
+  require level != :spelling
+
+  claim if @key(a, level).is_prefix_of(@key(b, level)) { @key(a, level) == @key(b, level) }
+  claim if @is_before(a, b, level) { (@key(a, level) + after_a).less(@key(b, level) + after_b) }
+
+  key_format.keys_settle_the_order(@tables.alphabet, a, b, after_a, after_b, level)
 }
 
 // Gate 9 comes before Gate 10. If two names are alike up to where each has a number, the smaller

@@ -105,6 +105,30 @@ pub proof fn keys_are_in_order(alphabet: Alphabet, a: Str, b: Str, level: Level)
   flags_are_in_order(alphabet, a, b)
 }
 
+// Below the spelling level, two keys are equal or have a byte that differs, whatever follows them.
+pub proof fn keys_settle_the_order(
+  alphabet: Alphabet,
+  a: [u8],
+  b: [u8],
+  a_back: [u8],
+  b_back: [u8],
+  level: Level,
+) {
+  spec left = key_of(alphabet, a, level)
+  spec right = key_of(alphabet, b, level)
+
+  require alphabet.is_valid(), a.size <= largest, b.size <= largest, level != :spelling
+
+  claim if filing.begins(right, left) { left == right }
+  claim if left.less(right) { (left + a_back).less(right + b_back) }
+
+  tiers_are_in_order(alphabet, stem(alphabet, a), stem(alphabet, b), level)
+  tiers_are_in_order(alphabet, stem(alphabet, b), stem(alphabet, a), level)
+  difference_decides(left, right)
+  difference_decides(right, left)
+  fronts_decide(left, right, a_back, b_back)
+}
+
 // Where two keys differ at the letter level, they have that order at every level.
 pub proof fn letter_keys_lead(alphabet: Alphabet, a: [u8], b: [u8], level: Level) {
   require alphabet.is_valid(), a.size <= largest, b.size <= largest

@@ -1,6 +1,9 @@
 // A name's sort key is its letter weights, then its accent weights, then its case weights, with a
 // zero byte after each tier, and last of all the name itself. An article has no weights there, but
 // a name that has one gets one more byte before it.
+//
+// The zeros keep a key from being the start of a different one, so bytes can be added after it
+// without changing its order. That isn't so at the spelling level, since nothing ends the name.
 part proofs/keys
 
 import ./filing { unit_items, unit_size }

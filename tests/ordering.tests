@@ -1,5 +1,6 @@
 import collate { Collator, Level, Order }
 import random
+import collate/nations
 import ./model
 
 fn order_of<T: Ordered>(a: T, b: T) -> Order {
@@ -142,6 +143,21 @@ test "so do both, in a nation that has articles" (seed: u64, level: Level, count
   collator.sort(edit sorted, level)
   collator.sort_by(edit pages, page => names[page], level)
   expect pages == expected and sorted == expected.map(page => names[page])
+}
+
+test "bytes that are added after two keys don't change their order, below the spelling level" {
+  collator = Collator(nations.valdria)
+  (first, second, level) =
+    each(("Oak", "Oaks", Level.letter), ("Oak", "Óak", :accent), ("oak", "Oak", :case))
+
+  expect collator.key(first, level) + [255] < collator.key(second, level) + [0]
+}
+
+test "at the spelling level they can, since one key can be the start of another" {
+  collator = Collator(nations.valdria)
+  (first, second) = (collator.key("Oak"), collator.key("Oak'"))
+  expect second == first + [39]
+  expect concat([second, "north"]) < concat([first, "north"])
 }
 
 test "no three texts form a cycle" (seed: u64, front: Text, ends: [Text; 3], level: Level) {
