@@ -108,6 +108,30 @@ test "contradictory rules are refused, and both places are named" {
   expect refusal(rules) == message
 }
 
+test "a quoted word has escapes for a backslash and for what can't be seen" {
+  (rules, column, problem) = each(
+    (`letter \u{a}\u{1b} \u{a}\u{1b}`, 20, `'\u{a}\u{1b}' was already defined at line 1, column 8`),
+    (`ignore \u{ad} \u{ad}`, 15, `'\u{ad}' was already defined at line 1, column 8`),
+    (`article \u{7} \u{7}`, 15, `the article '\u{7}' was already listed at line 1, column 9`),
+    (`heading \u{00A0}`, 9, `no letter rule defines '\u{a0}'`),
+    (`heading \u{000}`, 9, `no letter rule defines '\u{0}'`),
+    (`numbers x\u{9}`, 9, `'x\u{9}' doesn't belong here`),
+    (`letter \\u{a} \\u{a}`, 15, `'\\u{a}' was already defined at line 1, column 8`),
+  )
+
+  expect refusal(rules) == "line 1, column {column}: {problem}"
+}
+
+test "any other character is quoted as it is, however it was written" {
+  (rules, column, problem) = each(
+    (`letter \u{e9} \u{e9}`, 15, "'é' was already defined at line 1, column 8"),
+    (`article The\s The\s`, 15, "the article 'The ' was already listed at line 1, column 9"),
+    (`numbers \#\|\='`, 9, "'#|='' doesn't belong here"),
+  )
+
+  expect refusal(rules) == "line 1, column {column}: {problem}"
+}
+
 test "an expansion weighs what its parts do, wherever they're defined" {
   expect weighed("expand Þ = T h\nletter h\nletter t T") == "Þ:3.1.2+2.1.1 h:2.1.1 t:3.1.1 T:3.1.2"
   expect weighed("letter a\nmarks '\nignore -\nexpand á=a - '").ends_with("á:2.1.1+0.2.0")
