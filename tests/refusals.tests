@@ -181,6 +181,50 @@ test "any other character can be written as it is" (drawn: Char) {
   }
 }
 
+fn is_readable(char: Char, unseen: [(Int, Int)]) -> Bool {
+  char == ' ' or not unseen.any(((first, last)) => first <= Int(char) <= last)
+}
+
+// The problem is drawn from its type, so this covers any that's added later.
+test "a refusal is one line with no unseen character, whatever its problem" (error: RuleError) {
+  unseen = unseen_ranges()
+  expect "{error}".char_list().all(char => is_readable(char, unseen))
+}
+
+// Rules for each problem that quotes a word, with @ in the word's place.
+const quoting: List<Text> = [
+  "@",
+  "numbers @",
+  "ignore @7",
+  "ignore @ @",
+  "expand ж = @",
+  "expand @ = @",
+  "heading @",
+  "letter ж @\nheading ж @",
+  "letter @\nletter ж\nheading щ = ж @",
+  "letter ж\nletter щ\nheading @ = ж\nheading @ = щ",
+  "letter @\nletter ж\nheading @ = ж",
+  "article @ @",
+]
+
+test "every message that quotes a word shows which characters it has" (drawn: Char) {
+  unseen = unseen_ranges()
+  (first, last) = unseen[Int(drawn) % unseen.size]
+  for char in [drawn, char_of(first), char_of(last), char_of(last + 1), '\\'] {
+    if char.is_digit() { continue }  // That would be another problem.
+    escape = "\\u\{{Int(char).hex(1)}}"
+    shown = if is_readable(char, unseen) { "{char}".replace(`\`, `\\`) } else { escape }
+    word = "@".repeat(1 + escape.size)  // It takes as many columns as the odd one.
+    for rules in quoting {
+      plain = refusal([rules.replace("@", word)]) else panic("these rules are faulty")
+      odd = refusal([rules.replace("@", "@{escape}")]) else panic("so are these")
+      expect "{plain}".contains(word) and "{odd}" == "{plain}".replace(word, "@{shown}")
+    }
+
+    expect refusal(["numbers {escape}"])?.problem == :unexpected("{char}")
+  }
+}
+
 test "rules whose lines end with CR alone aren't taken for one long comment" {
   found = refusal(["# Backwards", "letter b", "letter a"], "\r")
   expect found
