@@ -21,6 +21,7 @@
 14. Rules are never cut short inside a word.
 15. At the letter, accent and case levels, no key is the start of a different key, so bytes added
     after two different keys never change their order. The spelling level makes no such promise.
+16. A refusal is one line, with no unseen character in it.
 
 ## Other rules that a user would notice
 - Text isn't normalized, and no case is implied. `é` as one character and as `e` with a combining

@@ -124,6 +124,8 @@ Heading rules can stand anywhere, and change no order and no key. They can only 
 
 Write `\s` for a space, `\u{HEX}` for any character, and `\\`, `\|`, `\=` or `\#` for those four. A character that can't be seen, such as a soft hyphen, has to be escaped. A space is a character like any other, so start with `letter \s` to file "Gate End" before "Gateby".
 
+A refusal prints as one line. Where it quotes a word, a tab, a line break or any other character that can't be seen is written as `\u{HEX}`, and a backslash as `\\`. A space stays a space. The `problem` still holds the word's real characters.
+
 ## Articles
 With `article The\s the\s L'`, "The Marsh" is filed and headed as "Marsh" would be, beside "Marsh End". Article rules can stand anywhere, any number of times. An article is written as a spelling is, and another rule may define the same word, but no article can be listed twice.
 
@@ -182,7 +184,7 @@ Only tested:
 - That the parser accepts good rules and gives each spelling the weights that they call for, so that letters are filed as they're listed and an expansion gets its parts' weights. Whole orders and sorts are compared with a slow, plain version (tests/model.tests) on generated nations and names, including large alphabets, long expansions and articles.
 - That the parser returns the articles that the rules list, and that they change no key of a name that has none (tests/articles.tests).
 - That letters, numbers and unmentioned characters get the headings that the rules call for, and that heading rules change no key (tests/headings.tests).
-- That bad rules are refused, at the right line and column (rules/parser.tests, tests/refusals.tests).
+- That bad rules are refused, at the right line and column, and that a refusal is one line with no unseen character in it (rules/parser.tests, tests/refusals.tests).
 - That keys which were saved still match. On half a million names, every answer matches a digest from before the package was tuned (test/gazetteer.sh).
 - The speed, on half a million names, numbers of 20 million digits and half a million rules or articles, that a comparison stops once the order is decided, and that a lookup looks at no more than 40 of half a million names (test/full_size.sh).
 - That the example of an index prints what's shown (test/readme.sh).

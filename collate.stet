@@ -32,7 +32,8 @@ pub type Section = index.Section
 // The position where a lookup's matches `start`, and the one just past their `end`.
 pub type Matches = index.Matches
 
-// Why rules were refused, as a `place` and a `problem`. It prints as "line 3, column 8: …".
+// Why rules were refused, as a `place` and a `problem`. It prints on one line, as
+// "line 3, column 8: …", with escapes for what can't be seen. The problem has the real characters.
 pub type RuleError = errors.RuleError
 pub type Place = errors.Place
 pub type Problem = errors.Problem

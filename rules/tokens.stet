@@ -1,8 +1,6 @@
 // Cuts one line of rules into words and punctuation.
-import unicode
 import ./errors { Place, refuse }
-
-const blank_braille: Char = '\u{2800}'
+import ./visibility { is_invisible }
 
 pub type Kind = word | bar | equals
 
@@ -76,15 +74,6 @@ fn read_char(chars: [Char], place: Place) -> (Char, Size) {
   if chars[0] == '#' { refuse(place, :hash_after_word) }
   if is_invisible(chars[0]) { refuse(place, :invisible_character) }
   (chars[0], 1)
-}
-
-// These would make a rule mean something other than it shows. A no-break space looks like a gap
-// between two spellings but joins them, and a zero-width one makes a spelling that no name has.
-fn is_invisible(char: Char) -> Bool {
-  char.is_space()
-    or char.is_unsafe_to_print()
-    or unicode.is_default_ignorable(char)
-    or char == blank_braille
 }
 
 fn read_escape(chars: [Char]) -> (Char, Size)? {
