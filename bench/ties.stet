@@ -1,0 +1,59 @@
+// Times sorts of names that tie on letters. It exits with 1 if a sort is wrong, or takes more than
+// three times as long as building the names' keys and sorting by those.
+import collate { Collator, Level }
+import random
+import collate/nations
+
+const most_times_keys = 3
+
+// A busy machine can slow any one run, so a sort is only too slow if it is in every try.
+const tries = 3
+
+data Town { name: Text, page: Int }
+
+type Failure = wrong_order(job: Text) | too_slow(job: Text)
+
+fn main() {
+  collator = Collator(nations.valdria)
+  var rng = random.new(2027), names = List.filled_by(500_000, bits => hyphenated(bits))
+  rng.shuffle(edit names)
+  for (level, expected) in [(Level.spelling, names.sorted()), (Level.case, copy names)] {
+    job = "500,000 that differ in hyphens, at the {level} level"
+    if timed_sort(job, collator, names, level) != expected { fail Failure.wrong_order(job) }
+  }
+}
+
+// Has a hyphen after letter k wherever bit k is set.
+fn hyphenated(bits: Int) -> Text {
+  var name = ""
+  for at, letter in "Marshendoverthewater".char_list() {
+    name.add(if ((bits >> at) & 1) == 1 { "{letter}-" } else { "{letter}" })
+  }
+
+  name + " by the Old North Gate"
+}
+
+// Checks a sort of the names, and one of records, against going by keys. Returns the sorted names.
+fn timed_sort(job: Str, collator: Collator, names: [Text], level: Level) -> List<Text> {
+  for _ in 0..tries {
+    var towns = List.filled_by(names.size, page => Town { name: names[page], page })
+    var by_keys = copy towns, sorted = names.list()
+    keys_time = time(() => by_keys.sort_by(town => collator.key(town.name, level)))
+    names_time = time(() => collator.sort(edit sorted, level))
+    towns_time = time(() => collator.sort_by(edit towns, town => town.name, level))
+    Console.print(
+      "{job}: names {names_time.ms()} ms, records {towns_time.ms()} ms, keys {keys_time.ms()} ms"
+    )
+
+    if towns != by_keys or sorted != towns.map(town => town.name) { fail Failure.wrong_order(job) }
+    if max(names_time, towns_time) <= keys_time * most_times_keys { return sorted }
+  }
+
+  fail Failure.too_slow(job)
+}
+
+fn time(work: fn()) -> Duration {
+  start = Clock.monotonic()
+  work()
+  Clock.monotonic() - start
+}
