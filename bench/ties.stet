@@ -11,11 +11,38 @@ const tries = 3
 
 data Town { name: Text, page: Int }
 
+// Each way that names with the same letters can differ.
+type Difference = hyphens | case | accents | marks | zeros | article | nothing
+
 type Failure = wrong_order(job: Text) | too_slow(job: Text)
 
 fn main() {
+  time_each_kind()
+  time_half_a_million()
+}
+
+fn time_each_kind() {
+  count = 40_000
+  collator = Collator("{nations.valdria}\nmarks ^\narticle The\\s the\\s L'")
+  var rng = random.new(2027)
+  for difference in Difference.all {
+    for tie_size in [2, 3, 16, 500, count] {
+      var names = List.filled_by(count, index => {
+        "{spelled(difference, rng.below(1 << 20))} {index / tie_size}"
+      })
+
+      rng.shuffle(edit names)
+      for level in Level.all {
+        job = "Ties of {tie_size} that differ in {difference}, at the {level} level"
+        _ = timed_sort(job, collator, names, level)
+      }
+    }
+  }
+}
+
+fn time_half_a_million() {
   collator = Collator(nations.valdria)
-  var rng = random.new(2027), names = List.filled_by(500_000, bits => hyphenated(bits))
+  var rng = random.new(2027), names = List.filled_by(500_000, bits => spelled(:hyphens, bits))
   rng.shuffle(edit names)
   for (level, expected) in [(Level.spelling, names.sorted()), (Level.case, copy names)] {
     job = "500,000 that differ in hyphens, at the {level} level"
@@ -23,14 +50,30 @@ fn main() {
   }
 }
 
-// Has a hyphen after letter k wherever bit k is set.
-fn hyphenated(bits: Int) -> Text {
-  var name = ""
-  for at, letter in "Marshendoverthewater".char_list() {
-    name.add(if ((bits >> at) & 1) == 1 { "{letter}-" } else { "{letter}" })
+// One of a name's spellings, which `bits` chooses.
+fn spelled(difference: Difference, bits: Int) -> Text {
+  word = "Marshendoverthewater"
+  front: Text = match difference {
+    :hyphens => changed(word, bits, letter => "{letter}-")
+    :case => changed(word, bits, letter => letter.upper_ascii())
+    :accents => changed("a".repeat(20), bits, _ => "á")
+    :marks => changed(word, bits, letter => "{letter}^")
+    :zeros => "{word} {"0".repeat(bits % 5)}7"
+    :article => ["", "The ", "the ", "L'"][bits % 4] + word
+    :nothing => word
   }
 
-  name + " by the Old North Gate"
+  "{front} by the Old North Gate"
+}
+
+// Changes letter k wherever bit k is set.
+fn changed(word: Str, bits: Int, change: fn(Str) -> Text) -> Text {
+  var name = ""
+  for at, letter in word.char_list() {
+    name.add(if ((bits >> at) & 1) == 1 { change("{letter}") } else { "{letter}" })
+  }
+
+  name
 }
 
 // Checks a sort of the names, and one of records, against going by keys. Returns the sorted names.
