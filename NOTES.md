@@ -22,6 +22,8 @@
 15. At the letter, accent and case levels, no key is the start of a different key, so bytes added
     after two different keys never change their order. The spelling level makes no such promise.
 16. A refusal is one line, with no unseen character in it.
+17. A sort keeps ties in their order. On names that tie on letters, it takes at most about three
+    times as long as building their keys and sorting those.
 
 ## Other rules that a user would notice
 - Text isn't normalized, and no case is implied. `é` as one character and as `e` with a combining

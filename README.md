@@ -141,7 +141,7 @@ Each name's article, if it has one, is passed over. Two names are then compared 
 Articles are found by binary search, a byte at a time (articles.stet). A comparison skips the bytes that the names share at the front of what's left, backs up until no character, contraction or number is cut (seams.stet), and weighs the rest only until the order is decided (lazy.stet). Spellings are found in a byte trie (tables.stet), so the time is linear in the names' length, times the longest contraction's at worst.
 
 ## Speed
-Most spellings are looked up by two bytes, without the trie (pairs.stet), and their weights are packed into integers (packed.stet). What doesn't fit, such as a number of over six digits or a letter past about the 245th, takes a plain and slower path with the same answers. A sort builds one letter key per name, sorts those as numbers (letter_keys.stet), and shares a long list among the cores.
+Most spellings are looked up by two bytes, without the trie (pairs.stet), and their weights are packed into integers (packed.stet). What doesn't fit, such as a number of over six digits or a letter past about the 245th, takes a plain and slower path with the same answers. A sort builds one letter key per name, sorts those as numbers (letter_keys.stet), and shares a long list among the cores. Names that tie on letters are then sorted by their full keys, which takes more memory, unless they're identical or are a few with one odd name among them. So even half a million that differ only in their hyphens sort in about 0.6 s, much as they would by `key`.
 
 | For half a million made-up names | Time |
 |-|-|
@@ -187,4 +187,5 @@ Only tested:
 - That bad rules are refused, at the right line and column, and that a refusal is one line with no unseen character in it (rules/parser.tests, tests/refusals.tests).
 - That keys which were saved still match. On half a million names, every answer matches a digest from before the package was tuned (test/gazetteer.sh).
 - The speed, on half a million names, numbers of 20 million digits and half a million rules or articles, that a comparison stops once the order is decided, and that a lookup looks at no more than 40 of half a million names (test/full_size.sh).
+- That a sort of names that tie on letters takes at most three times as long as going by their keys (test/ties.sh).
 - That the example of an index prints what's shown (test/readme.sh).

@@ -77,8 +77,9 @@ pub inline fn Collator.is_before(self, a: Str, b: Str, level: Level = :spelling)
   lazy.is_before(@tables, a, b, level)
 }
 
-// Sorts names in place. It needs room for about the name's size and 16 bytes more, for each name.
-// A long list is shared among the cores, with the same result on any number of them.
+// Sorts names in place. It needs room for about the name's size and 16 bytes more, for each name,
+// and for the full keys of names that tie on letters. A long list is shared among the cores, with
+// the same result on any number of them.
 pub fn Collator.sort(self, edit names: [Text], level: Level = :spelling) {
   claim is_permutation(names, old names)
   claim names.sorted((a, b) => lazy.is_before(@tables, a, b, level))

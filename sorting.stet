@@ -1,11 +1,12 @@
 // Sorts many names. Comparing them pairwise would weigh each name's letters some twenty times, so
-// they're weighed once, into keys. Only the names whose letters tie go on to the lazy comparison. A
-// long list is shared among the cores.
+// they're weighed once, into keys. Only the names whose letters tie are weighed any further. A long
+// list is shared among the cores.
 part proofs/rearranging, proofs/sorting
 
 import parallel
 import sorted/numbers { sort_u64s }
 import ./key_format { key_of }
+import ./keys { append_key }
 import ./lazy { is_before }
 import ./letter_keys { Entry, LetterKeys, Names, Run, batch_size, gives, look_up }
 import ./tables { Tables }
@@ -16,6 +17,9 @@ const few = 32
 
 // How many swaps are under way at once, so that their waits for memory overlap.
 const swaps_at_once = 256
+
+// A name's index, and where its full key is in a buffer.
+data Keyed { index: u64, start: Size, end: Size }
 
 pub fn sort(tables: Tables, edit names: [Text], level: Level) {
   claim is_permutation(names, old names)
@@ -205,7 +209,33 @@ fn finish_part(
   }
 }
 
+// Sorts the indexes of names that have the same letters.
 inline fn sort_tie(
+  tables: Tables,
+  edit tie: [u64],
+  name_at: pure fn(Size) -> Str,
+  names: Names,
+  level: Level,
+) {
+  proved require gives(name_at, names)
+  proved require is_rising(tie, 0, tie.size) and every index in tie { index < names.size }
+
+  claim is_finished(tie, old tie, full_keys(tables, names, level))
+
+  first = look_up(name_at, tie.first() else return)
+  unlike_first = tie.count(index => look_up(name_at, index) != first)
+  if unlike_first == 0 { return }
+
+  // A lone odd name takes at most one slow comparison with each of the rest. Most of an ordinary
+  // list's ties are like that, and if its names are long, their keys would cost more.
+  if unlike_first == 1 and tie.size <= few {
+    sort_lazily(tables, edit tie, name_at, names, level)
+  } else {
+    sort_by_full_keys(tables, edit tie, name_at, names, level)
+  }
+}
+
+inline fn sort_lazily(
   tables: Tables,
   edit tie: [u64],
   name_at: pure fn(Size) -> Str,
@@ -232,6 +262,35 @@ inline fn sort_tie(
     (a, b) => is_before(tables, look_up(name_at, a), look_up(name_at, b), level),
   )
   tie.sort_with((a, b) => is_before(tables, look_up(name_at, a), look_up(name_at, b), level))
+}
+
+fn sort_by_full_keys(
+  tables: Tables,
+  edit tie: [u64],
+  name_at: pure fn(Size) -> Str,
+  names: Names,
+  level: Level,
+) {
+  proved require gives(name_at, names)
+  proved require is_rising(tie, 0, tie.size) and every index in tie { index < names.size }
+
+  claim is_finished(tie, old tie, full_keys(tables, names, level))
+
+  var bytes = List<u8>(), keyed = List<Keyed>(), start: Size = 0
+  keyed.reserve(tie.size)
+  for at, index in tie {
+    // A name that repeats the one before it shares its key.
+    name = look_up(name_at, index)
+    if at == 0 or name != look_up(name_at, tie[at - 1]) {
+      start = bytes.size
+      append_key(edit bytes, tables, name, level)
+    }
+
+    keyed.push(Keyed { index, start, end: bytes.size })
+  }
+
+  keyed.sort_by(each => bytes[each.start..each.end])
+  for at, each in keyed { tie[at] = each.index }
 }
 
 // Puts the item from sources[i] at i, for every i.
