@@ -276,9 +276,14 @@ fn sort_by_full_keys(
 
   claim is_finished(tie, old tie, full_keys(tables, names, level))
 
+  spec full = full_keys(tables, names, level)
   var bytes = List<u8>(), keyed = List<Keyed>(), start: Size = 0
   keyed.reserve(tie.size)
   for at, index in tie {
+    invariant keyed.size == at and every done in 0..at { keyed[done].index == tie[done] }
+    invariant every each in keyed { each.has_its_key(bytes, full) }
+    invariant at == 0 or (keyed[at - 1].start == start and keyed[at - 1].end == bytes.size)
+
     // A name that repeats the one before it shares its key.
     name = look_up(name_at, index)
     if at == 0 or name != look_up(name_at, tie[at - 1]) {
@@ -289,8 +294,10 @@ fn sort_by_full_keys(
     keyed.push(Keyed { index, start, end: bytes.size })
   }
 
+  spec unsorted = keyed
   keyed.sort_by(each => bytes[each.start..each.end])
   for at, each in keyed { tie[at] = each.index }
+  proof keyed_sort_finishes(tie, old tie, keyed, unsorted, bytes, full)
 }
 
 // Puts the item from sources[i] at i, for every i.

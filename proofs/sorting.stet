@@ -105,6 +105,31 @@ proof fn tie_is_broken(before: [Int], after: [Int], ties: [Run], full: [List<u8>
   }
 }
 
+spec fn Keyed.has_its_key(self, bytes: [u8], full: [List<u8>]) -> Bool {
+  @index < full.size and @start <= @end <= bytes.size and bytes[@start..@end] == full[Int(@index)]
+}
+
+proof fn keyed_sort_finishes(
+  tie: [Int],
+  original: [Int],
+  keyed: [Keyed],
+  unsorted: [Keyed],
+  bytes: [u8],
+  full: [List<u8>],
+) {
+  require tie == keyed.map(each => Int(each.index))
+  require original == unsorted.map(each => Int(each.index)), is_rising(original, 0, original.size)
+  require every each in unsorted { each.has_its_key(bytes, full) }
+  require is_permutation(keyed, unsorted)
+  require keyed.sorted((a, b) => bytes[a.start..a.end].less(bytes[b.start..b.end]))
+  require keeps_ties(keyed, unsorted, (a, b) => bytes[a.start..a.end].less(bytes[b.start..b.end]))
+
+  claim is_finished(tie, original, full)
+
+  permutation_map(keyed, unsorted, each => Int(each.index))
+  permutation_all(keyed, unsorted, each => each.has_its_key(bytes, full))
+}
+
 // They rise from 0 to `end`, and every key before one is less than every key after it.
 spec fn are_splits(keys: LetterKeys, entries: [Entry], bounds: [Int], end: Int) -> Bool {
   bounds.first() == 0
