@@ -122,11 +122,8 @@ pub proof fn keys_settle_the_order(
   claim if filing.begins(right, left) { left == right }
   claim if left.less(right) { (left + a_back).less(right + b_back) }
 
-  tiers_are_in_order(alphabet, stem(alphabet, a), stem(alphabet, b), level)
   tiers_are_in_order(alphabet, stem(alphabet, b), stem(alphabet, a), level)
-  difference_decides(left, right)
   difference_decides(right, left)
-  fronts_decide(left, right, a_back, b_back)
 }
 
 // Where two keys differ at the letter level, they have that order at every level.

@@ -126,7 +126,6 @@ proof fn keyed_sort_finishes(
 
   claim is_finished(tie, original, full)
 
-  permutation_map(keyed, unsorted, each => Int(each.index))
   permutation_all(keyed, unsorted, each => each.has_its_key(bytes, full))
 }
 
