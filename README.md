@@ -188,4 +188,5 @@ Only tested:
 - That keys which were saved still match. On half a million names, every answer matches a digest from before the package was tuned (test/gazetteer.sh).
 - The speed, on half a million names, numbers of 20 million digits and half a million rules or articles, that a comparison stops once the order is decided, and that a lookup looks at no more than 40 of half a million names (test/full_size.sh).
 - That a sort of names that tie on letters takes at most three times as long as going by their keys (test/ties.sh).
+- That `claim never panics` can be proved of your own function that sorts (slow/user_claim.sh, which is run by hand).
 - That the example of an index prints what's shown (test/readme.sh).

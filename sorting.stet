@@ -223,7 +223,10 @@ inline fn sort_tie(
   claim is_finished(tie, old tie, full_keys(tables, names, level))
 
   first = look_up(name_at, tie.first() else return)
-  unlike_first = tie.count(index => look_up(name_at, index) != first)
+
+  // With `count` in place of this loop, a caller's own `claim never panics` can't be proved.
+  var unlike_first = 0
+  for index in tie { unlike_first += Int(look_up(name_at, index) != first) }
   if unlike_first == 0 { return }
 
   // A lone odd name takes at most one slow comparison with each of the rest. Most of an ordinary
