@@ -1,3 +1,5 @@
+import ./nations
+
 const rules = """
   letter \\s
   numbers
@@ -75,6 +77,18 @@ test "Gate 9 comes before Gate 10" {
   expect_order(Collator(rules), ["1-2", "1-10", "2", "12", "a"])
 }
 
+test "only 0 to 9 are digits" {
+  collator = Collator(nations.valdria)
+  expect_order(collator, ["Gate 9", "Gate 10", "Gate Z", "Gate １０", "Gate ９"])
+  expect collator.heading("９ Wells") == :others
+}
+
+test "a number has no sign, point or separator" {
+  expect_order(Collator(nations.valdria), [
+    "Mile 1,000", "Mile 1.5", "Mile 1.25", "Mile 2", "Mile -3", "Mile 999",
+  ])
+}
+
 test "text isn't normalized, and no case is implied" {
   expect not is_tied("á", "a\u{301}", :letter) and not is_tied("ll", "Ll", :letter)
 }
@@ -116,6 +130,12 @@ test "a list of names is sorted in place" {
   expect names == ["", "ada", "Ada", "cá", "da", "da", "Cha 9", "Cha 10"]
 }
 
+test "a sort of part of a list leaves the rest alone" {
+  var names: List<Text> = ["Zed", "Oak", "Chasm", "Cyr", "Ash"]
+  Collator(nations.valdria).sort(edit names[1..4])
+  expect names == ["Zed", "Cyr", "Chasm", "Oak", "Ash"]
+}
+
 data Town { name: Text, page: Int }
 
 test "records are sorted by their names, and ties keep their order" {
@@ -126,6 +146,20 @@ test "records are sorted by their names, and ties keep their order" {
   ]
   Collator(rules).sort_by(edit towns, town => town.name, :accent)
   expect towns.map(town => town.page) == [2, 1, 3]
+}
+
+test "a sort's level decides which records tie" {
+  (level, pages) = each(
+    (Level.letter, [4, 0, 1, 2, 3]),
+    (:accent, [4, 0, 1, 3, 2]),
+    (:case, [4, 1, 0, 3, 2]),
+    (:spelling, [4, 1, 0, 3, 2]),
+  )
+
+  names: List<Text> = ["Oak", "oak", "Óak", "Oak-", "Elm"]
+  var towns = List.filled_by(names.size, page => Town { name: names[page], page })
+  Collator(nations.valdria).sort_by(edit towns, town => town.name, level)
+  expect towns.map(town => town.page) == pages
 }
 
 // The proofs of a sort's order only cover a function that has no effects.
@@ -146,6 +180,21 @@ test "a key is added after what's already in a buffer" {
   var buffer: List<u8> = [9]
   Collator(rules).append_key(edit buffer, "Á 07", :case)
   expect buffer == [9, 4, 2, 3, 1, '7', 0, 2, 1, 1, 0, 2, 1, 1, 0]
+}
+
+fn key_in_valdria(name: Str, level: Level) -> List<u8> {
+  Collator(nations.valdria).key(name, level)
+}
+
+test key_in_valdria {
+  "", :letter    => [0]
+  "", :accent    => [0, 0]
+  "", :case      => [0, 0, 0]
+  "", :spelling  => [0, 0, 0]
+  "-", :letter   => [0]
+  "-", :accent   => [0, 0]
+  "-", :case     => [0, 0, 0]
+  "-", :spelling => [0, 0, 0, 45]
 }
 
 test "refused rules say where and why" {

@@ -81,6 +81,17 @@ test "a # that directly follows a word is refused, and ranks as a bad escape doe
   expect refusal(`letter \q b#`).starts_with("line 1, column 8: the escapes are")
 }
 
+test "a bad escape or an unseen character is reported ahead of an earlier fault on its line" {
+  expect refusal(`letter a a \q`) == "line 1, column 12: {Problem.bad_escape}"
+  expect refusal("letter a a \u{a0}") == "line 1, column 12: {Problem.invisible_character}"
+}
+
+test "a byte order mark is passed over at the very start of the rules, and refused on a later line" {
+  expect refusal("\u{feff}letter a a")
+    == "line 1, column 10: 'a' was already defined at line 1, column 8"
+  expect refusal("letter a\n\u{feff}letter b") == "line 2, column 1: {Problem.invisible_character}"
+}
+
 test "any other # starts a comment, which may hold more of them" {
   expect weighed(each("letter a A #note", "letter a A\t#note", "letter a A # c# too"))
     == weighed("letter a A")
@@ -178,6 +189,13 @@ test from_line_6 {
   "heading Z ="                  => "line 6, column 12: a spelling is missing here"
   "heading Z = a = b"            => "line 6, column 15: '=' doesn't belong here"
   "heading A | B"                => "line 6, column 11: '|' doesn't belong here"
+}
+
+test "letters can share a label across any rule that files nothing between them" {
+  expect refusal("heading Z = a b\nletter a\nothers\nletter b")
+    == "line 1, column 15: 'b' isn't filed directly after the letter before it"
+  expect refusal("heading Z = a b\nletter a\nmarks ^\nignore -\nexpand x = a\narticle q\nletter b")
+    == "accepted"
 }
 
 test "a letter that a faulty heading rule names doesn't keep its default label" {
