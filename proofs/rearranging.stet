@@ -1,12 +1,12 @@
 // Why swapping each item to its target gets them all there, and ends.
-part of sorting
+part of rearranging
 
 // It has each of its own positions once.
-spec fn is_arrangement(indexes: [Int]) -> Bool {
+pub spec fn is_arrangement(indexes: [Int]) -> Bool {
   (every index in indexes { 0 <= index < indexes.size }) and indexes.all_distinct(index => index)
 }
 
-proof fn arrangement_has_every_index(indexes: [Int]) {
+pub proof fn arrangement_has_every_index(indexes: [Int]) {
   require is_arrangement(indexes)
 
   claim every index in 0..indexes.size { indexes.has(index) }

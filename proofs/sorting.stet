@@ -218,7 +218,7 @@ proof fn gathering_sorts<T: Exact>(
 
   claim items.sorted(before) and keeps_ties(items, original, before)
 
-  arrangement_has_every_index(sources)
+  rearranging.arrangement_has_every_index(sources)
   prove every source in 0..items.size { sources.count_of(source) == 1 }
   keeps_ties_by_indexes(items, original, sources, before)
 }
