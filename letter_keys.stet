@@ -6,6 +6,7 @@ import sorted/numbers { sort_u64s }
 import ./filing { begins }
 import ./key_format { key_of }
 import ./keys
+import ./sort_job { Job }
 import ./tables { Tables }
 
 // How many names a core is given at a time.
@@ -34,34 +35,16 @@ pub type LetterKeys {
   claim every number, batch in @batches { batch.holds(@all, number * batch_size) }
   claim none_starts_another(@all) and every key in @all { key.size > 0 }
 
-// A list of names, for proofs to read in place of a function that gives each.
-pub type Names = ProofOnly<List<List<u8>>>
+internal fn LetterKeys.new(job: Job) -> LetterKeys {
+  require job.count() >= 2
 
-// The function returns each of these names for its index.
-pub spec fn gives(name_at: pure fn(Size) -> Str, names: [List<u8>]) -> Bool {
-  names.size <= key_format.largest and every index in 0..names.size {
-    look_up(name_at, u64(index)) returns _ and name_at(index).bytes == names[index]
-  }
-}
-
-pub inline fn look_up(name_at: pure fn(Size) -> Str, index: u64) -> Str { name_at(Size(index)) }
-
-internal fn LetterKeys.new(
-  tables: Tables,
-  count: Size,
-  name_at: pure fn(Size) -> Str,
-  names: Names,
-) -> LetterKeys {
-  require count >= 2
-  proved require names.size == count and gives(name_at, names)
-  proved require every name in names { name.size <= key_format.largest }
-
-  claim result.all == names.map(name => key_of(tables.alphabet, name, :letter))
+  claim result.all == job.keys_at(:letter)
   claim never panics
   claim terminates
 
-  spec all = names.map(name => key_of(tables.alphabet, name, :letter))
-  proof letter_keys_start_no_other(tables, names)
+  spec all = job.keys_at(:letter)
+  proof letter_keys_start_no_other(job.tables, job.all_names())
+  count = job.count()
   batches = parallel.filled_by(count.ceil_div(batch_size), number => {
     first = number * batch_size
     size = min(batch_size, count - first)
@@ -74,8 +57,8 @@ internal fn LetterKeys.new(
           and bounds[done + 1] == bounds[done] + all[first + done].size
       }
 
-      stem = tables.articles.stem(look_up(name_at, u64(first + at)))
-      bounds[at + 1] = keys.write_letter_key(edit bytes, bounds[at], tables, stem)
+      stem = job.tables.articles.stem(job.name_at(u64(first + at)))
+      bounds[at + 1] = keys.write_letter_key(edit bytes, bounds[at], job.tables, stem)
     }
 
     bytes.truncate(bounds[size])

@@ -8,8 +8,9 @@ import sorted/numbers { sort_u64s }
 import ./key_format { key_of }
 import ./keys { append_key }
 import ./lazy { is_before }
-import ./letter_keys { Entry, LetterKeys, Names, Run, batch_size, gives, look_up }
+import ./letter_keys { Entry, LetterKeys, Run, batch_size }
 import ./rearranging { gather, is_arrangement }
+import ./sort_job { Job }
 import ./tables { Tables }
 import ./weights { Level }
 
@@ -25,16 +26,11 @@ pub fn sort(tables: Tables, edit names: [Text], level: Level) {
   claim keeps_ties(names, old names, (a, b) => is_before(tables, a, b, level))
 
   if names.size <= few { return sort_few(tables, edit names, name => name, level) }
-  spec all = names.map(name => name.bytes)
-  sources = sorted_indexes(tables, names.size, index => names[index], proof_only(all), level)
+  job = Job { tables, names: :owned(names), level }
+  spec full = job.full_keys()
+  sources = sorted_indexes(job)
   gather(edit names, sources)
-  proof gathering_sorts(
-    names,
-    old names,
-    sources,
-    full_keys(tables, all, level),
-    (a, b) => is_before(tables, a, b, level),
-  )
+  proof gathering_sorts(names, old names, sources, full, (a, b) => is_before(tables, a, b, level))
 }
 
 pub fn sort_by<T: Any>(tables: Tables, edit items: [T], name_of: fn(T) -> Str, level: Level) {
@@ -44,12 +40,13 @@ pub fn sort_by<T: Any>(tables: Tables, edit items: [T], name_of: fn(T) -> Str, l
 
   if items.size <= few { return sort_few(tables, edit items, name_of, level) }
 
-  spec var all = List<List<u8>>()
+  spec var full = List<List<u8>>()
   sources = {
     // `name_of` may have effects, so other cores can't call it.
     names: List<Str> = items.map(item => name_of(item))
-    spec all = names.map(name => name.bytes)
-    sorted_indexes(tables, names.size, index => names[index], proof_only(all), level)
+    job = Job { tables, names: :lent(names), level }
+    spec full = job.full_keys()
+    sorted_indexes(job)
   }
 
   gather(edit items, sources)
@@ -57,7 +54,7 @@ pub fn sort_by<T: Any>(tables: Tables, edit items: [T], name_of: fn(T) -> Str, l
     items,
     old items,
     sources,
-    full_keys(tables, all, level),
+    full,
     (a, b) => is_before(tables, name_of(a), name_of(b), level),
   )
 }
@@ -83,28 +80,21 @@ fn sort_few<T: Any>(tables: Tables, edit items: [T], name_of: fn(T) -> Str, leve
 }
 
 // Returns the names' indexes in filing order.
-fn sorted_indexes(
-  tables: Tables,
-  count: Size,
-  name_at: pure fn(Size) -> Str,
-  names: Names,
-  level: Level,
-) -> List<u64> {
-  require count >= 2
-  proved require names.size == count and gives(name_at, names)
-  proved require every name in names { name.size <= key_format.largest }
+fn sorted_indexes(job: Job) -> List<u64> {
+  require job.count() >= 2
 
-  claim result.size == count and is_arrangement(result)
-  claim is_filed(result, full_keys(tables, names, level))
+  claim result.size == job.count() and is_arrangement(result)
+  claim is_filed(result, job.full_keys())
   claim never panics
   claim terminates
 
-  keys = LetterKeys(tables, count, name_at, names)
+  count = job.count()
+  keys = LetterKeys(job)
   var entries = first_entries(keys, count)
   bounds = part_bounds(keys, entries)
   spec ranked = entries
-  spec full = full_keys(tables, names, level)
-  proof letters_come_first(tables, keys, names, level)
+  spec full = job.full_keys()
+  proof letters_come_first(job, keys)
   parallel.parts(edit entries, bounds, (_number, edit part) => {
     invariant every at in bounds[_number]..count { entries[at] == ranked[at] }
     invariant every done in 0.._number {
@@ -117,7 +107,7 @@ fn sorted_indexes(
 
     prove part == ranked[bounds[_number]..bounds[_number + 1]]
     proof part_is_ranked(keys, ranked, bounds[_number], bounds[_number + 1])
-    finish_part(tables, keys, edit part, name_at, names, level)
+    finish_part(job, keys, edit part)
   })
 
   proof {
@@ -167,17 +157,10 @@ fn part_bounds(keys: LetterKeys, entries: [Entry]) -> List<Int> {
 }
 
 // Turns a part's entries into its names' indexes, in filing order.
-fn finish_part(
-  tables: Tables,
-  keys: LetterKeys,
-  edit part: [Entry],
-  name_at: pure fn(Size) -> Str,
-  names: Names,
-  level: Level,
-) {
-  spec full = full_keys(tables, names, level)
+fn finish_part(job: Job, keys: LetterKeys, edit part: [Entry]) {
+  spec full = job.full_keys()
 
-  proved require names.size == keys.all.size and gives(name_at, names)
+  proved require job.count() == keys.all.size
   proved require part.size > 0 and keys.has_keys(keys.indexes(part)) and keys.is_ranked(part, 0)
   proved require refines(full, keys)
 
@@ -193,7 +176,7 @@ fn finish_part(
 
   // The names are scattered, so all are asked for before any is waited for.
   for tie in ties {
-    for index in part[tie.start..tie.end] { look_up(name_at, index).bytes.prefetch(0) }
+    for index in part[tie.start..tie.end] { job.name_at(index).bytes.prefetch(0) }
   }
 
   for done, tie in ties {
@@ -202,57 +185,43 @@ fn finish_part(
     spec earlier = part
     prove keys.has_keys(part)
     proof unfold awaits_ties(part, ties[done..], full)
-    sort_tie(tables, edit part[tie.start..tie.end], name_at, names, level)
+    sort_tie(job, edit part[tie.start..tie.end])
     proof tie_is_broken(earlier, part, ties[done..], full)
   }
 }
 
 // Sorts the indexes of names that have the same letters.
-inline fn sort_tie(
-  tables: Tables,
-  edit tie: [u64],
-  name_at: pure fn(Size) -> Str,
-  names: Names,
-  level: Level,
-) {
-  proved require gives(name_at, names)
-  proved require is_rising(tie, 0, tie.size) and every index in tie { index < names.size }
+inline fn sort_tie(job: Job, edit tie: [u64]) {
+  proved require is_rising(tie, 0, tie.size) and every index in tie { index < job.count() }
 
-  claim is_finished(tie, old tie, full_keys(tables, names, level))
+  claim is_finished(tie, old tie, job.full_keys())
 
-  first = look_up(name_at, tie.first() else return)
+  first = job.name_at(tie.first() else return)
 
   // With `count` in place of this loop, a caller's own `claim never panics` can't be proved.
   var unlike_first = 0
-  for index in tie { unlike_first += Int(look_up(name_at, index) != first) }
+  for index in tie { unlike_first += Int(job.name_at(index) != first) }
   if unlike_first == 0 { return }
 
   // A lone odd name takes at most one slow comparison with each of the rest. Most of an ordinary
   // list's ties are like that, and if its names are long, their keys would cost more.
   if unlike_first == 1 and tie.size <= few {
-    sort_lazily(tables, edit tie, name_at, names, level)
+    sort_lazily(job, edit tie)
   } else {
-    sort_by_full_keys(tables, edit tie, name_at, names, level)
+    sort_by_full_keys(job, edit tie)
   }
 }
 
-inline fn sort_lazily(
-  tables: Tables,
-  edit tie: [u64],
-  name_at: pure fn(Size) -> Str,
-  names: Names,
-  level: Level,
-) {
-  proved require gives(name_at, names)
-  proved require is_rising(tie, 0, tie.size) and every index in tie { index < names.size }
+inline fn sort_lazily(job: Job, edit tie: [u64]) {
+  proved require is_rising(tie, 0, tie.size) and every index in tie { index < job.count() }
 
-  claim is_finished(tie, old tie, full_keys(tables, names, level))
+  claim is_finished(tie, old tie, job.full_keys())
 
-  spec full = full_keys(tables, names, level)
-  prove every a in tie { look_up(name_at, a).bytes == names[Int(a)] }
+  spec full = job.full_keys()
+  prove every a in tie { job.name_at(a).bytes == job.all_names()[Int(a)] }
   prove every a in tie {
     every b in tie {
-      is_before(tables, look_up(name_at, a), look_up(name_at, b), level)
+      is_before(job.tables, job.name_at(a), job.name_at(b), job.level)
         == full[Int(a)].less(full[Int(b)])
     }
   }
@@ -260,24 +229,17 @@ inline fn sort_lazily(
   prove is_strict_weak_order(tie, (a, b) => full[Int(a)].less(full[Int(b)]))
   prove is_strict_weak_order(
     tie,
-    (a, b) => is_before(tables, look_up(name_at, a), look_up(name_at, b), level),
+    (a, b) => is_before(job.tables, job.name_at(a), job.name_at(b), job.level),
   )
-  tie.sort_with((a, b) => is_before(tables, look_up(name_at, a), look_up(name_at, b), level))
+  tie.sort_with((a, b) => is_before(job.tables, job.name_at(a), job.name_at(b), job.level))
 }
 
-fn sort_by_full_keys(
-  tables: Tables,
-  edit tie: [u64],
-  name_at: pure fn(Size) -> Str,
-  names: Names,
-  level: Level,
-) {
-  proved require gives(name_at, names)
-  proved require is_rising(tie, 0, tie.size) and every index in tie { index < names.size }
+fn sort_by_full_keys(job: Job, edit tie: [u64]) {
+  proved require is_rising(tie, 0, tie.size) and every index in tie { index < job.count() }
 
-  claim is_finished(tie, old tie, full_keys(tables, names, level))
+  claim is_finished(tie, old tie, job.full_keys())
 
-  spec full = full_keys(tables, names, level)
+  spec full = job.full_keys()
   var bytes = List<u8>(), keyed = List<Keyed>(), start: Size = 0
   keyed.reserve(tie.size)
   for at, index in tie {
@@ -286,10 +248,10 @@ fn sort_by_full_keys(
     invariant at == 0 or (keyed[at - 1].start == start and keyed[at - 1].end == bytes.size)
 
     // A name that repeats the one before it shares its key.
-    name = look_up(name_at, index)
-    if at == 0 or name != look_up(name_at, tie[at - 1]) {
+    name = job.name_at(index)
+    if at == 0 or name != job.name_at(tie[at - 1]) {
       start = bytes.size
-      append_key(edit bytes, tables, name, level)
+      append_key(edit bytes, job.tables, name, job.level)
     }
 
     keyed.push(Keyed { index, start, end: bytes.size })

@@ -2,10 +2,6 @@
 // keys.
 part of sorting
 
-spec fn full_keys(tables: Tables, names: [List<u8>], level: Level) -> [List<u8>] {
-  names.map(name => key_of(tables.alphabet, name, level))
-}
-
 // The same numbers as Ints, for a generic function whose two lists need one type.
 spec fn widened(indexes: [Int]) -> [Int] { indexes }
 
@@ -39,19 +35,19 @@ spec fn refines(full: [List<u8>], keys: LetterKeys) -> Bool {
   }
 }
 
-proof fn letters_come_first(tables: Tables, keys: LetterKeys, names: [List<u8>], level: Level) {
-  require keys.all == names.map(name => key_of(tables.alphabet, name, :letter))
-  require every name in names { name.size <= key_format.largest }
+proof fn letters_come_first(job: Job, keys: LetterKeys) {
+  require keys.all == job.keys_at(:letter)
 
-  claim refines(full_keys(tables, names, level), keys)
+  claim refines(job.full_keys(), keys)
 
+  (names, full) = (job.all_names(), job.full_keys())
   prove every i in 0..names.size {
     every j in 0..names.size {
-      if keys.is_less(i, j) { precedes(tables, names[i], names[j], level) }
+      if keys.is_less(i, j) { full[i].less(full[j]) }
     }
   } by {
     unfold keys.is_less(i, j)
-    key_format.letter_keys_lead(tables.alphabet, names[i], names[j], level)
+    key_format.letter_keys_lead(job.tables.alphabet, names[i], names[j], job.level)
   }
 }
 

@@ -1,0 +1,46 @@
+// What every step of a long sort works from. The steps sort the names' indexes, and leave the names
+// where they are.
+import ./key_format { key_of }
+import ./tables { Tables }
+import ./weights { Level }
+
+// A list of Texts is read as it is. Any other list lends its items' names.
+pub type Names = owned([Text]) | lent([Str])
+
+pub data Job { tables: read Tables, names: Names, level: Level }
+
+pub inline fn Job.count(self) -> Size {
+  claim result == @all_names().size
+
+  match @names {
+    :owned(names) => names.size
+    :lent(names) => names.size
+  }
+}
+
+pub inline fn Job.name_at(self, index: u64) -> Str {
+  require index < @count()
+
+  claim result.bytes == @all_names()[Int(index)]
+
+  match @names {
+    :owned(names) => names[Size(index)]
+    :lent(names) => names[Size(index)]
+  }
+}
+
+pub spec fn Job.all_names(self) -> [List<u8>] {
+  claim every name in result { name.size <= key_format.largest }
+
+  match @names {
+    :owned(names) => names.map(name => name.bytes)
+    :lent(names) => names.map(name => name.bytes)
+  }
+}
+
+pub spec fn Job.keys_at(self, level: Level) -> [List<u8>] {
+  @all_names().map(name => key_of(@tables.alphabet, name, level))
+}
+
+// The keys whose order the sort has to give.
+pub spec fn Job.full_keys(self) -> [List<u8>] { @keys_at(@level) }
