@@ -9,13 +9,17 @@ import ./key_format { key_of }
 import ./keys { append_key }
 import ./lazy { is_before }
 import ./letter_keys { Entry, LetterKeys, Run, batch_size }
+import ./pairwise
 import ./rearranging { gather, is_arrangement }
 import ./sort_job { Job }
 import ./tables { Tables }
 import ./weights { Level }
 
-// Up to this many names are sorted sooner without keys.
-const few = 32
+// Up to this many names are sorted sooner without letter keys.
+const short_list = 32
+
+// A tie of up to this many names, with only one odd name, is sorted sooner without full keys.
+const small_tie = 32
 
 // A name's index, and where its full key is in a buffer.
 data Keyed { index: u64, start: Size, end: Size }
@@ -25,7 +29,10 @@ pub fn sort(tables: Tables, edit names: [Text], level: Level) {
   claim names.sorted((a, b) => is_before(tables, a, b, level))
   claim keeps_ties(names, old names, (a, b) => is_before(tables, a, b, level))
 
-  if names.size <= few { return sort_few(tables, edit names, name => name, level) }
+  if names.size <= short_list {
+    return pairwise.sort(tables, edit names, name => name, level)
+  }
+
   job = Job { tables, names: :owned(names), level }
   spec full = job.full_keys()
   sources = sorted_indexes(job)
@@ -38,7 +45,7 @@ pub fn sort_by<T: Any>(tables: Tables, edit items: [T], name_of: fn(T) -> Str, l
   claim items.sorted((a, b) => is_before(tables, name_of(a), name_of(b), level))
   claim keeps_ties(items, old items, (a, b) => is_before(tables, name_of(a), name_of(b), level))
 
-  if items.size <= few { return sort_few(tables, edit items, name_of, level) }
+  if items.size <= short_list { return pairwise.sort(tables, edit items, name_of, level) }
 
   spec var full = List<List<u8>>()
   sources = {
@@ -57,26 +64,6 @@ pub fn sort_by<T: Any>(tables: Tables, edit items: [T], name_of: fn(T) -> Str, l
     full,
     (a, b) => is_before(tables, name_of(a), name_of(b), level),
   )
-}
-
-fn sort_few<T: Any>(tables: Tables, edit items: [T], name_of: fn(T) -> Str, level: Level) {
-  claim is_permutation(items, old items)
-  claim items.sorted((a, b) => is_before(tables, name_of(a), name_of(b), level))
-  claim keeps_ties(items, old items, (a, b) => is_before(tables, name_of(a), name_of(b), level))
-
-  prove every a in items {
-    every b in items { is_before(tables, name_of(a), name_of(b), level) returns _ }
-  }
-
-  prove every a in items {
-    every b in items {
-      is_before(tables, name_of(a), name_of(b), level)
-        == precedes(tables, name_of(a), name_of(b), level)
-    }
-  }
-
-  prove is_strict_weak_order(items, (a, b) => is_before(tables, name_of(a), name_of(b), level))
-  items.sort_with((a, b) => is_before(tables, name_of(a), name_of(b), level))
 }
 
 // Returns the names' indexes in filing order.
@@ -205,33 +192,11 @@ inline fn sort_tie(job: Job, edit tie: [u64]) {
 
   // A lone odd name takes at most one slow comparison with each of the rest. Most of an ordinary
   // list's ties are like that, and if its names are long, their keys would cost more.
-  if unlike_first == 1 and tie.size <= few {
-    sort_lazily(job, edit tie)
+  if unlike_first == 1 and tie.size <= small_tie {
+    pairwise.sort(job.tables, edit tie, index => job.name_at(index), job.level)
   } else {
     sort_by_full_keys(job, edit tie)
   }
-}
-
-inline fn sort_lazily(job: Job, edit tie: [u64]) {
-  proved require is_rising(tie, 0, tie.size) and every index in tie { index < job.count() }
-
-  claim is_finished(tie, old tie, job.full_keys())
-
-  spec full = job.full_keys()
-  prove every a in tie { job.name_at(a).bytes == job.all_names()[Int(a)] }
-  prove every a in tie {
-    every b in tie {
-      is_before(job.tables, job.name_at(a), job.name_at(b), job.level)
-        == full[Int(a)].less(full[Int(b)])
-    }
-  }
-
-  prove is_strict_weak_order(tie, (a, b) => full[Int(a)].less(full[Int(b)]))
-  prove is_strict_weak_order(
-    tie,
-    (a, b) => is_before(job.tables, job.name_at(a), job.name_at(b), job.level),
-  )
-  tie.sort_with((a, b) => is_before(job.tables, job.name_at(a), job.name_at(b), job.level))
 }
 
 fn sort_by_full_keys(job: Job, edit tie: [u64]) {

@@ -4,7 +4,8 @@ import ./rules/parser
 const pieces: List<Text> = ["a", "A", "á", "b", "ab", "-", "0", "7", "\u{0}", "aaaaaaaaaaaaaa"]
 
 test "a sort gives what comparing pairs does, at each size where it changes its method" {
-  count = each(few, few + 1, 256, 257, batch_size, batch_size + 1, 2 * batch_size + 50)
+  count =
+    each(short_list, short_list + 1, 256, 257, batch_size, batch_size + 1, 2 * batch_size + 50)
   level = each(Level.letter, Level.spelling)
   tables = Tables(parser.parse("letter a A | á\nletter b\nletter ab\nignore -").alphabet)
   var rng = random.new(u64(count))
@@ -23,7 +24,7 @@ test "so does a sort of names that tie on letters, however many repeat" (seed: u
   tables = Tables(parser.parse("letter a A | á\nignore - \\u\{0}\narticle L'").alphabet)
   spellings: List<Text> = ["@a", "@á", "@A-", "-@A", "@A\u{0}", "L'@A", "@{"-".repeat(100)}A"]
   var rng = random.new(seed), names = List<Text>()
-  for tie, size in [2, 3, 10, few, few + 1] {
+  for tie, size in [2, 3, 10, small_tie, small_tie + 1] {
     odd_count = [0, 1, 2, size][rng.below(4)]
     names.grow_by(size - odd_count, "{tie}A")
     for _ in 0..odd_count {

@@ -218,8 +218,3 @@ proof fn gathering_sorts<T: Exact>(
   prove every source in 0..items.size { sources.count_of(source) == 1 }
   keeps_ties_by_indexes(items, original, sources, before)
 }
-
-// The first name's key is less than the second's.
-spec fn precedes(tables: Tables, a: [u8], b: [u8], level: Level) -> Bool {
-  key_of(tables.alphabet, a, level).less(key_of(tables.alphabet, b, level))
-}
