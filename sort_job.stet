@@ -44,3 +44,22 @@ pub spec fn Job.keys_at(self, level: Level) -> [List<u8>] {
 
 // The keys whose order the sort has to give.
 pub spec fn Job.full_keys(self) -> [List<u8>] { @keys_at(@level) }
+
+// The first has the lesser key, or the same key and no later an index.
+pub spec fn is_filed_pair(first: Int, second: Int, full: [List<u8>]) -> Bool {
+  full.get(first) is some(a)
+    and full.get(second) is some(b)
+    and (a.less(b) or (a == b and first <= second))
+}
+
+pub spec fn is_filed(indexes: [Int], full: [List<u8>]) -> Bool {
+  every j in 0..indexes.size {
+    every i in 0..j { is_filed_pair(indexes[i], indexes[j], full) }
+  }
+}
+
+pub spec fn is_finished(indexes: [Int], original: [Int], full: [List<u8>]) -> Bool {
+  opaque
+
+  is_permutation(indexes, original) and is_filed(indexes, full)
+}
