@@ -1,4 +1,5 @@
 import ./nations
+import ./tests/helpers { Town, expect_order, towns_of }
 
 const rules = """
   letter \\s
@@ -17,16 +18,6 @@ const rules = """
   expand þ = t h
   expand Þ = T h
   """
-
-// Expects each name to be filed before all those after it, by its key and by comparison.
-fn expect_order(collator: Collator, names: [Str]) {
-  for index, first in names {
-    for second in names[index + 1..] {
-      expect collator.key(first) < collator.key(second)
-      expect collator.is_before(first, second) and collator.compare(second, first) == :after
-    }
-  }
-}
 
 fn is_tied(a: Str, b: Str, level: Level) -> Bool {
   collator = Collator(rules)
@@ -72,7 +63,9 @@ test "each level ignores the finer differences" {
 }
 
 test "Gate 9 comes before Gate 10" {
-  names = ["Gate", "Gate 0", "Gate 00", "Gate 09", "Gate 9", "Gate 9a", "Gate 10", "Gate 100"]
+  names: List<Text> = [
+    "Gate", "Gate 0", "Gate 00", "Gate 09", "Gate 9", "Gate 9a", "Gate 10", "Gate 100",
+  ]
   expect_order(Collator(each(rules, "")), names)
   expect_order(Collator(rules), ["1-2", "1-10", "2", "12", "a"])
 }
@@ -136,8 +129,6 @@ test "a sort of part of a list leaves the rest alone" {
   expect names == ["Zed", "Cyr", "Chasm", "Oak", "Ash"]
 }
 
-data Town { name: Text, page: Int }
-
 test "records are sorted by their names, and ties keep their order" {
   var towns = [
     Town { name: "Ada", page: 1 },
@@ -156,8 +147,7 @@ test "a sort's level decides which records tie" {
     (:spelling, [4, 1, 0, 3, 2]),
   )
 
-  names: List<Text> = ["Oak", "oak", "Óak", "Oak-", "Elm"]
-  var towns = List.filled_by(names.size, page => Town { name: names[page], page })
+  var towns = towns_of(["Oak", "oak", "Óak", "Oak-", "Elm"])
   Collator(nations.valdria).sort_by(edit towns, town => town.name, level)
   expect towns.map(town => town.page) == pages
 }

@@ -1,31 +1,11 @@
 import collate { Collator, Heading, Level }
 import random
 import collate/nations
+import ./helpers { expect_order, found_in }
 import ./model
 
 fn valdria() -> Collator {
   Collator("{nations.valdria}\n" + `article The\s the\s L' De\s De\sLa\s`)
-}
-
-data Town { name: Text, page: Int }
-
-// Expects comparisons, keys and both sorts to agree. A long list is sorted another way, so the
-// sorts get twenty of each name too.
-fn expect_order(collator: Collator, names: [Text]) {
-  for index, first in names {
-    for second in names[index + 1..] {
-      expect collator.key(first) < collator.key(second)
-      expect collator.is_before(first, second) and collator.compare(second, first) == :after
-    }
-  }
-
-  for copies in [1, 20] {
-    expected = names.flat_map(name => List.filled(copies, name))
-    var sorted = expected.reversed(), towns = sorted.map(name => Town { name, page: 1 })
-    collator.sort(edit sorted)
-    collator.sort_by(edit towns, town => town.name)
-    expect sorted == expected and towns.map(town => town.name) == expected
-  }
 }
 
 const places: List<Text> = ["The Ash", "L'Isle", "The Marsh", "Marsh End", "Oak", "Thenby"]
@@ -109,19 +89,7 @@ test "a name is printed under the heading of what follows its article" {
   expect collator.heading(each("The ", "The The Ash")) == :letter("T")
 }
 
-fn found_in(names: [Text], query: Str) -> (Int, Int) {
-  collator = valdria()
-  found = collator.look_up(names, query)
-  towns = names.map(name => Town { name, page: 1 })
-  expect collator.look_up_by(towns, town => town.name, query) == found
-  for at, name in names {
-    expect collator.begins_with(name, query) == (found.start <= at < found.end)
-  }
-
-  (found.start, found.end)
-}
-
-fn among_places(query: Str) -> (Int, Int) { found_in(places, query) }
+fn among_places(query: Str) -> (Int, Int) { found_in(valdria(), places, query) }
 
 test among_places {
   "ash"       => (0, 1)
@@ -139,6 +107,8 @@ test among_places {
 
 test "only one article of a query is passed over, as with a name" {
   names: List<Text> = ["The Ash", "De Lune", "De La Mer", "The The Ash", "THE Ash"]
-  expect found_in(names, "The The A") == (3, 5) and found_in(names, "The A") == (0, 1)
-  expect found_in(names, "De L") == (1, 2) and found_in(names, "De La M") == (2, 3)
+  expect found_in(valdria(), names, "The The A") == (3, 5)
+    and found_in(valdria(), names, "The A") == (0, 1)
+  expect found_in(valdria(), names, "De L") == (1, 2)
+    and found_in(valdria(), names, "De La M") == (2, 3)
 }

@@ -1,20 +1,17 @@
 import collate { Collator, Heading, Level }
 import random
 import collate/nations
+import ./helpers { found_in, towns_of }
 import ./model
+
+fn valdria() -> Collator { Collator(nations.valdria) }
 
 const places: List<Text> = [
   "-", "9 Wells", "10 Wells", "Cairn", "Cyr", "Holm", "Chasm", "Xan", "Zed", "Þorn", "山",
 ]
 
-data Town { name: Text, page: Int }
-
-fn towns_of(names: [Text]) -> List<Town> {
-  List.filled_by(names.size, page => Town { name: names[page], page })
-}
-
 test "Valdria's places are printed in seven sections" {
-  collator = Collator(nations.valdria)
+  collator = valdria()
   var names = places.reversed()
   collator.sort(edit names)
   expect names == places
@@ -34,7 +31,7 @@ test "Valdria's places are printed in seven sections" {
   expect collator.sections_by(towns_of(names), town => town.name) == sections
 }
 
-test "an empty list has no sections" { expect Collator(nations.valdria).sections([]).is_empty() }
+test "an empty list has no sections" { expect valdria().sections([]).is_empty() }
 
 test "each name is in just its own heading's section, in any nation" (seed: u64, level: Level) {
   var rng = random.new(seed)
@@ -56,14 +53,7 @@ test "each name is in just its own heading's section, in any nation" (seed: u64,
   expect collator.sections_by(towns_of(names), town => town.name) == sections
 }
 
-fn found_in(names: [Text], query: Str) -> (Int, Int) {
-  collator = Collator(nations.valdria)
-  found = collator.look_up(names, query)
-  expect collator.look_up_by(towns_of(names), town => town.name, query) == found
-  (found.start, found.end)
-}
-
-fn among_places(query: Str) -> (Int, Int) { found_in(places, query) }
+fn among_places(query: Str) -> (Int, Int) { found_in(valdria(), places, query) }
 
 test among_places {
   "c"   => (3, 5)
@@ -77,31 +67,31 @@ test among_places {
   "山a" => (11, 11)
 }
 
-test "any query gives 0..0 in an empty list" (query: Text) { expect found_in([], query) == (0, 0) }
+test "any query gives 0..0 in an empty list" (query: Text) {
+  expect found_in(valdria(), [], query) == (0, 0)
+}
 
 test "a number in a query is one whole letter" {
   gates: List<Text> = ["Gate", "Gate 01", "Gate 1", "Gate 1b", "Gate 2", "Gate 10", "Gateby"]
   var names = gates.reversed()
-  Collator(nations.valdria).sort(edit names)
+  valdria().sort(edit names)
   expect names == gates
-  expect found_in(names, "gate") == (0, 7)
-  expect found_in(names, "gate ") == (1, 6)
-  expect found_in(names, "gate 1") == (1, 4)
-  expect found_in(names, "gate 3") == (5, 5)
+  expect found_in(valdria(), names, "gate") == (0, 7)
+  expect found_in(valdria(), names, "gate ") == (1, 6)
+  expect found_in(valdria(), names, "gate 1") == (1, 4)
+  expect found_in(valdria(), names, "gate 3") == (5, 5)
 }
 
 test "a query may end between an expansion's parts, but not inside a contraction" {
-  (skarn, valdria) = (Collator(nations.skarn), Collator(nations.valdria))
+  skarn = Collator(nations.skarn)
   expect skarn.begins_with("Þorn", each("t", "th", "ᚦo")) and skarn.begins_with("Thul", "þ")
   expect not skarn.begins_with("Tor", "þ") and not skarn.begins_with("T", "th")
-  expect valdria.begins_with("Ngai", "ng") and not valdria.begins_with("Nghast", "ng")
+  expect valdria().begins_with("Ngai", "ng") and not valdria().begins_with("Nghast", "ng")
 }
 
 fn is_found(rules: Str, name: Text, query: Str) -> Bool {
-  collator = Collator(rules)
-  found = collator.look_up([name], query)
-  expect collator.begins_with(name, query) == (found.start < found.end)
-  found.start < found.end
+  (start, end) = found_in(Collator(rules), [name], query)
+  start < end
 }
 
 test "case is overlooked only where the rules make two spellings one letter" {
@@ -116,7 +106,7 @@ test "case is overlooked only where the rules make two spellings one letter" {
 test "a combining accent is overlooked only if the rules make it a mark" {
   name = "E\u{301}lan"
   expect not is_found(nations.valdria, name, "elan")
-  expect Collator(nations.valdria).is_before("Ezra", name)
+  expect valdria().is_before("Ezra", name)
 
   mended = "{nations.valdria}\n" + `marks \u{301}`
   expect is_found(mended, name, "elan")
@@ -167,7 +157,7 @@ test "a list that isn't sorted gets positions within it" (seed: u64, junk: List<
 }
 
 test "the function that gives names may have effects" {
-  collator = Collator(nations.valdria)
+  collator = valdria()
   var asked = List<Int>()
   found = collator.look_up_by(towns_of(places), town => {
     asked.push(town.page)
