@@ -69,8 +69,7 @@ test "empty rules have no letter headings" {
 
 test "a name's heading is the plain version's, in any nation" (seed: u64) {
   var rng = random.new(seed)
-  var nation = model.any_headed_nation(edit rng)
-  if each(false, true) { nation.add_any_articles(edit rng) }
+  nation = model.any_headed_nation(edit rng, with_articles: each(false, true))
   collator = Collator(nation.written())
   for name in nation.any_names(edit rng, 24) + nation.spellings {
     expect collator.heading(name) == nation.heading(name)

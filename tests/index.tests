@@ -35,8 +35,7 @@ test "an empty list has no sections" { expect valdria().sections([]).is_empty() 
 
 test "each name is in just its own heading's section, in any nation" (seed: u64, level: Level) {
   var rng = random.new(seed)
-  var nation = model.any_headed_nation(edit rng)
-  if each(false, true) { nation.add_any_articles(edit rng) }
+  nation = model.any_headed_nation(edit rng, with_articles: each(false, true))
   collator = Collator(nation.written())
   var names = nation.any_names(edit rng, 30) + nation.spellings
   collator.sort(edit names, level)
@@ -121,8 +120,7 @@ test "a query misses a name that has other contractions, or is filed under a sec
 
 test "a lookup gives just the plain version's matches, in any nation" (seed: u64, level: Level) {
   var rng = random.new(seed)
-  var nation = model.any_headed_nation(edit rng)
-  if each(false, true) { nation.add_any_articles(edit rng) }
+  nation = model.any_headed_nation(edit rng, with_articles: each(false, true))
   collator = Collator(nation.written())
   var names = nation.any_names(edit rng, 20)
   strangers = names.split_off(16)
@@ -137,16 +135,15 @@ test "a lookup gives just the plain version's matches, in any nation" (seed: u64
     }
 
     if found.start == found.end {
-      filed = nation.filing(query, Int(level) + 1)
-      expect found.start == names.count(name => nation.filing(name, Int(level) + 1) < filed)
+      filed = nation.filing(query, level)
+      expect found.start == names.count(name => nation.filing(name, level) < filed)
     }
   }
 }
 
 test "a list that isn't sorted gets positions within it" (seed: u64, junk: List<Text>) {
   var rng = random.new(seed)
-  var nation = model.any_headed_nation(edit rng)
-  if each(false, true) { nation.add_any_articles(edit rng) }
+  nation = model.any_headed_nation(edit rng, with_articles: each(false, true))
   collator = Collator(nation.written())
   names = nation.any_names(edit rng, 30) + nation.spellings + junk
   for section in collator.sections(names) { expect section.start < section.end <= names.size }

@@ -1,6 +1,6 @@
 // A slow, plain version of the ordering, and made-up nations to try it on. It works from
 // README.md's description, and uses none of the package's code.
-import collate { Heading, Place }
+import collate { Heading, Level, Place }
 import random { Rng }
 
 pub type Rule =
@@ -55,10 +55,10 @@ fn words(spellings: [Text]) -> Text {
   spellings.map(spelling => spelling.replace(" ", `\s`).replace("\u{0}", `\u{0}`)).join(" ")
 }
 
-// Keeps only the first `depth` of the four things that are compared.
-pub fn Nation.filing(self, name: Str, depth: Int) -> Filing {
+// Leaves out what's finer than the level.
+pub fn Nation.filing(self, name: Str, level: Level) -> Filing {
   var filing = Filing {}, rest = name[@article_of(name).size..]
-  if depth == 4 {
+  if level == :spelling {
     filing = Filing { has_article: rest != name, chars: name.char_list() }
   }
 
@@ -81,8 +81,8 @@ pub fn Nation.filing(self, name: Str, depth: Int) -> Filing {
     rest = rest[size..]
   }
 
-  if depth < 3 { filing.cases.clear() }
-  if depth < 2 { filing.accents.clear() }
+  if level is :letter | :accent { filing.cases.clear() }
+  if level == :letter { filing.accents.clear() }
   filing
 }
 
@@ -112,12 +112,12 @@ fn Nation.file(self, spelling: Text, edit filing: Filing) {
 }
 
 pub fn Nation.begins_with(self, name: Str, query: Str) -> Bool {
-  wanted = @filing(query, 1).letters
-  @filing(name, 1).letters.first_items(wanted.size) == wanted
+  wanted = @filing(query, :letter).letters
+  @filing(name, :letter).letters.first_items(wanted.size) == wanted
 }
 
 pub fn Nation.heading(self, name: Str) -> Heading {
-  (position, _) = @filing(name, 1).letters.first() else return :no_letter
+  (position, _) = @filing(name, :letter).letters.first() else return :no_letter
   if position == (@rules.find(:numbers) else -1) { return :numbers }
   some(:letter(accents)) = @rules.get(position) else return :others
   :letter(@given_label(position) else accents[0][0])
@@ -260,7 +260,7 @@ pub fn Nation.add_any_heading(edit self, edit rng: Rng) {
 }
 
 // A small or a large nation, with whichever of some heading rules aren't faulty.
-pub fn any_headed_nation(edit rng: Rng) -> Nation {
+pub fn any_headed_nation(edit rng: Rng, with_articles: Bool = false) -> Nation {
   var nation = if rng.chance(0.2) { any_large_nation(edit rng) } else { any_nation(edit rng) }
   for _ in 0..rng.below(8) {
     var longer = copy nation
@@ -268,6 +268,7 @@ pub fn any_headed_nation(edit rng: Rng) -> Nation {
     if longer.heading_fault() is none { nation = longer }
   }
 
+  if with_articles { nation.add_any_articles(edit rng) }
   nation
 }
 

@@ -11,7 +11,7 @@ fn order_of<T: Ordered>(a: T, b: T) -> Order {
 fn expect_plain_order(nation: model.Nation, names: [Text], level: Level, preamble: Str = "") {
   collator = Collator(preamble + nation.written())
   keys = names.map(name => collator.key(name, level))
-  filings = names.map(name => nation.filing(name, Int(level) + 1))
+  filings = names.map(name => nation.filing(name, level))
   for i, a in names {
     for j, b in names {
       expected = order_of(filings[i], filings[j])
@@ -61,7 +61,7 @@ test "they agree that an expansion is its parts, though it's too long to pack" {
   nation = model.any_large_nation(edit rng)
   for rule in nation.rules {
     :expand(whole, parts) = rule else continue
-    longest = max(longest, nation.filing(whole, 1).letters.size)
+    longest = max(longest, nation.filing(whole, :letter).letters.size)
     spelled = parts.join("")
     names: List<Text> = [whole, spelled, "{whole}a", "{spelled}a", "1{whole}", "1{parts[0]}"]
     for level in Level.all { expect_plain_order(nation, names, level) }
@@ -119,7 +119,7 @@ test "a sort gives the plain version's list" (seed: u64, level: Level, count: u8
   names = nation.any_names(edit rng, count).first_items(count).list()
   var sorted = copy names
   Collator(nation.written()).sort(edit sorted, level)
-  expect sorted == names.sorted_by(name => nation.filing(name, Int(level) + 1))
+  expect sorted == names.sorted_by(name => nation.filing(name, level))
 }
 
 test "so does a sort of records, in a large nation with heavy weights" (seed: u64, level: Level) {
@@ -130,7 +130,7 @@ test "so does a sort of records, in a large nation with heavy weights" (seed: u6
   var sorted = copy towns
   collator = Collator(unused_rules(rng.between(200, 255)) + nation.written())
   collator.sort_by(edit sorted, town => town.0, level)
-  expect sorted == towns.sorted_by(town => nation.filing(town.0, Int(level) + 1))
+  expect sorted == towns.sorted_by(town => nation.filing(town.0, level))
 }
 
 test "so do both, in a nation that has articles" (seed: u64, level: Level, count: u8) {
@@ -138,7 +138,7 @@ test "so do both, in a nation that has articles" (seed: u64, level: Level, count
   nation.add_any_articles(edit rng)
   names = nation.any_names(edit rng, count)
   var sorted = copy names, pages = List.filled_by(names.size, page => page)
-  expected = pages.sorted_by(page => nation.filing(names[page], Int(level) + 1))
+  expected = pages.sorted_by(page => nation.filing(names[page], level))
   collator = Collator(nation.written())
   collator.sort(edit sorted, level)
   collator.sort_by(edit pages, page => names[page], level)

@@ -117,9 +117,8 @@ fn fault_of_two_hashes(front: Str, line: Int) -> RuleError {
 }
 
 test "a # anywhere in a line is refused, or else cuts no word short" (seed: u64) {
-  var rng = random.new(seed), nation = model.any_headed_nation(edit rng)
-  nation.add_any_articles(edit rng)
-  valid = lines_of(nation)
+  var rng = random.new(seed)
+  valid = lines_of(model.any_headed_nation(edit rng, with_articles: true))
   at = rng.below(valid.size)
   line = valid[at].replace(" | ", "|").replace(" = ", "=")
   for count in 0..=line.char_count() {
