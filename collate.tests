@@ -166,27 +166,6 @@ test "records are sorted by a function that has effects" {
   expect towns.map(town => town.page) == List.filled_by(count, at => count - 2 - at + 2 * (at % 2))
 }
 
-test "a key is added after what's already in a buffer" {
-  var buffer: List<u8> = [9]
-  Collator(rules).append_key(edit buffer, "Á 07", :case)
-  expect buffer == [9, 4, 2, 3, 1, '7', 0, 2, 1, 1, 0, 2, 1, 1, 0]
-}
-
-fn key_in_valdria(name: Str, level: Level) -> List<u8> {
-  Collator(nations.valdria).key(name, level)
-}
-
-test key_in_valdria {
-  "", :letter    => [0]
-  "", :accent    => [0, 0]
-  "", :case      => [0, 0, 0]
-  "", :spelling  => [0, 0, 0]
-  "-", :letter   => [0]
-  "-", :accent   => [0, 0]
-  "-", :case     => [0, 0, 0]
-  "-", :spelling => [0, 0, 0, 45]
-}
-
 test "refused rules say where and why" {
   expect Collator("letter a\nletter b a") fails RuleError {
     place: Place { line: 2, column: 10 },

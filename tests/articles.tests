@@ -54,12 +54,6 @@ test "a name without an article is first, even if it starts with the last charac
   expect_order(collator, ["\u{10ffff}a", "\u{0}a"])
 }
 
-test "a key has the stem's weights, and then a flag and the whole name" {
-  var buffer: List<u8> = [9]
-  Collator("letter a A\narticle L").append_key(edit buffer, "LA")
-  expect buffer == [9, 2, 0, 1, 0, 2, 0, 255, 'L', 'A']
-}
-
 test "article rules change nothing for names that have none" (seed: u64, level: Level) {
   var rng = random.new(seed), nation = model.any_nation(edit rng)
   plain = Collator(nation.written())

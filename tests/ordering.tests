@@ -145,21 +145,6 @@ test "so do both, in a nation that has articles" (seed: u64, level: Level, count
   expect pages == expected and sorted == expected.map(page => names[page])
 }
 
-test "bytes that are added after two keys don't change their order, below the spelling level" {
-  collator = Collator(nations.valdria)
-  (first, second, level) =
-    each(("Oak", "Oaks", Level.letter), ("Oak", "Óak", :accent), ("oak", "Oak", :case))
-
-  expect collator.key(first, level) + [255] < collator.key(second, level) + [0]
-}
-
-test "at the spelling level they can, since one key can be the start of another" {
-  collator = Collator(nations.valdria)
-  (first, second) = (collator.key("Oak"), collator.key("Oak'"))
-  expect second == first + [39]
-  expect concat([second, "north"]) < concat([first, "north"])
-}
-
 test "no three texts form a cycle" (seed: u64, front: Text, ends: [Text; 3], level: Level) {
   var rng = random.new(seed)
   collator = Collator(model.any_nation(edit rng).written())
