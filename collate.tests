@@ -165,10 +165,3 @@ test "records are sorted by a function that has effects" {
   expect asked.size == count
   expect towns.map(town => town.page) == List.filled_by(count, at => count - 2 - at + 2 * (at % 2))
 }
-
-test "refused rules say where and why" {
-  expect Collator("letter a\nletter b a") fails RuleError {
-    place: Place { line: 2, column: 10 },
-    problem: :defined_twice("a", Place { line: 1, column: 8 }),
-  }
-}

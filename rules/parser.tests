@@ -1,4 +1,5 @@
-import ./errors { Problem }
+// What accepted rules are read as. Refusals are tested through the public calls, in
+// tests/refusals.tests and tests/generated_refusals.tests.
 
 // Shows each spelling with its elements, as letter.accent.case.
 fn weighed(rules: Str) -> Text {
@@ -29,118 +30,10 @@ test groups {
   "letter a\nnumbers"                   => (3, 4)
 }
 
-fn refusal(rules: Str) -> Text {
-  _ = parse(rules) catch e { return "{e}" }
-  "accepted"
-}
-
-test "malformed rules are refused where they go wrong" {
-  (rules, message) = each(
-    (
-      "letter a\n  leter b",
-      "line 2, column 3: 'leter' isn't letter, expand, marks, ignore, numbers, others, heading or article",
-    ),
-    (
-      "| a",
-      "line 1, column 1: '|' isn't letter, expand, marks, ignore, numbers, others, heading or article",
-    ),
-    ("letter", "line 1, column 7: a spelling is missing here"),
-    ("marks  # none", "line 1, column 6: a spelling is missing here"),
-    ("ignore", "line 1, column 7: a spelling is missing here"),
-    ("letter | a", "line 1, column 8: a spelling is missing here"),
-    ("letter ᚠ | | á", "line 1, column 12: a spelling is missing here"),
-    ("letter a |", "line 1, column 11: a spelling is missing here"),
-    ("letter a = b", "line 1, column 10: '=' doesn't belong here"),
-    ("ignore a | b", "line 1, column 10: '|' doesn't belong here"),
-    ("numbers first", "line 1, column 9: 'first' doesn't belong here"),
-    ("letter a a1", "line 1, column 10: 'a1' has a digit, and digits are kept for numbers"),
-    (`ignore \u{30}`, "line 1, column 8: '0' has a digit, and digits are kept for numbers"),
-    ("\nletter a\\", `line 2, column 9: the escapes are \s, \\, \|, \=, \# and \u{HEX}`),
-    ("letter a\u{a0}A", `line 1, column 9: this character can't be seen, so write it as \u{HEX}`),
-  )
-
-  expect refusal(rules) == message
-}
-
-test "a # that directly follows a word is refused, and ranks as a bad escape does" {
-  (rules, column) = each(
-    ("letter c# C#", 9),
-    ("letter a A# note", 11),
-    ("numbers# x", 8),
-    (`ignore \s#`, 10),
-    (`letter c\##`, 11),
-    (`letter \\#`, 10),
-    ("letter a a b#", 13),
-    ("leter#", 6),
-    (`letter b# \q`, 9),
-    ("letter b#\rletter c", 9),
-  )
-
-  advice = `'#' can't directly follow a word, so write it as \#, or put a space before a comment`
-  expect refusal(rules) == "line 1, column {column}: {advice}"
-  expect refusal(`letter \q b#`).starts_with("line 1, column 8: the escapes are")
-}
-
-test "a bad escape or an unseen character is reported ahead of an earlier fault on its line" {
-  expect refusal(`letter a a \q`) == "line 1, column 12: {Problem.bad_escape}"
-  expect refusal("letter a a \u{a0}") == "line 1, column 12: {Problem.invisible_character}"
-}
-
-test "a byte order mark is passed over at the very start of the rules, and refused on a later line" {
-  expect refusal("\u{feff}letter a a")
-    == "line 1, column 10: 'a' was already defined at line 1, column 8"
-  expect refusal("letter a\n\u{feff}letter b") == "line 2, column 1: {Problem.invisible_character}"
-}
-
-test "any other # starts a comment, which may hold more of them" {
+test "a # after a blank or at the start of a line starts a comment, which may hold more of them" {
   expect weighed(each("letter a A #note", "letter a A\t#note", "letter a A # c# too"))
     == weighed("letter a A")
   expect weighed("#letter c#") == ""
-  expect refusal(each("letter a |#b", "expand a =#b"))
-    == "line 1, column 11: a spelling is missing here"
-}
-
-test "contradictory rules are refused, and both places are named" {
-  (rules, message) = each(
-    (
-      "letter a\nletter b\nletter a",
-      "line 3, column 8: 'a' was already defined at line 1, column 8",
-    ),
-    ("letter a | a", "line 1, column 12: 'a' was already defined at line 1, column 8"),
-    ("ignore - h\nletter h", "line 2, column 8: 'h' was already defined at line 1, column 10"),
-    ("letter é\nmarks \\u\{e9}", "line 2, column 7: 'é' was already defined at line 1, column 8"),
-    (
-      "numbers\nletter a\nnumbers",
-      "line 3, column 1: these were already placed at line 1, column 1",
-    ),
-    ("others\n others", "line 2, column 2: these were already placed at line 1, column 1"),
-  )
-
-  expect refusal(rules) == message
-}
-
-test "a quoted word has escapes for a backslash and for what can't be seen" {
-  (rules, column, problem) = each(
-    (`letter \u{a}\u{1b} \u{a}\u{1b}`, 20, `'\u{a}\u{1b}' was already defined at line 1, column 8`),
-    (`ignore \u{ad} \u{ad}`, 15, `'\u{ad}' was already defined at line 1, column 8`),
-    (`article \u{7} \u{7}`, 15, `the article '\u{7}' was already listed at line 1, column 9`),
-    (`heading \u{00A0}`, 9, `no letter rule defines '\u{a0}'`),
-    (`heading \u{000}`, 9, `no letter rule defines '\u{0}'`),
-    (`numbers x\u{9}`, 9, `'x\u{9}' doesn't belong here`),
-    (`letter \\u{a} \\u{a}`, 15, `'\\u{a}' was already defined at line 1, column 8`),
-  )
-
-  expect refusal(rules) == "line 1, column {column}: {problem}"
-}
-
-test "any other character is quoted as it is, however it was written" {
-  (rules, column, problem) = each(
-    (`letter \u{e9} \u{e9}`, 15, "'é' was already defined at line 1, column 8"),
-    (`article The\s The\s`, 15, "the article 'The ' was already listed at line 1, column 9"),
-    (`numbers \#\|\='`, 9, "'#|='' doesn't belong here"),
-  )
-
-  expect refusal(rules) == "line 1, column {column}: {problem}"
 }
 
 test "an expansion weighs what its parts do, wherever they're defined" {
@@ -148,84 +41,8 @@ test "an expansion weighs what its parts do, wherever they're defined" {
   expect weighed("letter a\nmarks '\nignore -\nexpand á=a - '").ends_with("á:2.1.1+0.2.0")
 }
 
-test "a bad expansion is refused where it goes wrong" {
-  (rules, (line, column), problem) = each(
-    ("expand", (1, 7), Problem.missing_spelling),
-    ("expand = a", (1, 8), :missing_spelling),
-    ("expand æ", (1, 9), :missing_equals),
-    ("expand æ Æ = a e", (1, 10), :missing_equals),
-    ("expand æ =", (1, 11), :missing_spelling),
-    ("expand æ = a = e", (1, 14), :unexpected("=")),
-    ("letter a\nletter e\nexpand æ = ae", (3, 12), :undefined_part("ae")),
-    ("expand Ⅸ = 9", (1, 12), :undefined_part("9")),
-    ("expand x = x", (1, 12), :nested_expansion("x")),
-    ("letter a\nexpand x = a y\nexpand y = x", (2, 14), :nested_expansion("y")),
-    ("letter a\nexpand a = a a", (2, 8), :defined_twice("a", Place { line: 1, column: 8 })),
-  )
-
-  expect refusal(rules) == "{Place { line, column }}: {problem}"
-}
-
-const five_lines = "letter a A\nletter b B\nnumbers\nletter c C\nexpand x = a b"
-
-fn from_line_6(lines: Str) -> Text { refusal("{five_lines}\n{lines}") }
-
-test from_line_6 {
-  "heading A x"                  => "line 6, column 11: no letter rule defines 'x'"
-  "heading a A"                  => "line 6, column 11: the letter 'A' was given a heading at line 6, column 9"
-  "heading Z = b c"              => "line 6, column 15: 'c' isn't filed directly after the letter before it"
-  "heading Z = b a"              => "line 6, column 15: 'a' isn't filed directly after the letter before it"
-  "heading c = a"                => "line 6, column 9: 'c' is still another letter's label, by default"
-  "heading A B = a"              => "line 6, column 13: '=' doesn't belong here"
-  "heading c = a\nheading C"     => "accepted"
-  "heading b = a b"              => "accepted"
-  "heading x = a\nheading A = b" => "accepted"
-  "heading A = b\nheading A"     => "line 7, column 9: the label 'A' was already given at line 6, column 9"
-  "heading 7"                    => "line 6, column 9: no letter rule defines '7'"
-  "heading - '\nignore -"        => "line 6, column 9: no letter rule defines '-'"
-  "heading '\nmarks '"           => "line 6, column 9: no letter rule defines '''"
-  "heading"                      => "line 6, column 8: a spelling is missing here"
-  "heading = a"                  => "line 6, column 9: a spelling is missing here"
-  "heading Z ="                  => "line 6, column 12: a spelling is missing here"
-  "heading Z = a = b"            => "line 6, column 15: '=' doesn't belong here"
-  "heading A | B"                => "line 6, column 11: '|' doesn't belong here"
-}
-
-test "letters can share a label across any rule that files nothing between them" {
-  expect refusal("heading Z = a b\nletter a\nothers\nletter b")
-    == "line 1, column 15: 'b' isn't filed directly after the letter before it"
-  expect refusal("heading Z = a b\nletter a\nmarks ^\nignore -\nexpand x = a\narticle q\nletter b")
-    == "accepted"
-}
-
-test "a letter that a faulty heading rule names doesn't keep its default label" {
-  expect from_line_6("heading c = a\nheading x C") == "line 7, column 9: no letter rule defines 'x'"
-}
-
-test "what a heading rule says is checked after every other fault, but its form isn't" {
-  expect from_line_6("heading x\nletter a").starts_with("line 7, column 8:")
-  expect from_line_6("heading x\nexpand y = z").starts_with("line 7, column 12:")
-  expect from_line_6("heading x\nheading").starts_with("line 7, column 8:")
-  expect from_line_6("heading\nletter a").starts_with("line 6, column 8:")
-}
-
 test "articles can be listed anywhere, and define nothing" {
   rules = "article The\\s a\nletter a A\narticle L\\u\{27} -\nignore -"
   expect parse(rules).alphabet.articles == ["The ", "a", "L'", "-"]
   expect weighed(rules) == weighed("letter a A\nignore -")
-  expect refusal("article a\nexpand x = a").starts_with("line 2, column 12: no rule defines 'a'")
-}
-
-fn from_line_2(lines: Str) -> Text { refusal("letter a A\n{lines}") }
-
-test from_line_2 {
-  "article"                     => "line 2, column 8: a spelling is missing here"
-  "article No1"                 => "line 2, column 9: 'No1' has a digit, and digits are kept for numbers"
-  `article a \u{37}`            => "line 2, column 11: '7' has a digit, and digits are kept for numbers"
-  "article The The"             => "line 2, column 13: the article 'The' was already listed at line 2, column 9"
-  "article é\narticle \\u\{e9}" => "line 3, column 9: the article 'é' was already listed at line 2, column 9"
-  "article a | b"               => "line 2, column 11: '|' doesn't belong here"
-  "article a = b"               => "line 2, column 11: '=' doesn't belong here"
-  "article a A"                 => "accepted"
-  `article The the The\s`       => "accepted"
 }

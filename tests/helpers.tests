@@ -1,6 +1,6 @@
 // What the tests of the public calls share. Each helper tries every call that should give its
 // answer.
-import collate { Collator }
+import collate { Collator, RuleError }
 
 pub data Town { name: Text, page: Int }
 
@@ -37,4 +37,10 @@ pub fn found_in(collator: Collator, names: [Text], query: Str) -> (Int, Int) {
   }
 
   (found.start, found.end)
+}
+
+// Why these lines of rules are refused, or none if they're accepted.
+pub fn refusal(lines: [Text], line_end: Str = "\n") -> RuleError? {
+  _ = Collator(lines.join(line_end)) catch e { return e }
+  none
 }

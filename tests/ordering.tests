@@ -159,27 +159,3 @@ test "no three texts form a cycle" (seed: u64, front: Text, ends: [Text; 3], lev
     }
   }
 }
-
-test "any text is either compiled or refused at a place inside it" (words: List<Word>, junk: Text) {
-  rules = words.map(word => word.text).join("") + junk
-  _ = Collator(rules) catch e {
-    expect 1 <= e.place.line <= rules.lines().size
-    expect 1 <= e.place.column <= rules.lines()[e.place.line - 1].char_count() + 1
-    return
-  }
-}
-
-table Word  | text: Str {
-  letter    | "\nletter "
-  expand    | "\nexpand "
-  marks     | "\nmarks "
-  numbers   | "\nnumbers"
-  heading   | "\nheading "
-  article   | "\narticle "
-  a         | "a "
-  rune      | "ᚠ"
-  bar       | "|"
-  equals    | "="
-  hash      | "#"
-  backslash | "\\"
-}

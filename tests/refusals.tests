@@ -1,137 +1,78 @@
-// Plants a fault among a made-up nation's rules, and expects it to be found just where it was put.
+// Refusals of rules that are written out, each with its exact place and words. Those of rules that
+// are generated are in generated_refusals.tests.
 import collate { Collator, Place, Problem, RuleError }
-import random
-import unicode
-import ./model
+import ./helpers { refusal }
 
-// No made-up nation uses ж or щ, so these lines are wrong in the same way in all of them.
-const faults: List<(Text, Int, Problem)> = [
-  ("Letter ж", 1, :unknown_rule("Letter")),
-  ("letter ж |", 11, :missing_spelling),
-  ("letter ж | = щ", 12, :missing_spelling),
-  (`marks \u{436} | щ`, 15, :unexpected("|")),
-  ("ignore ж щ7щ", 10, :digit_in_spelling("щ7щ")),
-  (`letter ж\sщ\t`, 12, :bad_escape),
-  ("letter жщ\u{2003}", 10, :invisible_character),
-  ("letter ж# Ж#", 9, :hash_after_word),
-  ("heading ж щ = ж", 13, :unexpected("=")),
-  ("article", 8, :missing_spelling),
-  ("article ж щ7", 11, :digit_in_spelling("щ7")),
-  ("article ж | щ", 11, :unexpected("|")),
-  ("expand ж щ", 10, :missing_equals),
-  ("expand ж = щ", 12, :undefined_part("щ")),
-  ("expand ж = ж", 12, :nested_expansion("ж")),
-]
+fn printed(rules: Str) -> Text { refusal([rules]).map(error => "{error}") else "accepted" }
 
-fn refusal(lines: [Text], line_end: Str = "\n") -> RuleError? {
-  _ = Collator(lines.join(line_end)) catch e { return e }
-  none
-}
-
-fn lines_of(nation: model.Nation) -> List<Text> { nation.written().lines().map(line => "{line}") }
-
-test "a malformed line is refused at its fault, wherever it stands" (seed: u64, is_crlf: Bool) {
-  var rng = random.new(seed)
-  valid = lines_of(model.any_nation(edit rng))
-  line_end = if is_crlf { "\r\n" } else { "\n" }
-  expect refusal(valid, line_end) is none
-  for (text, column, problem) in faults {
-    at = rng.between(0, valid.size)
-    indent = " \t".repeat(rng.below(3))
-    var lines = copy valid
-    lines.insert(at, indent + text)
-    place = Place { line: at + 1, column: indent.size + column }
-    expect refusal(lines, line_end) == RuleError { place, problem }
+test "refused rules say where and why" {
+  expect Collator("letter a\nletter b a") fails RuleError {
+    place: Place { line: 2, column: 10 },
+    problem: :defined_twice("a", Place { line: 1, column: 8 }),
   }
 }
 
-test "a spelling that any two kinds of rule define is refused, with both places" (seed: u64) {
-  var rng = random.new(seed)
-  valid = lines_of(model.any_nation(edit rng))
-  kinds = [("letter ж", 8), (`marks \u{436}`, 7), ("ignore ж", 8), ("expand  ж = щ", 9)]
-  for (first_rule, first_column) in kinds {
-    for (second_rule, second_column) in kinds {
-      var lines = copy valid
-      first = rng.between(0, lines.size)
-      lines.insert(first, first_rule)
-      second = rng.between(first + 1, lines.size)
-      lines.insert(second, second_rule)
-      lines.push("letter щ")
-      expect refusal(lines) == RuleError {
-        place: Place { line: second + 1, column: second_column },
-        problem: :defined_twice("ж", Place { line: first + 1, column: first_column }),
-      }
-    }
-  }
+test "malformed rules are refused where they go wrong" {
+  (rules, message) = each(
+    (
+      "letter a\n  leter b",
+      "line 2, column 3: 'leter' isn't letter, expand, marks, ignore, numbers, others, heading or article",
+    ),
+    (
+      "| a",
+      "line 1, column 1: '|' isn't letter, expand, marks, ignore, numbers, others, heading or article",
+    ),
+    ("letter", "line 1, column 7: a spelling is missing here"),
+    ("marks  # none", "line 1, column 6: a spelling is missing here"),
+    ("ignore", "line 1, column 7: a spelling is missing here"),
+    ("letter | a", "line 1, column 8: a spelling is missing here"),
+    ("letter ᚠ | | á", "line 1, column 12: a spelling is missing here"),
+    ("letter a |", "line 1, column 11: a spelling is missing here"),
+    ("letter a = b", "line 1, column 10: '=' doesn't belong here"),
+    ("ignore a | b", "line 1, column 10: '|' doesn't belong here"),
+    ("numbers first", "line 1, column 9: 'first' doesn't belong here"),
+    ("letter a a1", "line 1, column 10: 'a1' has a digit, and digits are kept for numbers"),
+    (`ignore \u{30}`, "line 1, column 8: '0' has a digit, and digits are kept for numbers"),
+    ("\nletter a\\", `line 2, column 9: the escapes are \s, \\, \|, \=, \# and \u{HEX}`),
+    ("letter a\u{a0}A", `line 1, column 9: this character can't be seen, so write it as \u{HEX}`),
+  )
+
+  expect printed(rules) == message
 }
 
-test "an article that's listed twice is refused in line order, with both places" (seed: u64) {
-  var rng = random.new(seed)
-  var lines = lines_of(model.any_nation(edit rng))
-  first = rng.between(0, lines.size)
-  lines.insert(first, "article ж")
-  second = rng.between(first + 1, lines.size)
-  lines.insert(second, "article щ ж")
-  for (later_fault, _, _) in faults {
-    expect refusal(lines + [later_fault]) == RuleError {
-      place: Place { line: second + 1, column: 11 },
-      problem: :listed_twice("ж", Place { line: first + 1, column: 9 }),
-    }
-  }
+test "a # that directly follows a word is refused, and ranks as a bad escape does" {
+  (rules, column) = each(
+    ("letter c# C#", 9),
+    ("letter a A# note", 11),
+    ("numbers# x", 8),
+    (`ignore \s#`, 10),
+    (`letter c\##`, 11),
+    (`letter \\#`, 10),
+    ("letter a a b#", 13),
+    ("leter#", 6),
+    (`letter b# \q`, 9),
+    ("letter b#\rletter c", 9),
+  )
+
+  advice = `'#' can't directly follow a word, so write it as \#, or put a space before a comment`
+  expect printed(rules) == "line 1, column {column}: {advice}"
+  expect printed(`letter \q b#`).starts_with("line 1, column 8: the escapes are")
 }
 
-test "the first line with a fault is reported, but an expansion's parts are looked up last" {
-  for (first, _, first_problem) in faults {
-    for (second, _, second_problem) in faults {
-      is_put_off = is_about_parts(first_problem) and not is_about_parts(second_problem)
-      found = refusal([copy first, second.replace("ж", "ю").replace("436", "44e")])
-      expect found?.place.line == if is_put_off { 2 } else { 1 }
-    }
-  }
+test "a # directly after a bar or an equals sign starts a comment" {
+  expect printed(each("letter a |#b", "expand a =#b"))
+    == "line 1, column 11: a spelling is missing here"
 }
 
-fn is_about_parts(problem: Problem) -> Bool { problem is :undefined_part(_) | :nested_expansion(_) }
-
-test "heading rules are refused at just the word where the plain version finds a fault" (
-  seed: u64,
-) {
-  var rng = random.new(seed)
-  valid = model.any_headed_nation(edit rng)
-  for _ in 0..10 {
-    var nation = copy valid
-    for _ in 0..rng.between(1, 3) { nation.add_any_heading(edit rng) }
-    expect refusal(lines_of(nation))?.place == nation.heading_fault()
-  }
+test "a bad escape or an unseen character is reported ahead of an earlier fault on its line" {
+  expect printed(`letter a a \q`) == "line 1, column 12: {Problem.bad_escape}"
+  expect printed("letter a a \u{a0}") == "line 1, column 12: {Problem.invisible_character}"
 }
 
-// The fault when ## follows `front`, which ends inside a word or just after one.
-fn fault_of_two_hashes(front: Str, line: Int) -> RuleError {
-  (before, escape) = front.cut_last('\\')
-  (column, problem) = match escape {
-    some("") => (front.char_count() + 2, Problem.hash_after_word)  // The first # is escaped.
-    some("u" | `u{` | `u{0`) => (before.char_count() + 1, Problem.bad_escape)
-    else => (front.char_count() + 1, Problem.hash_after_word)
-  }
-
-  RuleError { place: Place { line, column }, problem }
-}
-
-test "a # anywhere in a line is refused, or else cuts no word short" (seed: u64) {
-  var rng = random.new(seed)
-  valid = lines_of(model.any_headed_nation(edit rng, with_articles: true))
-  at = rng.below(valid.size)
-  line = valid[at].replace(" | ", "|").replace(" = ", "=")
-  for count in 0..=line.char_count() {
-    front = line.first_chars(count)
-    var marked = copy valid, shortened = copy valid
-    marked[at] = "{front}##{line[front.size..]}"
-    shortened[at] = front
-    if front.bytes.last() is none | some(' ' | '|' | '=') {
-      expect refusal(marked) == refusal(shortened)
-    } else {
-      expect refusal(marked) == fault_of_two_hashes(front, at + 1)
-    }
-  }
+test "a byte order mark is passed over at the very start of the rules, and refused on a later line" {
+  expect printed("\u{feff}letter a a")
+    == "line 1, column 10: 'a' was already defined at line 1, column 8"
+  expect printed("letter a\n\u{feff}letter b") == "line 2, column 1: {Problem.invisible_character}"
 }
 
 test "a character that can't be seen is accepted in a comment, or if it's escaped" {
@@ -143,112 +84,133 @@ test "a zero-width space that was pasted after a letter is refused" {
     == RuleError { place: Place { line: 1, column: 9 }, problem: :invisible_character }
 }
 
-// The first and last code point of each range that shows as a gap or as nothing. These come from
-// Unicode's tables, apart from the blank braille pattern, which it counts as a symbol.
-fn unseen_ranges() -> List<(Int, Int)> {
-  bounds = ["Control", "White_Space", "Default_Ignorable_Code_Point"].flat_map(name => {
-    unicode.property_ranges(name) else panic("Unicode has this property")
-  })
-
-  bounds.chunks(2).map(range => (range[0], range[1])) + [(0x2800, 0x2800)]
-}
-
-fn char_of(code: Int) -> Char { Char.of(u32(code)) else panic("not a character") }
-
-test "no character that can't be seen gets into a spelling, unless it's escaped" {
-  (front, back) = each(("letter a", " A"), ("marks ", "'"), ("ignore ", " -"), ("expand x=a", "e"))
-  place = Place { line: 1, column: front.size + 1 }
-  for (first, last) in unseen_ranges() {
-    for code in first..=last {
-      if char_of(code) is ' ' | '\t' | '\n' { continue }
-      expect refusal(["{front}{char_of(code)}{back}"])
-        == RuleError { place, problem: :invisible_character }
-    }
-
-    expect refusal(["ignore \\u\{{first.hex(1)}}"]) is none
-  }
-}
-
-// Invented scripts are often in the private use area, which starts at U+E000.
-test "any other character can be written as it is" (drawn: Char) {
-  unseen = unseen_ranges()
-  neighbors = unseen.flat_map(((first, last)) => [max(first - 1, 0), last + 1].list())
-  for code in neighbors + [0x301, 0xe000, 0xf0000, Int(drawn)] {
-    if unseen.any(((first, last)) => first <= code <= last) { continue }
-    if char_of(code) is '0'..='9' | '\\' | '|' | '=' | '#' { continue }
-    expect refusal(["letter {char_of(code)}"]) is none
-  }
-}
-
-fn is_readable(char: Char, unseen: [(Int, Int)]) -> Bool {
-  char == ' ' or not unseen.any(((first, last)) => first <= Int(char) <= last)
-}
-
-// The problem is drawn from its type, so this covers any that's added later.
-test "a refusal is one line with no unseen character, whatever its problem" (error: RuleError) {
-  unseen = unseen_ranges()
-  expect "{error}".char_list().all(char => is_readable(char, unseen))
-}
-
-// Rules for each problem that quotes a word, with @ in the word's place.
-const quoting: List<Text> = [
-  "@",
-  "numbers @",
-  "ignore @7",
-  "ignore @ @",
-  "expand ж = @",
-  "expand @ = @",
-  "heading @",
-  "letter ж @\nheading ж @",
-  "letter @\nletter ж\nheading щ = ж @",
-  "letter ж\nletter щ\nheading @ = ж\nheading @ = щ",
-  "letter @\nletter ж\nheading @ = ж",
-  "article @ @",
-]
-
-test "every message that quotes a word shows which characters it has" (drawn: Char) {
-  unseen = unseen_ranges()
-  (first, last) = unseen[Int(drawn) % unseen.size]
-  for char in [drawn, char_of(first), char_of(last), char_of(last + 1), '\\'] {
-    if char.is_digit() { continue }  // That would be another problem.
-    escape = "\\u\{{Int(char).hex(1)}}"
-    shown = if is_readable(char, unseen) { "{char}".replace(`\`, `\\`) } else { escape }
-    word = "@".repeat(1 + escape.size)  // It takes as many columns as the odd one.
-    for rules in quoting {
-      plain = refusal([rules.replace("@", word)]) else panic("these rules are faulty")
-      odd = refusal([rules.replace("@", "@{escape}")]) else panic("so are these")
-      expect "{plain}".contains(word) and "{odd}" == "{plain}".replace(word, "@{shown}")
-    }
-
-    expect refusal(["numbers {escape}"])?.problem == :unexpected("{char}")
-  }
-}
-
 test "rules whose lines end with CR alone aren't taken for one long comment" {
   found = refusal(["# Backwards", "letter b", "letter a"], "\r")
   expect found
     == RuleError { place: Place { line: 1, column: 12 }, problem: :line_break_in_comment }
 }
 
-// An editor may start a new line at any of these. Only the first two are line ends in rules.
-const line_breaks = ["\n", "\r\n", "\r", "\u{b}", "\u{c}", "\u{85}", "\u{2028}", "\u{2029}"]
+test "contradictory rules are refused, and both places are named" {
+  (rules, message) = each(
+    (
+      "letter a\nletter b\nletter a",
+      "line 3, column 8: 'a' was already defined at line 1, column 8",
+    ),
+    ("letter a | a", "line 1, column 12: 'a' was already defined at line 1, column 8"),
+    ("ignore - h\nletter h", "line 2, column 8: 'h' was already defined at line 1, column 10"),
+    ("letter é\nmarks \\u\{e9}", "line 2, column 7: 'é' was already defined at line 1, column 8"),
+    (
+      "numbers\nletter a\nnumbers",
+      "line 3, column 1: these were already placed at line 1, column 1",
+    ),
+    ("others\n others", "line 2, column 2: these were already placed at line 1, column 1"),
+  )
 
-test "a comment never hides a rule that's shown on a later line" (seed: u64) {
-  var rng = random.new(seed)
-  nation = model.any_nation(edit rng)
-  valid = lines_of(nation)
-  plain = Collator(nation.written())
-  for index, line_break in line_breaks {
-    at = rng.between(0, valid.size)
-    comment = ["#", "# Ours", "ignore ж #ᚠ = \\ # |"][rng.below(3)]
-    var lines = copy valid
-    lines.insert(at, "{comment}{line_break}ignore щ")
-    if index < 2 {
-      collator = Collator(lines.join("\n"))
-      expect collator.compare("щ", "", :case) == :same
-      expect nation.spellings.all(spelling => collator.key(spelling) == plain.key(spelling))
-    } else {
-      expect refusal(lines)?.place == Place { line: at + 1, column: comment.char_count() + 1 }
-    }
-  }
+  expect printed(rules) == message
+}
+
+test "a bad expansion is refused where it goes wrong" {
+  (rules, (line, column), problem) = each(
+    ("expand", (1, 7), Problem.missing_spelling),
+    ("expand = a", (1, 8), :missing_spelling),
+    ("expand æ", (1, 9), :missing_equals),
+    ("expand æ Æ = a e", (1, 10), :missing_equals),
+    ("expand æ =", (1, 11), :missing_spelling),
+    ("expand æ = a = e", (1, 14), :unexpected("=")),
+    ("letter a\nletter e\nexpand æ = ae", (3, 12), :undefined_part("ae")),
+    ("expand Ⅸ = 9", (1, 12), :undefined_part("9")),
+    ("expand x = x", (1, 12), :nested_expansion("x")),
+    ("letter a\nexpand x = a y\nexpand y = x", (2, 14), :nested_expansion("y")),
+    ("letter a\nexpand a = a a", (2, 8), :defined_twice("a", Place { line: 1, column: 8 })),
+  )
+
+  expect printed(rules) == "{Place { line, column }}: {problem}"
+}
+
+const five_lines = "letter a A\nletter b B\nnumbers\nletter c C\nexpand x = a b"
+
+// The lines that are given start at line 6.
+fn heading_refusal(lines: Str) -> Text { printed("{five_lines}\n{lines}") }
+
+test heading_refusal {
+  "heading A x"                  => "line 6, column 11: no letter rule defines 'x'"
+  "heading a A"                  => "line 6, column 11: the letter 'A' was given a heading at line 6, column 9"
+  "heading Z = b c"              => "line 6, column 15: 'c' isn't filed directly after the letter before it"
+  "heading Z = b a"              => "line 6, column 15: 'a' isn't filed directly after the letter before it"
+  "heading c = a"                => "line 6, column 9: 'c' is still another letter's label, by default"
+  "heading A B = a"              => "line 6, column 13: '=' doesn't belong here"
+  "heading c = a\nheading C"     => "accepted"
+  "heading b = a b"              => "accepted"
+  "heading x = a\nheading A = b" => "accepted"
+  "heading A = b\nheading A"     => "line 7, column 9: the label 'A' was already given at line 6, column 9"
+  "heading 7"                    => "line 6, column 9: no letter rule defines '7'"
+  "heading - '\nignore -"        => "line 6, column 9: no letter rule defines '-'"
+  "heading '\nmarks '"           => "line 6, column 9: no letter rule defines '''"
+  "heading"                      => "line 6, column 8: a spelling is missing here"
+  "heading = a"                  => "line 6, column 9: a spelling is missing here"
+  "heading Z ="                  => "line 6, column 12: a spelling is missing here"
+  "heading Z = a = b"            => "line 6, column 15: '=' doesn't belong here"
+  "heading A | B"                => "line 6, column 11: '|' doesn't belong here"
+}
+
+test "letters can share a label across any rule that files nothing between them" {
+  expect printed("heading Z = a b\nletter a\nothers\nletter b")
+    == "line 1, column 15: 'b' isn't filed directly after the letter before it"
+  expect printed("heading Z = a b\nletter a\nmarks ^\nignore -\nexpand x = a\narticle q\nletter b")
+    == "accepted"
+}
+
+test "a letter that a faulty heading rule names doesn't keep its default label" {
+  expect heading_refusal("heading c = a\nheading x C")
+    == "line 7, column 9: no letter rule defines 'x'"
+}
+
+test "what a heading rule says is checked after every other fault, but its form isn't" {
+  expect heading_refusal("heading x\nletter a").starts_with("line 7, column 8:")
+  expect heading_refusal("heading x\nexpand y = z").starts_with("line 7, column 12:")
+  expect heading_refusal("heading x\nheading").starts_with("line 7, column 8:")
+  expect heading_refusal("heading\nletter a").starts_with("line 6, column 8:")
+}
+
+// The lines that are given start at line 2.
+fn article_refusal(lines: Str) -> Text { printed("letter a A\n{lines}") }
+
+test article_refusal {
+  "article"                     => "line 2, column 8: a spelling is missing here"
+  "article No1"                 => "line 2, column 9: 'No1' has a digit, and digits are kept for numbers"
+  `article a \u{37}`            => "line 2, column 11: '7' has a digit, and digits are kept for numbers"
+  "article The The"             => "line 2, column 13: the article 'The' was already listed at line 2, column 9"
+  "article é\narticle \\u\{e9}" => "line 3, column 9: the article 'é' was already listed at line 2, column 9"
+  "article a | b"               => "line 2, column 11: '|' doesn't belong here"
+  "article a = b"               => "line 2, column 11: '=' doesn't belong here"
+  "article a A"                 => "accepted"
+  `article The the The\s`       => "accepted"
+}
+
+test "an article can't be an expansion's part, since it defines nothing" {
+  expect printed("article a\nexpand x = a").starts_with("line 2, column 12: no rule defines 'a'")
+}
+
+test "a quoted word has escapes for a backslash and for what can't be seen" {
+  (rules, column, problem) = each(
+    (`letter \u{a}\u{1b} \u{a}\u{1b}`, 20, `'\u{a}\u{1b}' was already defined at line 1, column 8`),
+    (`ignore \u{ad} \u{ad}`, 15, `'\u{ad}' was already defined at line 1, column 8`),
+    (`article \u{7} \u{7}`, 15, `the article '\u{7}' was already listed at line 1, column 9`),
+    (`heading \u{00A0}`, 9, `no letter rule defines '\u{a0}'`),
+    (`heading \u{000}`, 9, `no letter rule defines '\u{0}'`),
+    (`numbers x\u{9}`, 9, `'x\u{9}' doesn't belong here`),
+    (`letter \\u{a} \\u{a}`, 15, `'\\u{a}' was already defined at line 1, column 8`),
+  )
+
+  expect printed(rules) == "line 1, column {column}: {problem}"
+}
+
+test "any other character is quoted as it is, however it was written" {
+  (rules, column, problem) = each(
+    (`letter \u{e9} \u{e9}`, 15, "'é' was already defined at line 1, column 8"),
+    (`article The\s The\s`, 15, "the article 'The ' was already listed at line 1, column 9"),
+    (`numbers \#\|\='`, 9, "'#|='' doesn't belong here"),
+  )
+
+  expect printed(rules) == "line 1, column {column}: {problem}"
 }
