@@ -1,12 +1,12 @@
 import ./rules/parser
 
-fn written(number: Size) -> List<u8> {
+fn bytes_of_number(number: Size) -> List<u8> {
   var bytes = List<u8>()
   append_number(edit bytes, number)
   bytes
 }
 
-test written {
+test bytes_of_number {
   0       => [0]
   247     => [247]
   248     => [248, 248]
@@ -15,12 +15,14 @@ test written {
 }
 
 test "a smaller number sorts first, whatever follows it" (a: Size, b: Size) {
-  if a != b { expect written(min(a, b)) + [255] < written(max(a, b)) }
+  if a != b {
+    expect bytes_of_number(min(a, b)) + [255] < bytes_of_number(max(a, b))
+  }
 }
 
-test "so it does where the number of bytes changes" {
+test "a smaller number sorts first where the number of bytes changes" {
   edge = each(248, 1 << 8, 1 << 16, 1 << 24, 1 << 32, 1 << 40, 1 << 48, 1 << 56)
-  expect written(edge - 1) + [255] < written(edge)
+  expect bytes_of_number(edge - 1) + [255] < bytes_of_number(edge)
 }
 
 const rules = """
@@ -54,7 +56,7 @@ test "a key has the same bytes on both sides of each limit of the draft" {
   }
 }
 
-test "so it does for numbers that are just short enough to pack, or too long" {
+test "a key has the same bytes whether its number is just short enough to pack, or too long" {
   number = each("0", "000", "999999", "1000000", "00000000123456")
   expect_plain_key(Tables(parser.parse(rules).alphabet), "a{number}A")
 }

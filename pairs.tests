@@ -13,12 +13,12 @@ const rules = """
   """
 
 // The letter bytes and the size of the step at the front of a name.
-fn front(name: Str) -> (Int, Int) {
+fn step_at_front(name: Str) -> (Int, Int) {
   step = Pairs(parser.parse(rules).alphabet).step_at(name, 0)
   (step.letters, step.size)
 }
 
-test front {
+test step_at_front {
   "n"  => (2, 1)
   "Ng" => (2, 1)
   "ǵ"  => (5, 2)

@@ -19,12 +19,12 @@ test weighed {
   `ignore - \s`                          => "-:  :"
 }
 
-fn groups(rules: Str) -> (Int, Int) {
+fn weights_of_numbers_and_others(rules: Str) -> (Int, Int) {
   alphabet = parse(rules).alphabet
   (alphabet.numbers, alphabet.others)
 }
 
-test groups {
+test weights_of_numbers_and_others {
   "letter a\nletter b"                  => (1, 4)
   "others\nletter a\nnumbers\nletter b" => (4, 2)
   "letter a\nnumbers"                   => (3, 4)

@@ -1,7 +1,7 @@
 import ./errors { RuleError }
 
 // Shows each token as its column and its text, with a word's text in brackets.
-fn cut(line: Str) -> Text {
+fn tokens_of(line: Str) -> Text {
   shown = tokenize(line, 1).map(token => {
     text = if token.kind == :word { "[{token.text}]" } else { token.text }
     "{token.place.column}{text}"
@@ -10,7 +10,7 @@ fn cut(line: Str) -> Text {
   shown.join(" ")
 }
 
-test cut {
+test tokens_of {
   ""                    => ""
   "  # only a comment"  => ""
   "letter a\tA"         => "1[letter] 8[a] 10[A]"

@@ -83,9 +83,9 @@ test "a name is printed under the heading of what follows its article" {
   expect collator.heading(each("The ", "The The Ash")) == :letter("T")
 }
 
-fn among_places(query: Str) -> (Int, Int) { found_in(valdria(), places, query) }
+fn look_up_past_articles(query: Str) -> (Int, Int) { found_in(valdria(), places, query) }
 
-test among_places {
+test look_up_past_articles {
   "ash"       => (0, 1)
   "The Ash"   => (0, 1)
   "isl"       => (1, 2)

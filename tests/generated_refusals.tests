@@ -89,9 +89,7 @@ test "the first line with a fault is reported, but an expansion's parts are look
 
 fn is_about_parts(problem: Problem) -> Bool { problem is :undefined_part(_) | :nested_expansion(_) }
 
-test "heading rules are refused at just the word where the plain version finds a fault" (
-  seed: u64,
-) {
+test "heading rules are refused at just the word where the model finds a fault" (seed: u64) {
   var rng = random.new(seed)
   valid = model.any_headed_nation(edit rng)
   for _ in 0..10 {
@@ -158,7 +156,7 @@ test "no character that can't be seen gets into a spelling, unless it's escaped"
 }
 
 // Invented scripts are often in the private use area, which starts at U+E000.
-test "any other character can be written as it is" (drawn: Char) {
+test "a character that can be seen, and has no meaning in rules, needs no escape" (drawn: Char) {
   unseen = unseen_ranges()
   neighbors = unseen.flat_map(((first, last)) => [max(first - 1, 0), last + 1].list())
   for code in neighbors + [0x301, 0xe000, 0xf0000, Int(drawn)] {

@@ -4,9 +4,9 @@ import unicode
 import collate/nations
 import ./model
 
-fn in_valdria(name: Str) -> Heading { Collator(nations.valdria).heading(name) }
+fn heading_in_valdria(name: Str) -> Heading { Collator(nations.valdria).heading(name) }
 
-test in_valdria {
+test heading_in_valdria {
   "Cyr"       => :letter("C")
   "Chasm"     => :letter("Ch")
   "C-hasm"    => :letter("C")
@@ -21,9 +21,9 @@ test in_valdria {
   "-'"        => :no_letter
 }
 
-fn in_ilmare(name: Str) -> Heading { Collator(nations.ilmare).heading(name) }
+fn heading_in_ilmare(name: Str) -> Heading { Collator(nations.ilmare).heading(name) }
 
-test in_ilmare {
+test heading_in_ilmare {
   "Þorn"  => :letter("Th")
   "Öl"    => :letter("Ö")
   "Ól"    => :letter("O")
@@ -42,9 +42,9 @@ test "every letter of Valdria and Ilmare is labeled with a capital" {
   }
 }
 
-fn in_skarn(name: Str) -> Heading { Collator(nations.skarn).heading(name) }
+fn heading_in_skarn(name: Str) -> Heading { Collator(nations.skarn).heading(name) }
 
-test in_skarn {
+test heading_in_skarn {
   "Cairn"   => :letter("K")
   "Xan"     => :letter("K")
   "Þorn"    => :letter("T")
@@ -67,7 +67,7 @@ test "empty rules have no letter headings" {
   expect ["", "7", "a"].map(name => collator.heading(name)) == [:no_letter, :numbers, :others]
 }
 
-test "a name's heading is the plain version's, in any nation" (seed: u64) {
+test "a name's heading is the model's, in any nation" (seed: u64) {
   var rng = random.new(seed)
   nation = model.any_headed_nation(edit rng, with_articles: each(false, true))
   collator = Collator(nation.written())

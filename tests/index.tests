@@ -52,9 +52,9 @@ test "each name is in just its own heading's section, in any nation" (seed: u64,
   expect collator.sections_by(towns_of(names), town => town.name) == sections
 }
 
-fn among_places(query: Str) -> (Int, Int) { found_in(valdria(), places, query) }
+fn look_up_in_valdria(query: Str) -> (Int, Int) { found_in(valdria(), places, query) }
 
-test among_places {
+test look_up_in_valdria {
   "c"   => (3, 5)
   "CH"  => (6, 7)
   "cái" => (3, 4)
@@ -118,7 +118,7 @@ test "a query misses a name that has other contractions, or is filed under a sec
   expect not is_found("{nations.valdria}\narticle The\\s", "The The Ash", "The Ash")
 }
 
-test "a lookup gives just the plain version's matches, in any nation" (seed: u64, level: Level) {
+test "a lookup gives just the model's matches, in any nation" (seed: u64, level: Level) {
   var rng = random.new(seed)
   nation = model.any_headed_nation(edit rng, with_articles: each(false, true))
   collator = Collator(nation.written())

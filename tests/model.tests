@@ -1,4 +1,4 @@
-// A slow, plain version of the ordering, and made-up nations to try it on. It works from
+// A slow, simple model of the ordering, and made-up nations to try it on. It works from
 // README.md's description, and uses none of the package's code.
 import collate { Heading, Level, Place }
 import random { Rng }

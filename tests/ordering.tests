@@ -1,3 +1,4 @@
+// Checks keys, comparisons and sorts against the slow model in model.tests, and for cycles.
 import collate { Collator, Level, Order }
 import random
 import collate/nations
@@ -7,8 +8,8 @@ fn order_of<T: Ordered>(a: T, b: T) -> Order {
   if a < b { :before } else if b < a { :after } else { :same }
 }
 
-// The plain version compares lists, which can't form a cycle, so nor can what agrees with it.
-fn expect_plain_order(nation: model.Nation, names: [Text], level: Level, preamble: Str = "") {
+// The model compares lists, which can't form a cycle, so nor can what agrees with it.
+fn expect_model_order(nation: model.Nation, names: [Text], level: Level, preamble: Str = "") {
   collator = Collator(preamble + nation.written())
   keys = names.map(name => collator.key(name, level))
   filings = names.map(name => nation.filing(name, level))
@@ -21,13 +22,16 @@ fn expect_plain_order(nation: model.Nation, names: [Text], level: Level, preambl
   }
 }
 
-test "keys and comparisons agree with the plain version, in any nation" (seed: u64, level: Level) {
+test "keys and comparisons match the model in any nation" (seed: u64, level: Level) {
   var rng = random.new(seed)
   nation = model.any_nation(edit rng)
-  expect_plain_order(nation, nation.any_names(edit rng, 24), level)
+  expect_model_order(nation, nation.any_names(edit rng, 24), level)
 }
 
-test "they agree in a nation that has articles" (seed: u64, level: Level) {
+test "keys and comparisons match the model in a nation that has articles" (
+  seed: u64,
+  level: Level,
+) {
   var rng = random.new(seed)
   var nation = if rng.chance(0.2) {
     model.any_large_nation(edit rng)
@@ -36,27 +40,27 @@ test "they agree in a nation that has articles" (seed: u64, level: Level) {
   }
 
   nation.add_any_articles(edit rng)
-  expect_plain_order(nation, nation.any_names(edit rng, 24), level)
+  expect_model_order(nation, nation.any_names(edit rng, 24), level)
 }
 
-test "they agree in a large nation" (seed: u64, level: Level) {
+test "keys and comparisons match the model in a large nation" (seed: u64, level: Level) {
   var rng = random.new(seed)
   nation = model.any_large_nation(edit rng)
-  expect_plain_order(nation, nation.any_names(edit rng, 16), level)
+  expect_model_order(nation, nation.any_names(edit rng, 16), level)
 }
 
-test "they agree where a name stops inside a contraction, though seams share their bits" {
+test "keys and comparisons match the model inside a contraction, though seams share their bits" {
   var rng = random.new(u64(each(0..3)))
   nation = model.any_large_nation(edit rng)
   joined = Set.of(nation.spellings.flat_map(spelling => spelling.bytes[1..].list()))
   expect joined.count(byte => byte < 0x80) > 32
   for spelling in nation.spellings {
     front = spelling.first_chars(spelling.char_count() - 1)
-    expect_plain_order(nation, ["{spelling}!!", "{front}!!", "{front}~~", "{front}"], :case)
+    expect_model_order(nation, ["{spelling}!!", "{front}!!", "{front}~~", "{front}"], :case)
   }
 }
 
-test "they agree that an expansion is its parts, though it's too long to pack" {
+test "keys and comparisons take an expansion as its parts, though it's too long to pack" {
   var rng = random.new(u64(each(0..3))), longest = 0
   nation = model.any_large_nation(edit rng)
   for rule in nation.rules {
@@ -64,18 +68,21 @@ test "they agree that an expansion is its parts, though it's too long to pack" {
     longest = max(longest, nation.filing(whole, :letter).letters.size)
     spelled = parts.join("")
     names: List<Text> = [whole, spelled, "{whole}a", "{spelled}a", "1{whole}", "1{parts[0]}"]
-    for level in Level.all { expect_plain_order(nation, names, level) }
+    for level in Level.all { expect_model_order(nation, names, level) }
   }
 
   expect longest > 4
 }
 
-test "they agree on long names that differ only in the middle" (seed: u64, level: Level) {
+test "keys and comparisons match the model on long names that differ only in the middle" (
+  seed: u64,
+  level: Level,
+) {
   var rng = random.new(seed)
   nation = model.any_nation(edit rng)
   front = nation.any_names(edit rng, rng.between(1, 12)).join("!")
   back = nation.any_names(edit rng, rng.between(1, 4)).join("!")
-  expect_plain_order(nation, nation.any_names(edit rng, 6).map(name => front + name + back), level)
+  expect_model_order(nation, nation.any_names(edit rng, 6).map(name => front + name + back), level)
 }
 
 // Letters and accents that no name has. They change no order, but make later weights heavier.
@@ -85,14 +92,14 @@ fn unused_rules(count: Size) -> Text {
   "{letters}letter {spellings.map(spelling => spelling.repeat(2)).join("|")}\n"
 }
 
-test "they agree where weights outgrow a byte" (seed: u64, level: Level) {
+test "keys and comparisons match the model where weights outgrow a byte" (seed: u64, level: Level) {
   var rng = random.new(seed)
   nation = model.any_nation(edit rng)
   preamble = unused_rules(rng.between(240, 255))
-  expect_plain_order(nation, nation.any_names(edit rng, 12), level, preamble)
+  expect_model_order(nation, nation.any_names(edit rng, 12), level, preamble)
 }
 
-test "they agree on every short name, where contractions overlap" {
+test "keys and comparisons match the model on every short name, where contractions overlap" {
   nation = model.Nation {
     rules: [
       :letter([["ba"]]),
@@ -110,10 +117,10 @@ test "they agree on every short name, where contractions overlap" {
     names = [""] + names.flat_map(name => ["a", "b", "0", "1"].map(c => name + c))
   }
 
-  expect_plain_order(nation, names, :case)
+  expect_model_order(nation, names, :case)
 }
 
-test "a sort gives the plain version's list" (seed: u64, level: Level, count: u8) {
+test "a sort of names matches the model in any nation" (seed: u64, level: Level, count: u8) {
   var rng = random.new(seed)
   nation = model.any_nation(edit rng)
   names = nation.any_names(edit rng, count).first_items(count).list()
@@ -122,7 +129,10 @@ test "a sort gives the plain version's list" (seed: u64, level: Level, count: u8
   expect sorted == names.sorted_by(name => nation.filing(name, level))
 }
 
-test "so does a sort of records, in a large nation with heavy weights" (seed: u64, level: Level) {
+test "a sort of records matches the model in a large nation with heavy weights" (
+  seed: u64,
+  level: Level,
+) {
   var rng = random.new(seed)
   nation = model.any_large_nation(edit rng)
   names = nation.any_names(edit rng, 60)
@@ -133,7 +143,11 @@ test "so does a sort of records, in a large nation with heavy weights" (seed: u6
   expect sorted == towns.sorted_by(town => nation.filing(town.0, level))
 }
 
-test "so do both, in a nation that has articles" (seed: u64, level: Level, count: u8) {
+test "both sorts match the model in a nation that has articles" (
+  seed: u64,
+  level: Level,
+  count: u8,
+) {
   var rng = random.new(seed), nation = model.any_nation(edit rng)
   nation.add_any_articles(edit rng)
   names = nation.any_names(edit rng, count)

@@ -205,7 +205,7 @@ test "a quoted word has escapes for a backslash and for what can't be seen" {
   expect printed(rules) == "line 1, column {column}: {problem}"
 }
 
-test "any other character is quoted as it is, however it was written" {
+test "a character that can be seen is quoted as it is, however it was written" {
   (rules, column, problem) = each(
     (`letter \u{e9} \u{e9}`, 15, "'é' was already defined at line 1, column 8"),
     (`article The\s The\s`, 15, "the article 'The ' was already listed at line 1, column 9"),
