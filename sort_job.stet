@@ -30,6 +30,8 @@ pub inline fn Job.name_at(self, index: u64) -> Str {
 }
 
 pub spec fn Job.all_names(self) -> [List<u8>] {
+  opaque
+
   claim every name in result { name.size <= key_format.largest }
 
   match @names {

@@ -2,6 +2,7 @@
 part proofs/tie_breaking
 
 import ./keys { append_key }
+import ./lazy { is_before }
 import ./letter_keys { Run }
 import ./pairwise
 import ./sort_job { Job, is_filed_pair, is_finished }
@@ -56,10 +57,29 @@ inline fn sort_tie(job: Job, edit tie: [u64]) {
   // A lone odd name takes at most one slow comparison with each of the rest. Most of an ordinary
   // list's ties are like that, and if its names are long, their keys would cost more.
   if unlike_first == 1 and tie.size <= small_tie {
-    pairwise.sort(job.tables, edit tie, index => job.name_at(index), job.level)
+    sort_pairwise(job, edit tie)
   } else {
     sort_by_full_keys(job, edit tie)
   }
+}
+
+inline fn sort_pairwise(job: Job, edit tie: [u64]) {
+  proved require is_rising(tie, 0, tie.size) and every index in tie { index < job.count() }
+
+  claim is_finished(tie, old tie, job.full_keys())
+  claim never panics
+  claim terminates
+
+  spec full = job.full_keys()
+  prove every a in tie { job.name_at(a).bytes == job.all_names()[Int(a)] }
+  prove every a in tie {
+    every b in tie {
+      is_before(job.tables, job.name_at(a), job.name_at(b), job.level)
+        == full[Int(a)].less(full[Int(b)])
+    }
+  }
+
+  pairwise.sort(job.tables, edit tie, index => job.name_at(index), job.level)
 }
 
 fn sort_by_full_keys(job: Job, edit tie: [u64]) {
