@@ -4,7 +4,7 @@ part proofs/lazy, proofs/shared_size
 import ./filing { byte_order, list_order, tier_order }
 import ./key_format { first_difference, is_sound, key_of, tier_key }
 import ./packed { spells }
-import ./reader { Reader, first_letter, read_packed }
+import ./reader { Reader, Weighed, first_letter, read_packed }
 import ./tables { Tables }
 import ./weights { Alphabet, Level, Order, Tier }
 
@@ -135,9 +135,7 @@ fn compare_first_letters(tables: Tables, a: [u8], b: [u8]) -> Order {
 
   left = first_letter(tables, a)
   right = first_letter(tables, b)
-  if left.weight == 0 or right.weight == 0 { return :same }
-  if left.weight != right.weight { return compare_sizes(left.weight, right.weight) }
-  compare_details(left.detail, right.detail)
+  if left.weight == 0 or right.weight == 0 { :same } else { compare_weighed(left, right) }
 }
 
 // The letters nearly always decide, so the names are only read again if they tie.
@@ -231,18 +229,17 @@ fn compare_plainly(tables: Tables, first: [u8], second: [u8], tier: Tier) -> Ord
     decreases (a.unread(), a.waiting())
 
     left = a.next()
-    right = b.next()
-    if left.weight != right.weight { return compare_sizes(left.weight, right.weight) }
-    if left.weight == 0 { return :same }
-    if not left.detail.is_empty() {
-      order = compare_details(left.detail, right.detail)
-      if order != :same { return order }
-    }
+    order = compare_weighed(left, b.next())
+    if order != :same or left.weight == 0 { return order }
   }
 }
 
-fn compare_details(a: [u8], b: [u8]) -> Order {
-  if a.size != b.size { compare_sizes(a.size, b.size) } else { compare_bytes(a, b) }
+inline fn compare_weighed(a: Weighed, b: Weighed) -> Order {
+  claim result == filing.item_order(a.item(), b.item())
+
+  if a.weight != b.weight { return compare_sizes(a.weight, b.weight) }
+  if a.detail.size != b.detail.size { return compare_sizes(a.detail.size, b.detail.size) }
+  if a.detail.is_empty() { :same } else { compare_bytes(a.detail, b.detail) }
 }
 
 fn compare_bytes(a: [u8], b: [u8]) -> Order {

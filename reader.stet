@@ -64,16 +64,23 @@ pub spec fn Reader.waiting(self) -> Int { @pending.size }
 inline fn Reader.next_unmatched(edit self) -> Weighed {
   require @at < @name.size
 
-  rest = @name[@at..]
-  is_number = rest[0].is_digit()
-  size = if is_number { digit_count(rest) } else { char_size(rest) }
+  (weighed, size) = read_unmatched(@tables, @name[@at..], @tier)
   @at += size
-  if @tier != :letter { return Weighed { weight: plain, detail: [] } }
+  weighed
+}
+
+// Weighs the number or the unmentioned character that `text` starts with, and gives its size.
+inline fn read_unmatched(tables: Tables, text: [u8], tier: Tier) -> (Weighed, Size) {
+  require not text.is_empty()
+
+  is_number = text[0].is_digit()
+  size = if is_number { digit_count(text) } else { char_size(text) }
+  if tier != :letter { return (Weighed { weight: plain, detail: [] }, size) }
   if is_number {
-    return Weighed { weight: @tables.numbers, detail: significant(rest[..size]) }
+    return (Weighed { weight: tables.numbers, detail: significant(text[..size]) }, size)
   }
 
-  Weighed { weight: @tables.others, detail: rest[..size] }
+  (Weighed { weight: tables.others, detail: text[..size] }, size)
 }
 
 // The first letter weight of the spelling, number or character that a name starts with, or 0 if
@@ -85,14 +92,12 @@ pub inline fn first_letter(tables: Tables, name: [u8]) -> Weighed {
     items(tables.alphabet, name, :letter).first() == result.item()
   }
 
-  if name[0].is_digit() {
-    return Weighed { weight: tables.numbers, detail: significant(name[..digit_count(name)]) }
+  // No spelling has a digit, so a number can skip the trie.
+  if not name[0].is_digit() and tables.longest_match(name, 0, :letter) is some(found) {
+    return Weighed { weight: found.weights.first() else 0, detail: [] }
   }
 
-  found = tables.longest_match(name, 0, :letter)
-    else return Weighed { weight: tables.others, detail: name[..char_size(name)] }
-
-  Weighed { weight: found.weights.first() else 0, detail: [] }
+  read_unmatched(tables, name, :letter).0
 }
 
 // Reads the spelling, number or character at `start`, for all tiers at once, and says where it
@@ -120,13 +125,8 @@ pub inline fn read_packed(tables: Tables, name: [u8], start: Size) -> (Packed, S
     unfold unit_items(tables.alphabet, rest, :case)
   }
 
-  if rest[0].is_digit() {
-    size = digit_count(rest)
-    (try Packed.of_unmatched(tables.numbers, significant(rest[..size])), start + size)
-  } else {
-    size = char_size(rest)
-    (try Packed.of_unmatched(tables.others, rest[..size]), start + size)
-  }
+  (letter, size) = read_unmatched(tables, rest, :letter)
+  (try Packed.of_unmatched(letter.weight, letter.detail), start + size)
 }
 
 // The length of the run of digits that `text` starts with.
