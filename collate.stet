@@ -141,7 +141,7 @@ pub fn Collator.append_key(self, edit buffer: List<u8>, name: Str, level: Level 
 // The heading that a name is printed under. Its first letter decides, as the order reads it, so
 // its article is passed over.
 pub fn Collator.heading(self, name: Str) -> Heading {
-  claim result == @headings.plain_heading(filing.initial(@tables.alphabet, name))
+  claim result == @headings.expected_heading(filing.initial(@tables.alphabet, name))
   claim never panics
   claim terminates
 

@@ -23,28 +23,28 @@ pub fn Headings.new(labels: Map<Text, Weight>, numbers: Weight, others: Weight) 
 // Where a letter weight's heading comes among the headings. A name with no letter has the weight 0,
 // which is below every division, and so has rank 0.
 pub fn Headings.rank(self, weight: Weight) -> Size {
-  claim result == @plain_rank(weight)
+  claim result == @expected_rank(weight)
 
   @divisions.partition_point(division => division.lightest <= weight)
 }
 
 pub fn Headings.of(self, weight: Weight) -> Heading {
-  claim result == @plain_heading(weight)
+  claim result == @expected_heading(weight)
 
   rank = @rank(weight)
   if rank == 0 { :no_letter } else { @divisions[rank - 1].heading }
 }
 
-pub spec fn Headings.plain_rank(self, weight: Int) -> Int {
+pub spec fn Headings.expected_rank(self, weight: Int) -> Int {
   @divisions.find_where(division => division.lightest > weight) else @divisions.size
 }
 
-pub spec fn Headings.plain_heading(self, weight: Int) -> Heading {
-  @divisions[..@plain_rank(weight)].last()?.heading else :no_letter
+pub spec fn Headings.expected_heading(self, weight: Int) -> Heading {
+  @divisions[..@expected_rank(weight)].last()?.heading else :no_letter
 }
 
 // Headings come in the order of their letters, and no two ranks have the same one.
 pub proof fn Headings.ranks_follow_weights(self, a: Int, b: Int) {
-  claim if a <= b { @plain_rank(a) <= @plain_rank(b) }
-  claim (@plain_heading(a) == @plain_heading(b)) == (@plain_rank(a) == @plain_rank(b))
+  claim if a <= b { @expected_rank(a) <= @expected_rank(b) }
+  claim (@expected_heading(a) == @expected_heading(b)) == (@expected_rank(a) == @expected_rank(b))
 }

@@ -38,54 +38,54 @@ pub inline fn append_key(edit key: List<u8>, tables: Tables, name: [u8], level: 
   }
 }
 
-// The key of a text that's read from its very start, with no article passed over.
-fn append_literal_key(edit key: List<u8>, tables: Tables, name: [u8], level: Level) {
-  claim same as append_plain_key
+// Adds a stem's key. A stem is what follows a name's article, or the whole name if it has none.
+fn append_literal_key(edit key: List<u8>, tables: Tables, stem: [u8], level: Level) {
+  claim same as append_key_slowly
   claim never panics
   claim terminates
-  claim key == old key + literal_key(tables.alphabet, name, level)
+  claim key == old key + literal_key(tables.alphabet, stem, level)
 
   var draft = [u8(0); draft_size]
-  if draft_key(edit draft, tables, name, level) is some(size) {
+  if draft_key(edit draft, tables, stem, level) is some(size) {
     key.extend(draft[..size])
   } else {
-    append_plain_key(edit key, tables, name, level)
+    append_key_slowly(edit key, tables, stem, level)
   }
 }
 
-// Reads a name once, leaves its key at the front of `draft`, and returns the key's size. Returns
-// none if the name is long, or has something that can't be packed.
+// Reads a stem once, leaves its key at the front of `draft`, and returns the key's size. Returns
+// none if the stem is long, or has something that can't be packed.
 inline fn draft_key(
   edit draft: [u8; draft_size],
   tables: Tables,
-  name: [u8],
+  stem: [u8],
   level: Level,
 ) -> Size? {
   proved require every byte in draft { byte == 0 }
 
   claim if result is some(size) {
-    size <= draft_size and draft[..size] == literal_key(tables.alphabet, name, level)
+    size <= draft_size and draft[..size] == literal_key(tables.alphabet, stem, level)
   }
 
-  if name.size >= short { return none }
+  if stem.size >= short { return none }
   var at: Size = 0, letters: Size = 0, accents: Size = 0, cases: Size = 0
-  while at < name.size {
-    invariant letters < short and accents < short and cases < short and at <= name.size
+  while at < stem.size {
+    invariant letters < short and accents < short and cases < short and at <= stem.size
 
     // Each tier's area has its bytes for what's been read, and then zeros.
-    invariant has_tier(draft, 0, letters, tables.alphabet, name, at, :letter)
-      and has_tier(draft, accents_start, accents, tables.alphabet, name, at, :accent)
-      and has_tier(draft, cases_start, cases, tables.alphabet, name, at, :case)
+    invariant has_tier(draft, 0, letters, tables.alphabet, stem, at, :letter)
+      and has_tier(draft, accents_start, accents, tables.alphabet, stem, at, :accent)
+      and has_tier(draft, cases_start, cases, tables.alphabet, stem, at, :case)
 
-    (packed, end) = try read_next(tables, name, at)
+    (packed, end) = try read_next(tables, stem, at)
     spec earlier = draft
     draft.store_le64(letters, packed.letters)
     draft.store_le32(accents_start + accents, packed.accents)
     draft.store_le32(cases_start + cases, packed.cases)
     proof {
-      tier_grows(earlier, draft, 0, letters, tables.alphabet, name, at, :letter, packed)
-      tier_grows(earlier, draft, accents_start, accents, tables.alphabet, name, at, :accent, packed)
-      tier_grows(earlier, draft, cases_start, cases, tables.alphabet, name, at, :case, packed)
+      tier_grows(earlier, draft, 0, letters, tables.alphabet, stem, at, :letter, packed)
+      tier_grows(earlier, draft, accents_start, accents, tables.alphabet, stem, at, :accent, packed)
+      tier_grows(earlier, draft, cases_start, cases, tables.alphabet, stem, at, :case, packed)
     }
 
     letters += packed.letter_size
@@ -97,10 +97,10 @@ inline fn draft_key(
 
   // Each tier is already followed by its zero.
   proof {
-    tier_is_whole(draft, 0, letters, tables.alphabet, name, :letter)
-    tier_is_whole(draft, accents_start, accents, tables.alphabet, name, :accent)
-    tier_is_whole(draft, cases_start, cases, tables.alphabet, name, :case)
-    unfold literal_key(tables.alphabet, name, level)
+    tier_is_whole(draft, 0, letters, tables.alphabet, stem, :letter)
+    tier_is_whole(draft, accents_start, accents, tables.alphabet, stem, :accent)
+    tier_is_whole(draft, cases_start, cases, tables.alphabet, stem, :case)
+    unfold literal_key(tables.alphabet, stem, level)
   }
 
   var size = letters + 1
@@ -111,8 +111,8 @@ inline fn draft_key(
   move_down(edit draft, cases_start, size, cases)
   size += cases + 1
   if level == :case { return size }
-  draft[size..size + name.size].copy_from(name)
-  size + name.size
+  draft[size..size + stem.size].copy_from(stem)
+  size + stem.size
 }
 
 // Moves a tier of `size` bytes, and the zero after it, to the end of the key so far.
@@ -131,42 +131,42 @@ pub inline fn write_letter_key(
   edit buffer: List<u8>,
   start: Size,
   tables: Tables,
-  name: [u8],
+  stem: [u8],
 ) -> Size {
   require start <= buffer.size
 
   claim never panics
   claim terminates
   claim start < result <= buffer.size
-  claim buffer[..result] == old buffer[..start] + plain_letter_key(tables, name)
-  claim buffer[..result] == old buffer[..start] + tier_key(tables.alphabet, name, :letter)
+  claim buffer[..result] == old buffer[..start] + plain_letter_key(tables, stem)
+  claim buffer[..result] == old buffer[..start] + tier_key(tables.alphabet, stem, :letter)
 
-  room = start + name.size + short
+  room = start + stem.size + short
   if buffer.size < room { buffer.grow_to(room + draft_size, 0) }
-  if draft_letters(edit buffer[start..], tables, name) is some(size) { return start + size }
+  if draft_letters(edit buffer[start..], tables, stem) is some(size) { return start + size }
   buffer.truncate(start)
-  append_plain_key(edit buffer, tables, name, :letter)
+  append_key_slowly(edit buffer, tables, stem, :letter)
   buffer.size
 }
 
 // As `draft_key`, for the letters alone. Returns none if they might not fit.
-fn draft_letters(edit draft: [u8], tables: Tables, name: [u8]) -> Size? {
-  spec whole = tier_key(tables.alphabet, name, :letter)
+fn draft_letters(edit draft: [u8], tables: Tables, stem: [u8]) -> Size? {
+  spec whole = tier_key(tables.alphabet, stem, :letter)
 
   claim if result is some(end) { end <= draft.size and draft[..end] == whole }
 
   var at: Size = 0, size: Size = 0
   while size + 8 <= draft.size {
-    invariant draft[..size] + tier_key(tables.alphabet, name[at..], :letter) == whole
+    invariant draft[..size] + tier_key(tables.alphabet, stem[at..], :letter) == whole
 
-    proof key_starts_with_unit(tables.alphabet, name[at..], :letter)
-    if at >= name.size {
+    proof key_starts_with_unit(tables.alphabet, stem[at..], :letter)
+    if at >= stem.size {
       draft[size] = 0
       return size + 1
     }
 
-    (packed, end) = try read_next(tables, name, at)
-    spec added = encoded(unit_items(tables.alphabet, name[at..], :letter))
+    (packed, end) = try read_next(tables, stem, at)
+    spec added = encoded(unit_items(tables.alphabet, stem[at..], :letter))
     draft.store_le64(size, packed.letters)
     proof word_is_stored(draft, size, 8, packed.letters, added)
     size += packed.letter_size
@@ -176,43 +176,43 @@ fn draft_letters(edit draft: [u8], tables: Tables, name: [u8]) -> Size? {
   none
 }
 
-// As `read_packed`. With a branch for a step of one byte, a loop over a whole name can start on the
+// As `read_packed`. With a branch for a step of one byte, a loop over a whole stem can start on the
 // next step before this one has been looked up.
-inline fn read_next(tables: Tables, name: [u8], at: Size) -> (Packed, Size)? {
-  require at < name.size
+inline fn read_next(tables: Tables, stem: [u8], at: Size) -> (Packed, Size)? {
+  require at < stem.size
 
-  claim if result is some((_, end)) { at < end <= name.size }
+  claim if result is some((_, end)) { at < end <= stem.size }
   claim if result is some((packed, end)) {
-    packed.holds_unit(tables.alphabet, name[at..])
-      and end == at + unit_size(tables.alphabet, name[at..])
+    packed.holds_unit(tables.alphabet, stem[at..])
+      and end == at + unit_size(tables.alphabet, stem[at..])
   }
 
-  proof tables.pairs.step_is_right(tables.alphabet, name[at..])
-  step = tables.pairs.step_at(name, at)
-  if step.size == 1 { (step.packed(), at + 1) } else { read_packed(tables, name, at) }
+  proof tables.pairs.step_is_right(tables.alphabet, stem[at..])
+  step = tables.pairs.step_at(stem, at)
+  if step.size == 1 { (step.packed(), at + 1) } else { read_packed(tables, stem, at) }
 }
 
-fn plain_letter_key(tables: Tables, name: [u8]) -> List<u8> {
+fn plain_letter_key(tables: Tables, stem: [u8]) -> List<u8> {
   var key = List<u8>()
-  append_plain_key(edit key, tables, name, :letter)
+  append_key_slowly(edit key, tables, stem, :letter)
   key
 }
 
-// Reads a name once for each tier. This works for any name in any alphabet.
-fn append_plain_key(edit key: List<u8>, tables: Tables, name: [u8], level: Level) {
-  claim key == old key + literal_key(tables.alphabet, name, level)
+// Reads a stem once for each tier. This works for any stem in any alphabet.
+fn append_key_slowly(edit key: List<u8>, tables: Tables, stem: [u8], level: Level) {
+  claim key == old key + literal_key(tables.alphabet, stem, level)
 
-  for tier in Tier.all[..level.tier_count] { append_tier(edit key, tables, name, tier) }
-  if level == :spelling { key.extend(name) }
+  for tier in Tier.all[..level.tier_count] { append_tier(edit key, tables, stem, tier) }
+  if level == :spelling { key.extend(stem) }
 }
 
-inline fn append_tier(edit key: List<u8>, tables: Tables, name: [u8], tier: Tier) {
-  claim key == old key + tier_key(tables.alphabet, name, tier)
+inline fn append_tier(edit key: List<u8>, tables: Tables, stem: [u8], tier: Tier) {
+  claim key == old key + tier_key(tables.alphabet, stem, tier)
 
-  var reader = Reader(tables, name, tier)
+  var reader = Reader(tables, stem, tier)
   loop {
     invariant key + encoded(reader.to_come()) + [0]
-      == old key + tier_key(tables.alphabet, name, tier)
+      == old key + tier_key(tables.alphabet, stem, tier)
     decreases (reader.unread(), reader.waiting())
 
     next = reader.next()

@@ -35,12 +35,12 @@ const rules = """
   expand z = ' ' ' '
   """
 
-fn expect_plain_key(tables: Tables, name: Str) {
+fn expect_slow_key(tables: Tables, name: Str) {
   for level in Level.all {
-    var key: List<u8> = [9], plain: List<u8> = [9]
+    var key: List<u8> = [9], slow: List<u8> = [9]
     append_key(edit key, tables, name, level)
-    append_plain_key(edit plain, tables, name, level)
-    expect key == plain
+    append_key_slowly(edit slow, tables, name, level)
+    expect key == slow
   }
 
   var buffer: List<u8> = [9, 9]
@@ -52,11 +52,11 @@ test "a key has the same bytes on both sides of each limit of the draft" {
   tables = Tables(parser.parse(rules).alphabet)
   piece = each("A", "A'", "á", "ch", "'", "-", "x", "y", "z", "1-", "?", "𐐀", "\u{0}")
   for count in [0, 1, 7, 8, 15, 16, 23, 24, 31, 32, 47, 48, 63, 64, 95, 96, 400] {
-    expect_plain_key(tables, piece.repeat(count))
+    expect_slow_key(tables, piece.repeat(count))
   }
 }
 
 test "a key has the same bytes whether its number is just short enough to pack, or too long" {
   number = each("0", "000", "999999", "1000000", "00000000123456")
-  expect_plain_key(Tables(parser.parse(rules).alphabet), "a{number}A")
+  expect_slow_key(Tables(parser.parse(rules).alphabet), "a{number}A")
 }

@@ -175,7 +175,7 @@ inline fn compare_tier(tables: Tables, a: [u8], b: [u8], start: Size, tier: Tier
     (left, right) = (left / 256, right / 256)
   }
 
-  compare_plainly(tables, a[start..], b[start..], tier)
+  compare_tier_slowly(tables, a[start..], b[start..], tier)
 }
 
 // Reads up to the next thing that weighs anything at this tier, and returns its packed bytes and
@@ -216,7 +216,7 @@ inline fn next_bytes(tables: Tables, name: [u8], start: Size, tier: Tier) -> (u6
 }
 
 // Compares one tier a weight at a time. This works for any names in any alphabet.
-fn compare_plainly(tables: Tables, first: [u8], second: [u8], tier: Tier) -> Order {
+fn compare_tier_slowly(tables: Tables, first: [u8], second: [u8], tier: Tier) -> Order {
   claim result == tier_order(tables.alphabet, first, second, tier)
 
   proof key_format.items_are_sound(tables.alphabet, first, tier)

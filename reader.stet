@@ -5,7 +5,7 @@ import ./tables { Tables }
 import ./weights { Tier, Weight }
 
 // What a number or an unmentioned character weighs at the accent and case tiers.
-const plain: Weight = 1
+const neutral_weight: Weight = 1
 
 // All numbers share one letter weight, as do all unmentioned characters, and `detail` tells them
 // apart: a shorter one is first, and two of one size go by their bytes. For digits without leading
@@ -75,7 +75,10 @@ inline fn read_unmatched(tables: Tables, text: [u8], tier: Tier) -> (Weighed, Si
 
   is_number = text[0].is_digit()
   size = if is_number { digit_count(text) } else { char_size(text) }
-  if tier != :letter { return (Weighed { weight: plain, detail: [] }, size) }
+  if tier != :letter {
+    return (Weighed { weight: neutral_weight, detail: [] }, size)
+  }
+
   if is_number {
     return (Weighed { weight: tables.numbers, detail: significant(text[..size]) }, size)
   }

@@ -14,9 +14,9 @@ test "a sort gives what comparing pairs does, at each size where it changes its 
     List.filled_by(rng.below(7), _ => copy pieces[rng.below(pieces.size)]).join("")
   })
 
-  var plain = copy names, sorted = copy names, by_name = copy names
-  plain.sort_with((a, b) => lazy.compare(tables, a, b, level) == :before)
+  var expected = copy names, sorted = copy names, by_name = copy names
+  expected.sort_with((a, b) => lazy.compare(tables, a, b, level) == :before)
   sort(tables, edit sorted, level)
   sort_by(tables, edit by_name, name => name, level)
-  expect sorted == plain and by_name == plain
+  expect sorted == expected and by_name == expected
 }

@@ -21,8 +21,8 @@ test "a sort of names that tie on letters gives what comparing pairs does, howev
   }
 
   rng.shuffle(edit names)
-  var pages = List.filled_by(names.size, page => page), plain = copy pages
-  plain.sort_with((a, b) => lazy.compare(tables, names[a], names[b], level) == :before)
+  var pages = List.filled_by(names.size, page => page), expected = copy pages
+  expected.sort_with((a, b) => lazy.compare(tables, names[a], names[b], level) == :before)
   sort_by(tables, edit pages, page => names[page], level)
-  expect pages == plain
+  expect pages == expected
 }

@@ -50,7 +50,7 @@ proof fn initials_rise<T: Exact>(tables: Tables, items: [T], name_of: fn(T) -> S
 pub spec fn are_right(sections: [Section], headings: Headings, initials: [Int]) -> Bool {
   sections.all_distinct(section => section.heading) and every section in sections {
     every at, weight in initials {
-      if section.start <= at < section.end { headings.plain_heading(weight) == section.heading }
+      if section.start <= at < section.end { headings.expected_heading(weight) == section.heading }
     }
   }
 }
@@ -59,7 +59,7 @@ pub spec fn are_right(sections: [Section], headings: Headings, initials: [Int]) 
 spec fn are_done(sections: [Section], headings: Headings, initials: [Int], start: Int) -> Bool {
   are_right(sections, headings, initials) and every section in sections {
     every at, weight in initials {
-      if start <= at { headings.plain_heading(weight) != section.heading }
+      if start <= at { headings.expected_heading(weight) != section.heading }
     }
   }
 }
@@ -67,16 +67,17 @@ spec fn are_done(sections: [Section], headings: Headings, initials: [Int], start
 proof fn section_is_next(found: [Section], next: Section, headings: Headings, initials: [Int]) {
   require initials.sorted((a, b) => a < b), next.start < next.end <= initials.size
   require are_done(found, headings, initials, next.start)
-  require next.heading == headings.plain_heading(initials[next.start])
-  require headings.plain_rank(initials[next.end - 1]) <= headings.plain_rank(initials[next.start])
+  require next.heading == headings.expected_heading(initials[next.start])
+  require headings.expected_rank(initials[next.end - 1])
+    <= headings.expected_rank(initials[next.start])
   require next.end == initials.size
-    or headings.plain_rank(initials[next.end]) > headings.plain_rank(initials[next.start])
+    or headings.expected_rank(initials[next.end]) > headings.expected_rank(initials[next.start])
 
   claim are_done(found + [next], headings, initials, next.end)
 
   // Ranks never fall along the list, so the two at the section's end settle all the others.
   prove every at in next.start..initials.size {
-    (headings.plain_heading(initials[at]) == next.heading) == (at < next.end)
+    (headings.expected_heading(initials[at]) == next.heading) == (at < next.end)
   } by {
     headings.ranks_follow_weights(initials[next.start], initials[at])
     headings.ranks_follow_weights(initials[at], initials[next.end - 1])

@@ -1,22 +1,22 @@
 // Why storing whole words in a draft leaves a key's bytes there.
 part of keys
 
-// The tier's area has the key's bytes for the name's first `at`, and then only zeros.
+// The tier's area has the key's bytes for the stem's first `at`, and then only zeros.
 spec fn has_tier(
   draft: [u8],
   start: Int,
   size: Int,
   alphabet: Alphabet,
-  name: [u8],
+  stem: [u8],
   at: Int,
   tier: Tier,
 ) -> Bool {
   opaque
 
   0 <= start <= start + size <= start + accents_start <= draft.size
-    and 0 <= at <= name.size
-    and draft[start..start + size] + tier_key(alphabet, name[at..], tier)
-      == tier_key(alphabet, name, tier)
+    and 0 <= at <= stem.size
+    and draft[start..start + size] + tier_key(alphabet, stem[at..], tier)
+      == tier_key(alphabet, stem, tier)
     and every spare in start + size..start + accents_start { draft[spare] == 0 }
 }
 
@@ -47,20 +47,20 @@ proof fn tier_grows(
   start: Int,
   size: Int,
   alphabet: Alphabet,
-  name: [u8],
+  stem: [u8],
   at: Int,
   tier: Tier,
   unit: Packed,
 ) {
   spec width = if tier == :letter { 8 } else { 4 }
-  spec added = encoded(unit_items(alphabet, name[at..], tier))
+  spec added = encoded(unit_items(alphabet, stem[at..], tier))
 
   require 0 <= start,
     0 <= size < short,
     start + accents_start <= draft.size,
     earlier.size == draft.size
-  require 0 <= at < name.size, unit.holds_unit(alphabet, name[at..])
-  require has_tier(earlier, start, size, alphabet, name, at, tier)
+  require 0 <= at < stem.size, unit.holds_unit(alphabet, stem[at..])
+  require has_tier(earlier, start, size, alphabet, stem, at, tier)
   require every k in 0..width { draft[start + size + k] == byte_of(unit.bytes(tier), k) }
   require every other in start..start + accents_start {
     start + size <= other < start + size + width or draft[other] == earlier[other]
@@ -71,12 +71,12 @@ proof fn tier_grows(
     start,
     size + added.size,
     alphabet,
-    name,
-    at + unit_size(alphabet, name[at..]),
+    stem,
+    at + unit_size(alphabet, stem[at..]),
     tier,
   )
 
-  key_starts_with_unit(alphabet, name[at..], tier)
+  key_starts_with_unit(alphabet, stem[at..], tier)
   word_is_stored(draft, start + size, width, unit.bytes(tier), added)
 }
 
@@ -85,11 +85,11 @@ proof fn tier_is_whole(
   start: Int,
   size: Int,
   alphabet: Alphabet,
-  name: [u8],
+  stem: [u8],
   tier: Tier,
 ) {
   require 0 <= start, 0 <= size < short, start + short <= draft.size
-  require has_tier(draft, start, size, alphabet, name, name.size, tier)
+  require has_tier(draft, start, size, alphabet, stem, stem.size, tier)
 
-  claim draft[start..=start + size] == tier_key(alphabet, name, tier)
+  claim draft[start..=start + size] == tier_key(alphabet, stem, tier)
 }

@@ -56,14 +56,14 @@ test "a name without an article is first, even if it starts with the last charac
 
 test "article rules change nothing for names that have none" (seed: u64, level: Level) {
   var rng = random.new(seed), nation = model.any_nation(edit rng)
-  plain = Collator(nation.written())
+  without_articles = Collator(nation.written())
   nation.add_any_articles(edit rng)
   collator = Collator(nation.written())
   names = nation.any_names(edit rng, 24).filter(name => nation.article_of(name).is_empty())
   for a in names {
-    expect collator.key(a, level) == plain.key(a, level)
+    expect collator.key(a, level) == without_articles.key(a, level)
     for b in names {
-      expect collator.compare(a, b, level) == plain.compare(a, b, level)
+      expect collator.compare(a, b, level) == without_articles.compare(a, b, level)
     }
   }
 }

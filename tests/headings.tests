@@ -87,9 +87,9 @@ test "letters can share a label, which can have digits and escapes" {
 test "heading rules change no key" (seed: u64, level: Level) {
   var rng = random.new(seed)
   nation = model.any_headed_nation(edit rng)
-  var plain = copy nation
-  plain.rules.retain(rule => not (rule is :labels(_) | :heading(_, _)))
-  (headed, bare) = (Collator(nation.written()), Collator(plain.written()))
+  var unheaded = copy nation
+  unheaded.rules.retain(rule => not (rule is :labels(_) | :heading(_, _)))
+  (headed, bare) = (Collator(nation.written()), Collator(unheaded.written()))
   for name in nation.any_names(edit rng, 24) + nation.spellings {
     expect headed.key(name, level) == bare.key(name, level)
   }
