@@ -138,7 +138,6 @@ pub inline fn write_letter_key(
   claim never panics
   claim terminates
   claim start < result <= buffer.size
-  claim buffer[..result] == old buffer[..start] + plain_letter_key(tables, stem)
   claim buffer[..result] == old buffer[..start] + tier_key(tables.alphabet, stem, :letter)
 
   room = start + stem.size + short
@@ -190,12 +189,6 @@ inline fn read_next(tables: Tables, stem: [u8], at: Size) -> (Packed, Size)? {
   proof tables.pairs.step_is_right(tables.alphabet, stem[at..])
   step = tables.pairs.step_at(stem, at)
   if step.size == 1 { (step.packed(), at + 1) } else { read_packed(tables, stem, at) }
-}
-
-fn plain_letter_key(tables: Tables, stem: [u8]) -> List<u8> {
-  var key = List<u8>()
-  append_key_slowly(edit key, tables, stem, :letter)
-  key
 }
 
 // Reads a stem once for each tier. This works for any stem in any alphabet.

@@ -43,9 +43,10 @@ fn expect_slow_key(tables: Tables, name: Str) {
     expect key == slow
   }
 
-  var buffer: List<u8> = [9, 9]
+  var buffer: List<u8> = [9, 9], slow_letters: List<u8> = [9]
   end = write_letter_key(edit buffer, 1, tables, name)
-  expect buffer[..end] == [9] + plain_letter_key(tables, name)
+  append_key_slowly(edit slow_letters, tables, name, :letter)
+  expect buffer[..end] == slow_letters
 }
 
 test "a key has the same bytes on both sides of each limit of the draft" {
