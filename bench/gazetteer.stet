@@ -4,6 +4,7 @@ import collate { Collator }
 import crc
 import collate/nations
 import ./names
+import ./timing { timed }
 
 const name_count = 500_000
 
@@ -19,7 +20,7 @@ fn main() {
   var report = Report {}
   for _ in 0..rounds {
     for rules in [nations.valdria, nations.skarn, nations.ilmare] {
-      collator = report.timed(:compile, () => Collator(rules))
+      collator = report.run(:compile, () => Collator(rules))
       report.sort_and_search(collator, atlas)
       report.sort_records(collator, atlas)
       report.sort_lazily(collator, atlas)
@@ -33,8 +34,8 @@ fn main() {
 
 fn Report.sort_and_search(edit self, collator: Collator, atlas: [Text]) {
   var sorted = atlas.list()
-  @timed(:sort, () => collator.sort(edit sorted))
-  places = @timed(:search, () => {
+  @run(:sort, () => collator.sort(edit sorted))
+  places = @run(:search, () => {
     atlas.map(name => sorted.partition_point(other => collator.is_before(other, name)))
   })
 
@@ -43,25 +44,25 @@ fn Report.sort_and_search(edit self, collator: Collator, atlas: [Text]) {
 
 fn Report.sort_records(edit self, collator: Collator, atlas: [Text]) {
   var towns = List.filled_by(atlas.size, page => Town { name: atlas[page], page })
-  @timed(:sort_records, () => collator.sort_by(edit towns, town => town.name))
+  @run(:sort_records, () => collator.sort_by(edit towns, town => town.name))
   for town in towns { @note(town.page) }
 }
 
 fn Report.sort_lazily(edit self, collator: Collator, atlas: [Text]) {
   var sorted = atlas.list()
-  @timed(:sort_lazily, () => sorted.sort_with((a, b) => collator.is_before(a, b)))
+  @run(:sort_lazily, () => sorted.sort_with((a, b) => collator.is_before(a, b)))
   for name in sorted { @note(crc.crc32c(0, name)) }
 }
 
 fn Report.build_keys(edit self, collator: Collator, atlas: [Text]) {
-  keys = @timed(:keys, () => atlas.map(name => collator.key(name)))
+  keys = @run(:keys, () => atlas.map(name => collator.key(name)))
   for key in keys { @note(crc.crc32c(0, key)) }
 }
 
-fn Report.timed<R, E>(edit self, job: Job, work: fn() -> R fails E) -> R fails E {
-  start = Clock.monotonic()
-  answer = work()
-  @times.get_or_insert(job, 0s) += Clock.monotonic() - start
+// Adds the work's time to the job's total.
+fn Report.run<R, E>(edit self, job: Job, work: fn() -> R fails E) -> R fails E {
+  (answer, time) = timed(() => work())
+  @times.get_or_insert(job, 0s) += time
   answer
 }
 

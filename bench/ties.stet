@@ -3,6 +3,7 @@
 import collate { Collator, Level }
 import random
 import collate/nations
+import ./timing { timed }
 
 const most_times_keys = 3
 
@@ -81,9 +82,9 @@ fn timed_sort(job: Str, collator: Collator, names: [Text], level: Level) -> List
   for _ in 0..tries {
     var towns = List.filled_by(names.size, page => Town { name: names[page], page })
     var by_keys = copy towns, sorted = names.list()
-    keys_time = time(() => by_keys.sort_by(town => collator.key(town.name, level)))
-    names_time = time(() => collator.sort(edit sorted, level))
-    towns_time = time(() => collator.sort_by(edit towns, town => town.name, level))
+    (_, keys_time) = timed(() => by_keys.sort_by(town => collator.key(town.name, level)))
+    (_, names_time) = timed(() => collator.sort(edit sorted, level))
+    (_, towns_time) = timed(() => collator.sort_by(edit towns, town => town.name, level))
     Console.print(
       "{job}: names {names_time.ms()} ms, records {towns_time.ms()} ms, keys {keys_time.ms()} ms"
     )
@@ -93,10 +94,4 @@ fn timed_sort(job: Str, collator: Collator, names: [Text], level: Level) -> List
   }
 
   fail Failure.too_slow(job)
-}
-
-fn time(work: fn()) -> Duration {
-  start = Clock.monotonic()
-  work()
-  Clock.monotonic() - start
 }

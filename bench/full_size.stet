@@ -1,8 +1,9 @@
-// Times each way of sorting and indexing half a million names, and then some outsized inputs. It
-// exits with 1 if any answer is wrong.
+// The test at full size. It checks and times each way of sorting and indexing half a million names,
+// and then some outsized inputs. It exits with 1 if any answer is wrong.
 import collate { Collator, Heading, RuleError }
 import collate/nations
 import ./names
+import ./timing { timed }
 
 const name_count = 500_000
 
@@ -20,44 +21,44 @@ WrongAnswer is Shown {
 
 fn main() {
   atlas = names.made_up(name_count)
-  time_sorts("Valdria", Collator(nations.valdria), atlas)
-  time_sorts("Skarn", Collator(nations.skarn), atlas)
-  time_sorts("Ilmare", Collator(nations.ilmare), atlas)
-  time_sorts("No rules", Collator(""), atlas)
-  time_sorts("Articles", Collator("{nations.valdria}\n{articles}"), atlas)
-  time_long_names()
-  time_large_rules()
-  time_large_articles()
+  check_sorts("Valdria", Collator(nations.valdria), atlas)
+  check_sorts("Skarn", Collator(nations.skarn), atlas)
+  check_sorts("Ilmare", Collator(nations.ilmare), atlas)
+  check_sorts("No rules", Collator(""), atlas)
+  check_sorts("Articles", Collator("{nations.valdria}\n{articles}"), atlas)
+  check_long_names()
+  check_large_rules()
+  check_large_articles()
 }
 
-fn timed(job: Str, is_right: fn() -> Bool fails RuleError) {
-  start = Clock.monotonic()
-  if not is_right() { fail WrongAnswer { job } }
-  Console.print("{job.pad_end(54)}{"{(Clock.monotonic() - start).ms()}".pad_start(5)} ms")
+fn check(job: Str, is_right: fn() -> Bool fails RuleError) {
+  (was_right, time) = timed(() => is_right())
+  if not was_right { fail WrongAnswer { job } }
+  Console.print("{job.pad_end(54)}{"{time.ms()}".pad_start(5)} ms")
 }
 
-fn time_sorts(nation: Str, collator: Collator, atlas: [Text]) {
+fn check_sorts(nation: Str, collator: Collator, atlas: [Text]) {
   var sorted = atlas.list(), by_keys = atlas.list(), by_comparisons = atlas.list()
-  timed("{nation}: sort", () => {
+  check("{nation}: sort", () => {
     collator.sort(edit sorted)
     sorted.size == atlas.size
   })
 
-  timed("{nation}: by full keys", () => {
+  check("{nation}: by full keys", () => {
     by_keys.sort_by(name => collator.key(name))
     by_keys == sorted
   })
 
-  timed("{nation}: by lazy comparisons", () => {
+  check("{nation}: by lazy comparisons", () => {
     by_comparisons.sort_with((a, b) => collator.is_before(a, b))
     by_comparisons == sorted
   })
 
-  time_index(nation, collator, sorted)
+  check_index(nation, collator, sorted)
 }
 
-fn time_index(nation: Str, collator: Collator, sorted: [Text]) {
-  timed("{nation}: sections, and each name's heading", () => {
+fn check_index(nation: Str, collator: Collator, sorted: [Text]) {
+  check("{nation}: sections, and each name's heading", () => {
     var done = 0, seen = Set<Heading>()
     for section in collator.sections(sorted) {
       if section.start != done or seen.has(section.heading) { return false }
@@ -70,7 +71,7 @@ fn time_index(nation: Str, collator: Collator, sorted: [Text]) {
     done == sorted.size
   })
 
-  timed("{nation}: looking up each name", () => {
+  check("{nation}: looking up each name", () => {
     for at, name in sorted {
       found = collator.look_up(sorted, name)
       if not (found.start <= at < found.end) { return false }
@@ -79,7 +80,7 @@ fn time_index(nation: Str, collator: Collator, sorted: [Text]) {
     true
   })
 
-  timed("{nation}: lookups against a scan", () => {
+  check("{nation}: lookups against a scan", () => {
     ["", "t", "the old w", "þ", "ll", "9", "山"].all(query => is_exact(collator, sorted, query))
   })
 }
@@ -99,7 +100,7 @@ fn is_exact(collator: Collator, sorted: [Text], query: Str) -> Bool {
   looks <= most_looks
 }
 
-fn time_long_names() {
+fn check_long_names() {
   collator = Collator(nations.valdria)
   nines = "9".repeat(20_000_000)
   ells = "l".repeat(20_000_000)
@@ -108,7 +109,7 @@ fn time_long_names() {
     ("Two runs of 10 million contractions", "{ells}lm", "{ells}ll"),
     ("Two names of 20 MB that differ in case", "a{ells}", "A{ells}"),
   ] {
-    timed(
+    check(
       job,
       () => collator.is_before(first, second) and collator.key(first) < collator.key(second),
     )
@@ -117,25 +118,25 @@ fn time_long_names() {
   emms = "m".repeat(20_000_000)
 
   // A comparison that weighed the whole of each name would take hours over this.
-  timed("100,000 comparisons of 20 MB that end at once", () => {
+  check("100,000 comparisons of 20 MB that end at once", () => {
     var count = 0
     for skip in 1..=100_000 { count += Int(collator.is_before(ells[skip..], emms[skip..])) }
     count == 100_000
   })
 
   long: List<Text> = ["{nines}a", "{"-".repeat(20_000_000)}a", ells, "{ells}m"]
-  timed("Sections and a lookup among names of 20 MB", () => {
+  check("Sections and a lookup among names of 20 MB", () => {
     found = collator.look_up(long, ells)
     collator.sections(long).map(section => section.end) == [1, 2, 4]
       and (found.start, found.end) == (2, 4)
   })
 }
 
-fn time_large_rules() {
+fn check_large_rules() {
   // Numbers in base 26, written in letters, and filed from the highest down.
   spellings = List.filled_by(name_count, index => in_letters(name_count - index))
   rules = spellings.map(spelling => "letter {spelling}").join("\n")
-  timed("Compiling 500,000 contractions, and sorting them", () => {
+  check("Compiling 500,000 contractions, and sorting them", () => {
     var sorted = spellings.reversed()
     Collator(rules).sort(edit sorted)
     sorted == spellings
@@ -146,20 +147,20 @@ fn time_large_rules() {
     ("The same with 500,000 headings, and their sections", "heading {filed}", name_count),
     ("The same under one label of 1 MB", "heading {"7".repeat(1_000_000)} = {filed}", 1),
   ] {
-    timed(job, () => Collator("{rules}\n{heading}").sections(spellings).size == count)
+    check(job, () => Collator("{rules}\n{heading}").sections(spellings).size == count)
   }
 
   long = "a".repeat(1_000_000)
-  timed("Compiling a contraction of a million letters", () => {
+  check("Compiling a contraction of a million letters", () => {
     Collator("letter {long}\nletter a").is_before(long, "a")
   })
 }
 
-fn time_large_articles() {
+fn check_large_articles() {
   // The articles are in no useful order, and what follows them counts up.
   gates = List.filled_by(name_count, index => "{in_letters(name_count - index)} {index}")
   rules = List.filled_by(name_count, index => "article {in_letters(index + 1)}\\s").join("\n")
-  timed("Compiling 500,000 articles, and sorting past them", () => {
+  check("Compiling 500,000 articles, and sorting past them", () => {
     var sorted = gates.reversed()
     Collator(rules).sort(edit sorted)
     sorted == gates
@@ -167,7 +168,7 @@ fn time_large_articles() {
 
   long = "z".repeat(1_000_000)
   ells = "l".repeat(20_000_000)
-  timed("An article of 1 MB, before names of 20 MB", () => {
+  check("An article of 1 MB, before names of 20 MB", () => {
     collator = Collator("{nations.valdria}\narticle {long} z")
     filed: List<Text> = [ells, "z{ells}", "{long}{ells}", "m", long]
     found = collator.look_up(filed, "{long}ll")
