@@ -25,7 +25,6 @@
     the line and column at fault, and is one line with no unseen character in it.
 
 ## Other rules that a user would notice
-- A digit is one of 0 to 9 in every nation, so `Gate １０`, in full-width digits, comes before `Gate ９`.
 - A number has no sign, point or separator. Even an ignored character ends it, so `1,000` is the
   numbers 1 and 0.
 - Leading zeros count only at the `:spelling` level, where `Gate 09` comes before `Gate 9`.
