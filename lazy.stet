@@ -239,7 +239,7 @@ inline fn compare_weighed(a: Weighed, b: Weighed) -> Order {
 
   if a.weight != b.weight { return compare_sizes(a.weight, b.weight) }
   if a.detail.size != b.detail.size { return compare_sizes(a.detail.size, b.detail.size) }
-  if a.detail.is_empty() { :same } else { compare_bytes(a.detail, b.detail) }
+  compare_bytes(a.detail, b.detail)
 }
 
 fn compare_bytes(a: [u8], b: [u8]) -> Order {

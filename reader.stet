@@ -64,25 +64,37 @@ pub spec fn Reader.waiting(self) -> Int { @pending.size }
 inline fn Reader.next_unmatched(edit self) -> Weighed {
   require @at < @name.size
 
-  (weighed, size) = read_unmatched(@tables, @name[@at..], @tier)
-  @at += size
-  weighed
+  rest = @name[@at..]
+  if @tier == :letter {
+    (letter, size) = read_unmatched(@tables, rest)
+    @at += size
+    return letter
+  }
+
+  // Only the size is needed here, and getting it from `read_unmatched` slows long numbers' keys.
+  @at += if rest[0].is_digit() { digit_count(rest) } else { char_size(rest) }
+  Weighed { weight: neutral_weight, detail: [] }
 }
 
-// Weighs the number or the unmentioned character that `text` starts with, and gives its size.
-inline fn read_unmatched(tables: Tables, text: [u8], tier: Tier) -> (Weighed, Size) {
+// Weighs the number or the unmentioned character that `text` starts with as a letter, and gives its
+// size.
+inline fn read_unmatched(tables: Tables, text: [u8]) -> (Weighed, Size) {
   require not text.is_empty()
 
-  is_number = text[0].is_digit()
-  size = if is_number { digit_count(text) } else { char_size(text) }
-  if tier != :letter {
-    return (Weighed { weight: neutral_weight, detail: [] }, size)
-  }
+  if text[0].is_digit() { read_number(tables, text) } else { read_other(tables, text) }
+}
 
-  if is_number {
-    return (Weighed { weight: tables.numbers, detail: significant(text[..size]) }, size)
-  }
+inline fn read_number(tables: Tables, text: [u8]) -> (Weighed, Size) {
+  require not text.is_empty()
 
+  size = digit_count(text)
+  (Weighed { weight: tables.numbers, detail: significant(text[..size]) }, size)
+}
+
+inline fn read_other(tables: Tables, text: [u8]) -> (Weighed, Size) {
+  require not text.is_empty()
+
+  size = char_size(text)
   (Weighed { weight: tables.others, detail: text[..size] }, size)
 }
 
@@ -96,11 +108,9 @@ pub inline fn first_letter(tables: Tables, name: [u8]) -> Weighed {
   }
 
   // No spelling has a digit, so a number can skip the trie.
-  if not name[0].is_digit() and tables.longest_match(name, 0, :letter) is some(found) {
-    return Weighed { weight: found.weights.first() else 0, detail: [] }
-  }
-
-  read_unmatched(tables, name, :letter).0
+  if name[0].is_digit() { return read_number(tables, name).0 }
+  found = tables.longest_match(name, 0, :letter) else return read_other(tables, name).0
+  Weighed { weight: found.weights.first() else 0, detail: [] }
 }
 
 // Reads the spelling, number or character at `start`, for all tiers at once, and says where it
@@ -128,7 +138,7 @@ pub inline fn read_packed(tables: Tables, name: [u8], start: Size) -> (Packed, S
     unfold unit_items(tables.alphabet, rest, :case)
   }
 
-  (letter, size) = read_unmatched(tables, rest, :letter)
+  (letter, size) = read_unmatched(tables, rest)
   (try Packed.of_unmatched(letter.weight, letter.detail), start + size)
 }
 
