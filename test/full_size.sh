@@ -3,5 +3,5 @@
 # inputs. The whole of it takes about ten seconds, so the limit leaves room for a slow machine.
 set -e
 mkdir -p tmp
-stet build bench/full_size.stet -o tmp/full_size
+stet build bench/full_size/main.stet -o tmp/full_size
 timeout 120 tmp/full_size

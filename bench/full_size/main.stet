@@ -2,8 +2,8 @@
 // and then some outsized inputs. It exits with 1 if any answer is wrong.
 import collate { Collator, Heading, RuleError }
 import collate/nations
-import ./names
-import ./timing { timed }
+import ../names
+import ../timing { timed }
 
 const name_count = 500_000
 
