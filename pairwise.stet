@@ -22,7 +22,12 @@ pub fn sort<T: Any>(tables: Tables, edit items: [T], name_of: fn(T) -> Str, leve
   }
 
   prove is_strict_weak_order(items, (a, b) => is_before(tables, name_of(a), name_of(b), level))
-  items.sort_with((a, b) => is_before(tables, name_of(a), name_of(b), level))
+  items.sort_with((a, b) => {
+    // Without this, the prover runs out of time on `keeps_ties`.
+    claim result == precedes(tables, name_of(a), name_of(b), level)
+
+    is_before(tables, name_of(a), name_of(b), level)
+  })
 }
 
 // The first name's key is less than the second's.
