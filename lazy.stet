@@ -2,7 +2,7 @@
 part proofs/lazy, proofs/shared_size
 
 import ./filing { byte_order, list_order, tier_order }
-import ./key_format { first_difference, is_sound, key_of, tier_key }
+import ./key_format { first_difference, key_of, tier_key }
 import ./packed { spells }
 import ./reader { Reader, Weighed, first_letter, read_packed }
 import ./tables { Tables }
@@ -219,13 +219,10 @@ inline fn next_bytes(tables: Tables, name: [u8], start: Size, tier: Tier) -> (u6
 fn compare_tier_slowly(tables: Tables, first: [u8], second: [u8], tier: Tier) -> Order {
   claim result == tier_order(tables.alphabet, first, second, tier)
 
-  proof key_format.items_are_sound(tables.alphabet, first, tier)
   var a = Reader(tables, first, tier), b = Reader(tables, second, tier)
   loop {
     invariant list_order(a.to_come(), b.to_come())
       == tier_order(tables.alphabet, first, second, tier)
-    invariant every item in a.to_come() { is_sound(tables.alphabet, item, tier) }
-    invariant every item in b.to_come() { is_sound(tables.alphabet, item, tier) }
     decreases (a.unread(), a.waiting())
 
     left = a.next()

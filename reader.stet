@@ -133,10 +133,7 @@ pub inline fn read_packed(tables: Tables, name: [u8], start: Size) -> (Packed, S
   if tables.nodes[index].is_spelling { return none }
 
   rest = name[start..]
-  proof {
-    unfold unit_items(tables.alphabet, rest, :accent)
-    unfold unit_items(tables.alphabet, rest, :case)
-  }
+  proof unfold unit_items(tables.alphabet, rest, :accent)
 
   (letter, size) = read_unmatched(tables, rest)
   (try Packed.of_unmatched(letter.weight, letter.detail), start + size)

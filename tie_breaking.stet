@@ -34,8 +34,6 @@ internal fn break_ties(job: Job, edit indexes: [u64], ties: [Run]) {
     invariant is_permutation(indexes, old indexes) and awaits_ties(indexes, ties[done..], full)
 
     spec earlier = indexes
-    prove every index in indexes { index < job.count() }
-    proof unfold awaits_ties(indexes, ties[done..], full)
     sort_tie(job, edit indexes[tie.start..tie.end])
     proof tie_is_broken(earlier, indexes, ties[done..], full)
   }

@@ -70,7 +70,7 @@ pub spec fn is_sound(alphabet: Alphabet, item: Item, tier: Tier) -> Bool {
     and (item.detail.size > 0) == (tier == :letter and is_group)
 }
 
-pub proof fn items_are_sound(alphabet: Alphabet, name: [u8], tier: Tier) {
+proof fn items_are_sound(alphabet: Alphabet, name: [u8], tier: Tier) {
   require alphabet.is_valid(), name.size <= largest
   decreases name.size
 

@@ -24,7 +24,6 @@ proof fn letters_come_first(job: Job, keys: LetterKeys) {
       if keys.is_less(i, j) { full[i].less(full[j]) }
     }
   } by {
-    unfold keys.is_less(i, j)
     key_format.letter_keys_lead(job.tables.alphabet, names[i], names[j], job.level)
   }
 }
